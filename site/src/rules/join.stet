@@ -1,0 +1,109 @@
+// Counts what a join does to its rows. The counts are worked out without making any pairs, so that
+// a hop can be sized up before it's taken, and they're proved to agree with the pairs.
+import ./pairs { Pair, is_sound, left_copies, pair_up, partner_counts, partners, right_copies }
+
+pub data Tally {
+  before: Int,
+  after: Int,
+  // The left rows that match nothing. They're also `lost`, unless they're kept.
+  unmatched: Int,
+  lost: Int,
+  // The left rows that come out more than once, and how many rows their further copies add.
+  repeated: Int,
+  extra_copies: Int,
+  // The right rows that come out more than once, and those that don't come out at all.
+  reused: Int,
+  unused: Int,
+}
+
+// Rows can be repeated even when their number doesn't grow, as when two schools share one ward.
+pub fn Tally.repeats_rows(self) -> Bool { @repeated > 0 or @reused > 0 }
+
+pub fn forecast(left: [Text?], right: [Text?], keeps_unmatched: Bool) -> Tally {
+  claim foretells(result, left, right, keeps_unmatched)
+  claim result.after == result.before - result.lost + result.extra_copies
+
+  matches = partner_counts(left, right)
+  uses = partner_counts(right, left)
+  unmatched = matches.count(n => n == 0)
+  prove matches == left.map(code => partners(code, right))
+  prove uses == right.map(code => partners(code, left))
+  proof copies_add_up(matches, keeps_unmatched)
+  Tally {
+    before: left.size,
+    after: matches.sum(n => max(n, Int(keeps_unmatched))),
+    unmatched,
+    lost: if keeps_unmatched { 0 } else { unmatched },
+    repeated: matches.count(n => n > 1),
+    extra_copies: matches.sum(n => max(n - 1, 0)),
+    reused: uses.count(n => n > 1),
+    unused: uses.count(n => n == 0),
+  }
+}
+
+// What a tally says about the codes.
+pub spec fn foretells(tally: Tally, left: [Text?], right: [Text?], keeps_unmatched: Bool) -> Bool {
+  tally.before == left.size
+    and tally.after == left.sum(code => max(partners(code, right), Int(keeps_unmatched)))
+    and tally.unmatched == left.count(code => partners(code, right) == 0)
+    and tally.lost == (if keeps_unmatched { 0 } else { tally.unmatched })
+    and tally.repeated == left.count(code => partners(code, right) > 1)
+    and tally.extra_copies == left.sum(code => max(partners(code, right) - 1, 0))
+    and tally.reused == right.count(code => partners(code, left) > 1)
+    and tally.unused == right.count(code => partners(code, left) == 0)
+}
+
+// What someone would find by counting the joined rows themselves.
+pub spec fn describes(tally: Tally, pairs: [Pair], right_size: Int) -> Bool {
+  tally.after == pairs.size
+    and tally.lost == range_list(0, tally.before).count(at => left_copies(pairs, at) == 0)
+    and tally.repeated == range_list(0, tally.before).count(at => left_copies(pairs, at) > 1)
+    and tally.unused == range_list(0, right_size).count(at => right_copies(pairs, at) == 0)
+    and tally.reused == range_list(0, right_size).count(at => right_copies(pairs, at) > 1)
+}
+
+pub spec fn has_no_row_twice(pairs: [Pair]) -> Bool {
+  every later in 0..pairs.size {
+    every earlier in 0..later {
+      pairs[earlier].left != pairs[later].left
+        and (pairs[later].right is none or pairs[earlier].right != pairs[later].right)
+    }
+  }
+}
+
+// Makes the pairs that `tally` forecast.
+pub fn join(left: [Text?], right: [Text?], keeps_unmatched: Bool, tally: Tally) -> List<Pair> {
+  proved require foretells(tally, left, right, keeps_unmatched)
+  claim every pair in result { is_sound(pair, left, right) }
+  claim describes(tally, result, right.size)
+  claim tally.repeats_rows() or has_no_row_twice(result)
+
+  joined = pair_up(left, right, keeps_unmatched)
+  prove if not tally.repeats_rows() {
+    every pair in joined { is_only_copy(pair, joined) }
+  }
+
+  proof only_copies_differ(joined)
+  joined
+}
+
+spec fn is_only_copy(pair: Pair, pairs: [Pair]) -> Bool {
+  left_copies(pairs, pair.left) <= 1
+    and (if pair.right is some(at) { right_copies(pairs, at) <= 1 } else { true })
+}
+
+proof fn only_copies_differ(pairs: [Pair]) {
+  claim if every pair in pairs { is_only_copy(pair, pairs) } { has_no_row_twice(pairs) }
+
+  if pairs.size > 0 { only_copies_differ(pairs[..pairs.size - 1]) }
+}
+
+proof fn copies_add_up(matches: [Int], keeps_unmatched: Bool) {
+  require every n in matches { n >= 0 }
+  claim matches.sum(n => max(n, Int(keeps_unmatched)))
+    == matches.size
+      - (if keeps_unmatched { 0 } else { matches.count(n => n == 0) })
+      + matches.sum(n => max(n - 1, 0))
+
+  if matches.size > 0 { copies_add_up(matches[..matches.size - 1], keeps_unmatched) }
+}

@@ -1,0 +1,31 @@
+test "a tally counts the rows that are lost and repeated on each side" {
+  left: List<Text?> = ["a", "a", "b", none, "z", "c"]
+  right: List<Text?> = ["a", "b", "b", "b", none, "y", "c", "c", "x"]
+  expect forecast(left, right, false) == Tally {
+    before: 6,
+    after: 7,
+    unmatched: 2,
+    lost: 2,
+    repeated: 2,
+    extra_copies: 3,
+    reused: 1,
+    unused: 3,
+  }
+
+  expect forecast(left, right, true) == Tally { ..forecast(left, right, false), after: 9, lost: 0 }
+}
+
+test "a lookup repeats rows, although their number stays the same" {
+  tally = forecast(["a", "a"], ["a"], false)
+  expect tally.after == tally.before and tally.repeats_rows()
+}
+
+test "a lost row can hide a repeated one" {
+  tally = forecast(["a", "b"], ["a", "a"], false)
+  expect tally.after == tally.before and tally.repeats_rows()
+}
+
+test "blanks and unmatched duplicates repeat nothing" (keeps_unmatched: Bool) {
+  expect not forecast([none, none, "a", "a"], [none, none, "b", "b"], keeps_unmatched)
+    .repeats_rows()
+}

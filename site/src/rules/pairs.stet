@@ -1,0 +1,129 @@
+// Pairs up the equal codes in two lists, in which none stands for a blank.
+
+// One joined row, as the positions that it came from. A left row that's kept without a match has
+// no right one.
+pub data Pair { left: Int, right: Int? }
+
+pub spec fn is_match(a: Text?, b: Text?) -> Bool { a is not none and a == b }
+
+pub spec fn partners(code: Text?, others: [Text?]) -> Int {
+  others.count(other => is_match(code, other))
+}
+
+pub spec fn left_copies(pairs: [Pair], at: Int) -> Int { pairs.count(pair => pair.left == at) }
+pub spec fn right_copies(pairs: [Pair], at: Int) -> Int { pairs.count(pair => pair.right == at) }
+
+pub spec fn is_sound(pair: Pair, left: [Text?], right: [Text?]) -> Bool {
+  0 <= pair.left < left.size and match pair.right {
+    some(at) => 0 <= at < right.size and is_match(left[pair.left], right[at])
+    none => partners(left[pair.left], right) == 0
+  }
+}
+
+// How many of `others` each code matches.
+pub fn partner_counts(codes: [Text?], others: [Text?]) -> List<Int> {
+  claim result.size == codes.size
+  claim every at, code in codes { result[at] == partners(code, others) }
+
+  positions = positions_by_code(others)
+  codes.map(code => positions.get(code)?.size else 0)
+}
+
+pub fn pair_up(left: [Text?], right: [Text?], keeps_unmatched: Bool) -> List<Pair> {
+  // Only equal codes are paired, blanks never are, and no match is missed.
+  claim every pair in result { is_sound(pair, left, right) }
+  claim has_every_match(result, left, right, left.size)
+
+  // Each row comes out once for each of its matches.
+  claim every at, code in left {
+    left_copies(result, at) == max(partners(code, right), Int(keeps_unmatched))
+  }
+
+  claim every at, code in right { right_copies(result, at) == partners(code, left) }
+  claim result.size == left.sum(code => max(partners(code, right), Int(keeps_unmatched)))
+
+  positions = positions_by_code(right)
+  var pairs = List<Pair>()
+  for at, code in left {
+    invariant every pair in pairs { pair.left < at and is_sound(pair, left, right) }
+    invariant has_every_match(pairs, left, right, at)
+    invariant every done in 0..at {
+      left_copies(pairs, done) == max(partners(left[done], right), Int(keeps_unmatched))
+    }
+
+    invariant every other in 0..right.size {
+      right_copies(pairs, other) == partners(right[other], left[..at])
+    }
+
+    invariant pairs.size == left[..at].sum(done => max(partners(done, right), Int(keeps_unmatched)))
+
+    more = pairs_for(at, positions.get(code) else [], keeps_unmatched)
+    prove every other in 0..right.size {
+      right_copies(more, other) == Int(is_match(code, right[other]))
+    } by {
+      position_is_listed_once(code, right, right.size, other)
+    }
+
+    pairs.append(more)
+  }
+
+  pairs
+}
+
+pub spec fn has_every_match(pairs: [Pair], left: [Text?], right: [Text?], end: Int) -> Bool {
+  every a in 0..end {
+    every b in 0..right.size {
+      if is_match(left[a], right[b]) { pairs.has(Pair { left: a, right: b }) }
+    }
+  }
+}
+
+fn pairs_for(left: Int, rights: [Int], keeps_unmatched: Bool) -> List<Pair> {
+  claim result.size == max(rights.size, Int(keeps_unmatched))
+  claim every right in rights { result.has(Pair { left, right }) }
+  claim every at: Int {
+    left_copies(result, at) == if at == left { result.size } else { 0 }
+  }
+
+  claim every at: Int {
+    right_copies(result, at) == rights.count(right => right == at)
+  }
+
+  if rights.is_empty() and keeps_unmatched { return [Pair { left, right: none }] }
+  rights.map(right => Pair { left, right })
+}
+
+spec fn positions_of(code: Text?, codes: [Text?], end: Int) -> [Int] {
+  range_list(0, end).filter(at => is_match(code, codes[at]))
+}
+
+// Blanks are left out, so looking one up finds nothing.
+fn positions_by_code(codes: [Text?]) -> Map<Text?, List<Int>> {
+  claim every code: Text? { (result.get(code)?.size else 0) == partners(code, codes) }
+  claim every code: Text? {
+    (result.get(code) else []) == positions_of(code, codes, codes.size)
+  }
+
+  var positions = Map<Text?, List<Int>>()
+  for at, code in codes {
+    invariant every other: Text? {
+      (positions.get(other)?.size else 0) == partners(other, codes[..at])
+    }
+
+    invariant every other: Text? {
+      (positions.get(other) else []) == positions_of(other, codes, at)
+    }
+
+    if code is not none { positions.get_or_insert(code, []).push(at) }
+  }
+
+  positions
+}
+
+proof fn position_is_listed_once(code: Text?, codes: [Text?], end: Int, at: Int) {
+  require 0 <= end <= codes.size, 0 <= at < codes.size
+  claim positions_of(code, codes, end).count(listed => listed == at)
+    == Int(at < end and is_match(code, codes[at]))
+
+  if end > 0 { position_is_listed_once(code, codes, end - 1, at) }
+}
