@@ -1,0 +1,87 @@
+// A table. Its cells stay as the text that they were given in, so no zero is ever lost in reading.
+import unicode
+import ./codes { code_of, has_leading_zero }
+import ./numbers { Number, read_number }
+
+// Amounts can be added up. Rates, such as percentages and medians, can only be compared.
+pub type Kind = label | amount | rate
+
+pub data Column {
+  name: Text,
+  cells: List<Text>,
+  kind: Kind,
+  // What each cell is worth, and the most decimal places that any has.
+  values: List<F64?>,
+  places: Int,
+  // Every code in the column under the loosest matching, for finding the columns that it overlaps.
+  loose_codes: Set<Text>,
+}
+
+pub type Dataset {
+  pub readonly id: Text,
+  pub readonly name: Text,
+  pub readonly about: Text,
+  pub readonly row_count: Size,
+  pub readonly columns: List<Column>,
+}
+  claim every column in @columns { column.cells.size == @row_count }
+
+// Trails and maps hold many references to the same few tables.
+pub type Shared = Frozen<Dataset>
+
+// A row that's too short is filled with blanks.
+pub fn Dataset.new(id: Str, name: Str, about: Str, header: [Text], rows: [List<Text>]) -> Dataset {
+  var columns = List<Column>()
+  for at, title in header {
+    columns.push(Column(title, rows.map(row => row.get(at) else "")))
+  }
+
+  Dataset { id, name, about, row_count: rows.size, columns }
+}
+
+fn Column.new(name: Str, take cells: List<Text>) -> Column {
+  claim result.cells == cells
+
+  parsed = cells.map(cell => read_number(cell))
+  Column {
+    name,
+    kind: guess_kind(name, cells, parsed),
+    values: parsed.map(number => number?.value),
+    places: parsed.filter_map(number => number?.places).max() else 0,
+    loose_codes: Set.of(cells.filter_map(cell => code_of(cell, codes.loosest))),
+    cells,
+  }
+}
+
+const label_words: List<Text> = [
+  "id", "code", "key", "ref", "no", "number", "zip", "zipcode", "postcode", "fips", "geoid",
+  "phone", "year", "month", "date", "ward", "route", "district", "zone", "tract",
+]
+
+const rate_words: List<Text> = [
+  "rate", "percent", "percentage", "pct", "ratio", "share", "median", "mean", "average", "avg",
+  "per", "score", "index", "age", "lat", "latitude", "lon", "lng", "longitude",
+]
+
+// A few notes such as "n/a" don't stop a column from being one of numbers.
+fn guess_kind(name: Str, cells: [Text], parsed: [Number?]) -> Kind {
+  number_count = parsed.count(number => number is not none)
+  filled_count = cells.count(cell => not unicode.trim(cell).is_empty())
+  words = words_of(name)
+  if number_count * 2 <= filled_count { return :label }
+  if cells.any(cell => has_leading_zero(cell.trim())) { return :label }
+  if words.any(word => rate_words.has(word)) or cells.any(cell => cell.has('%')) { return :rate }
+  if label_words.has(words.last() else "") { :label } else { :amount }
+}
+
+// Splits a name such as "schoolID" or "Bus_stop name" into its words, in lowercase.
+pub fn words_of(name: Str) -> List<Text> {
+  var spaced = "", previous: Char = ' '
+  for letter in name.chars {
+    if previous is 'a'..='z' and letter is 'A'..='Z' { spaced.push(' ') }
+    spaced.push_char(if letter is '_' | '-' | '.' | '/' | '(' | ')' { ' ' } else { letter })
+    previous = letter
+  }
+
+  unicode.lower(spaced).words().list().map(word => Text(word))
+}

@@ -1,0 +1,36 @@
+// Numbers as they're written in a table, and as the page shows them.
+
+// A float holds this many digits exactly. A longer number is nearly always a code.
+const max_digits = 15
+const max_places = 4
+const currency_signs: List<Text> = ["$", "£", "€"]
+
+pub data Number { value: F64, places: Int }
+
+// Reads such cells as "-3", "1,204.50", "$12" and "45%".
+pub fn read_number(cell: Str) -> Number? {
+  written = cell.trim().trim_suffix("%")
+  var unsigned = written.trim_prefix("-")
+  for sign in currency_signs { unsigned = unsigned.trim_prefix(sign) }
+  (grouped, decimals) = unsigned.cut('.')
+  whole = try without_commas(grouped)
+  fraction = decimals else ""
+  if not is_digits(whole + fraction) or whole.size > max_digits { return none }
+  size = try "0{whole}.{fraction}0".to_float()
+  Number {
+    value: if written.starts_with("-") { -size } else { size },
+    places: min(fraction.size, max_places),
+  }
+}
+
+// A comma has to set off thousands, since "1,5" may mean one and a half.
+fn without_commas(whole: Str) -> Text? {
+  digits = whole.replace(",", "")
+  if digits == whole or digits.with_commas() == whole { digits } else { none }
+}
+
+fn is_digits(text: Str) -> Bool {
+  not text.is_empty() and text.bytes.all(byte => byte.is_digit())
+}
+
+pub fn show_number(value: F64, places: Int) -> Text { value.to_fixed(places).with_commas() }

@@ -1,0 +1,26 @@
+test "numbers are read as people write them" {
+  expect read_number("1,204.50") == Number { value: 1204.5, places: 2 }
+  expect read_number(" -$12 ") == Number { value: -12.0, places: 0 }
+  expect read_number("45%") == Number { value: 45.0, places: 0 }
+  expect read_number(".5") == Number { value: 0.5, places: 1 }
+}
+
+test "anything that could be misread isn't a number" {
+  expect read_number(
+    each(
+      "",
+      "-",
+      ".",
+      "1,5",
+      "12,34,567",
+      "1.2.3",
+      "1e5",
+      "NaN",
+      "--1",
+      "2026-01",
+      "1234567890123456",
+    )
+  ) is none
+}
+
+expect show_number(-1234.5, 2) == "-1,234.50"
