@@ -1,0 +1,55 @@
+import ../portal
+import ./samples { sample }
+
+test "columns are linked by their values, whatever they're called" {
+  links = links_between(
+    sample("a", "n,place / 1,Oak / 2,Elm / 3,Ash"),
+    sample("b", "site / ELM / Oak / Oak"),
+  )
+  expect links == [Link { from_column: 1, to_column: 0, shared: 2, is_likely: true }]
+}
+
+test "a shared name or shared blanks aren't an overlap" {
+  expect links_between(sample("a", "id,x / A,1 / ,2"), sample("b", "id,y / B,3 / ,4")).is_empty()
+}
+
+test "small numbers and stock answers are taken for coincidences, and come last" {
+  links = links_between(
+    sample("a", "rooms,open,ward / 1,yes,08 / 2,no,09 / 3,no,09"),
+    sample("b", "pets,paid,ward_id / 1,no,8 / 2,yes,9 / 3,no,9"),
+  )
+  expect links.map(link => (link.from_column, link.is_likely))
+    == [(2, true), (0, false), (1, false)]
+}
+
+test "the portal's likely links are just the ones that were meant" {
+  all = portal.datasets()
+  var found = List<Text>()
+  for at, a in all {
+    for b in all[at + 1..] {
+      for link in links_between(a.value, b.value) {
+        if not link.is_likely { continue }
+        found.push(
+          "{a.id}.{a.columns[link.from_column].name} {b.id}.{b.columns[link.to_column].name}"
+        )
+      }
+    }
+  }
+
+  expect found == [
+    "school_results.school_code school_directory.school_id",
+    "school_directory.school_name kitchen_inspections.premises",
+    "school_directory.area_code bus_stops.area",
+    "school_directory.area_code neighborhoods.area_code",
+    "school_directory.area_code street_trees.area_code",
+    "bus_stops.stop_id bus_service.stop",
+    "bus_stops.area neighborhoods.area_code",
+    "bus_stops.area street_trees.area_code",
+    "bus_stops.stop_id air_sensors.nearest_stop",
+    "bus_service.route bus_routes.route",
+    "bus_service.stop air_sensors.nearest_stop",
+    "neighborhoods.ward wards.ward_code",
+    "neighborhoods.neighborhood libraries.neighborhood",
+    "neighborhoods.area_code street_trees.area_code",
+  ]
+}
