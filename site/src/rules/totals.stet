@@ -17,20 +17,24 @@ pub data Total {
   leaves_out: Bool,
 }
 
-// The columns of numbers. One that a hop matched by holds codes, whatever it looks like.
-pub fn number_places(trail: Trail) -> List<Place> {
+pub fn all_places(trail: Trail) -> List<Place> {
   var places = List<Place>()
   for stop, visited in trail.tables {
-    for column, found in visited.columns {
-      place = Place { stop, column }
-      if found.kind != :label and not is_matched_by(trail, place) { places.push(place) }
-    }
+    for column in 0..visited.columns.size { places.push(Place { stop, column }) }
   }
 
   places
 }
 
-pub fn is_matched_by(trail: Trail, place: Place) -> Bool {
+// The columns of numbers. One that a hop matched by holds codes, whatever it looks like.
+pub fn number_places(trail: Trail) -> List<Place> {
+  all_places(trail).filter(
+    place => trail.column(place.stop, place.column).kind != :label
+      and not is_matched_by(trail, place)
+  )
+}
+
+fn is_matched_by(trail: Trail, place: Place) -> Bool {
   place.stop > 0 and trail.hops[place.stop - 1].step.to_column == place.column
     or trail.hops.any(hop => hop.step.from == place.stop and hop.step.from_column == place.column)
 }

@@ -1,0 +1,51 @@
+// The list of tables, with a search of their names, columns and cells.
+import text_search
+import ../library
+import ../rules/codes
+import ../rules/dataset { Shared }
+
+pub view Catalog(center_id: Str, on.pick: Text) {
+  var search = ""
+  live from_portal = library.portal_tables.filter(listed => is_found(listed, @search))
+
+  <nav class="catalog" aria-label="Tables">
+    <input
+      type="search"
+      aria-label="Find a table"
+      placeholder="Find a table, column or code"
+      value={edit @search}
+    />
+    <h2>"Alder Bay Open Data" <small>"A made-up town's portal"</small></h2>
+    <Shelf tables={@from_portal} center_id={center_id} on.pick={on.pick(value)}/>
+  </nav>
+}
+
+view Shelf(tables: [Shared], center_id: Str, on.pick: Text) {
+  if tables.is_empty() { <p class="muted">"No table here has that."</p> }
+  <ul>
+    for listed in tables key listed.id {
+      link_count = library.all.likely_neighbors(listed.id).size
+      <li>
+        <button
+          class="plain"
+          aria-label="Center {listed.name}"
+          aria-pressed={listed.id == center_id}
+          on.click={on.pick(listed.id)}
+        >
+          <strong>{listed.name}</strong>
+          <small>
+            "{listed.row_count.with_noun("row", "rows")} · {link_count.with_noun("link", "links")}"
+          </small>
+        </button>
+      </li>
+    }
+  </ul>
+}
+
+fn is_found(listed: Shared, search: Str) -> Bool {
+  code = codes.code_of(search, codes.loosest) else return true
+  text_search.contains("{listed.name} {listed.about}", search.trim())
+    or listed.columns.any(
+      column => text_search.contains(column.name, search.trim()) or column.loose_codes.has(code)
+    )
+}
