@@ -17,6 +17,8 @@
 
 body { background: var(--paper) }
 
+h1, h2, h3, h4, p { margin-block: 0 }
+h2, h3 { font-family: var(--font-heading) }
 code { overflow-wrap: anywhere }
 
 .panel {
@@ -37,3 +39,7 @@ code { overflow-wrap: anywhere }
 
 .lost { color: var(--lost-text) }
 .repeated { color: var(--repeated-text) }
+
+.ribbon-kept { fill: var(--kept) }
+.ribbon-repeated { fill: var(--repeated) }
+.ribbon-lost { fill: var(--lost); mask-image: linear-gradient(to right, black 35%, transparent) }

@@ -1,11 +1,10 @@
-import ./library
-import ./rules/trail { Trail }
+import widgets/toasts
+import ./journey
 import ./views/catalog { Catalog }
+import ./views/map { MapPanel }
 import ./views/rows { Rows }
 
 view Page() {
-  var center_id = "school_results"
-
   <div class="page">
     <header class="masthead">
       <img src="/logo.svg" alt="" width="44" height="44"/>
@@ -16,13 +15,11 @@ view Page() {
         </p>
       </hgroup>
     </header>
-    <Catalog center_id={@center_id} on.pick={@center_id = value}/>
+    <Catalog center_id={journey.center.id} on.pick={journey.center_on(value)}/>
     <main>
-      if library.all.find(@center_id) is some(center) {
-        <section class="panel">
-          <Rows key={center.id} walked={Trail(center)} label={center.name}/>
-        </section>
-      }
+      <MapPanel/>
+      <section class="panel"><Rows walked={journey.whole} label="Combined table"/></section>
     </main>
+    <toasts.ToastList/>
   </div>
 }

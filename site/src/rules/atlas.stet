@@ -1,11 +1,19 @@
 // The tables on offer, and the links between each two of them.
 import ./dataset { Shared }
 import ./links { Link, links_between }
+import ./trail { Step }
 
 pub type Atlas { pub readonly tables: List<Shared>, links: Map<(Text, Text), List<Link>> }
 
 // A table that another overlaps, with the most promising link to it.
 pub data Neighbor { target: Shared, link: Link }
+
+// The page only ever proposes exact matching.
+pub fn Neighbor.step_from(self, stop: Int) -> Step {
+  claim not result.leniency.ignores_zeros and not result.leniency.ignores_case
+
+  Step { from: stop, from_column: @link.from_column, to: @target.id, to_column: @link.to_column }
+}
 
 pub fn Atlas.new(take tables: List<Shared>) -> Atlas {
   var found = Map<(Text, Text), List<Link>>()

@@ -1,8 +1,10 @@
 // How a cell becomes the code that it's matched by.
+import json { Json }
 import unicode
 
 // The differences between two codes that the reader has chosen to overlook.
 pub data Leniency { ignores_zeros: Bool = false, ignores_case: Bool = false }
+pub Leniency is Json
 
 pub const strictest = Leniency {}
 pub const loosest = Leniency { ignores_zeros: true, ignores_case: true }

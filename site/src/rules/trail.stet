@@ -1,4 +1,5 @@
 // A trail of hops between tables, and the combined table that it makes.
+import json { Json }
 import ./codes { Leniency, code_of }
 import ./dataset { Column, Shared }
 import ./join { Tally, foretells }
@@ -17,6 +18,8 @@ pub data Step {
   leniency: Leniency = Leniency {},
   keeps_unmatched: Bool = false,
 }
+
+pub Step is Json
 
 pub data Hop { step: Step, tally: Tally }
 

@@ -1,0 +1,78 @@
+// The centered table, with the tables that it can be matched with on either side.
+import icons { Icon }
+import ../journey
+import ../library
+import ../rules/atlas { Neighbor }
+import ../rules/dataset { Shared }
+import ../rules/trail { Trail }
+import ./modal { Modal }
+import ./rows { Rows }
+import ./wing { Wing }
+
+pub view MapPanel() {
+  live neighbors = library.all.likely_neighbors(journey.center.id)
+    .sorted_by(next => journey.base.stop_of(next.target.id) is none)
+  live left_count = split_at(@neighbors)
+
+  <section class="panel" id="map" tabindex="-1">
+    <header>
+      <hgroup>
+        <h2>"{journey.center.name} matches {@neighbors.size.with_noun("table", "tables")}"</h2>
+        <p>
+          if @neighbors.is_empty() {
+            "None of its columns looks like a code that another table uses."
+          } else if journey.is_off_trail {
+            "It isn't on your trail, so a hop from here starts a new one."
+          } else {
+            "Each card shows what a hop would do to your {journey.base.rows.size.with_noun("row", "rows")}."
+          }
+        </p>
+      </hgroup>
+      <button class="ghost" disabled={not journey.can_undo} on.click={journey.take_back()}>
+        <Icon name={icons.undo_2}/>"Undo"
+      </button>
+      <button
+        class="ghost"
+        disabled={journey.whole.hops.is_empty()}
+        on.click={journey.start_over()}
+      >
+        <Icon name={icons.flag}/>"Start from here"
+      </button>
+    </header>
+    <div class="map" key={journey.center.id}>
+      <Center source={journey.center} neighbors={@neighbors}/>
+      <Wing neighbors={@neighbors[..@left_count]} is_left={true}/>
+      <Wing neighbors={@neighbors[@left_count..]} is_left={false}/>
+    </div>
+  </section>
+}
+
+// The way back is on the left, and the way on is on the right, as far as balance allows.
+fn split_at(neighbors: [Neighbor]) -> Int {
+  has_way_back = neighbors.any(next => journey.base.stop_of(next.target.id) is not none)
+  max(neighbors.size / 2, Int(has_way_back))
+}
+
+view Center(source: Shared, neighbors: [Neighbor]) {
+  var shows_rows = false
+
+  <article class="center">
+    <h3>{source.name}</h3>
+    <p>"{source.row_count.with_noun("row", "rows")}. {source.about}"</p>
+    <ul>
+      for at, column in source.columns key at {
+        is_linked = neighbors.any(next => next.link.from_column == at)
+        <li class.linked={is_linked}>
+          {column.name}
+          if is_linked { <Icon name={icons.link_2}/> }
+        </li>
+      }
+    </ul>
+    <button class="small" on.click={@shows_rows = true}>"See its rows"</button>
+  </article>
+  if @shows_rows {
+    <Modal title={source.name} on.close={@shows_rows = false}>
+      <Rows walked={Trail(source)} label={source.name}/>
+    </Modal>
+  }
+}
