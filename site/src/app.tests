@@ -71,3 +71,55 @@ test "hopping works when the browser can't save anything" {
   tab.click("Hop to Street trees")
   expect tab.count(css(".rows tbody tr")) == 19
 }
+
+test "a preview names the codes that fail, and keeps zeros until it's told not to" {
+  tab = open_tab("/")
+  tab.click("Preview Bus stops")
+  expect tab.texts(css("dialog .ledger dd")) == ["20", "−8", "+21", "33"]
+  tab.click(css("dialog .misses button"))
+  expect tab.texts(css("dialog .misses li")) == [
+    "012 differs from “12” by leading zeros (2 rows)",
+    "045 differs from “45” by leading zeros (2 rows)",
+    "027 differs from “27” by leading zeros (1 row)",
+    "083 differs from “83” by leading zeros (1 row)",
+    "190 isn't on the other side (1 row)",
+    "blank never matches (1 row)",
+  ]
+  expect tab.texts(css("dialog .repeats li"))[0] == "104 3 × 4 = 12 rows"
+  expect tab.is_visible("9 rows of Bus stops went unused")
+  expect tab.is_visible("6 more rows would match if leading zeros were ignored.")
+  tab.click("Match them")
+  expect tab.texts(css("dialog .ledger dd")) == ["20", "−2", "+28", "46"]
+  tab.click("Take this hop")
+  expect tab.count(css("dialog")) == 0 and tab.is_visible("1–25 of 46")
+}
+
+test "a preview that's closed changes nothing, and starts afresh" {
+  tab = open_tab("/")
+  tab.click("Preview Bus stops")
+  tab.click("Match them")
+  tab.press("escape")
+  expect tab.is_disabled("Undo")
+  tab.click("Preview Bus stops")
+  expect tab.texts(css("dialog .ledger dd"))[3] == "33"
+}
+
+test "a hop warns of repeats even when its row count doesn't change" {
+  tab = open_tab("/")
+  tab.click("Preview Kitchen inspections")
+  expect tab.texts(css("dialog .ledger dd")) == ["20", "−6", "+6", "20"]
+  expect tab.texts(css("dialog .double-count p")) == [
+    "This hop repeats 6 rows of your trail. Adding up their numbers would double count.",
+    "pupils_tested would add up to 2,571 in place of 1,752.",
+  ]
+}
+
+test "a coincidence isn't on the map, but can be tried" {
+  tab = open_tab("/")
+  tab.click("Center Dog names")
+  expect tab.count(css(".choice")) == 0
+  tab.click("Preview Neighborhoods")
+  expect tab.texts(css("dialog option")) == ["licenses = area_code (coincidence?)"]
+  tab.click("Take this hop")
+  expect tab.count(css(".rows tbody tr")) == 1
+}

@@ -36,6 +36,8 @@
 
 .center li.linked { background: rgb(255 255 255 / 15%); color: white }
 
+.coincidences { display: flex; flex-wrap: wrap; gap: 0.25rem 0.75rem; align-items: baseline; color: var(--muted-foreground) }
+
 @media (max-width: 54rem) {
   .map { grid-template: "center" "left" "right" / minmax(0, 1fr) }
   .center { min-height: 0; margin-bottom: 0.25rem }

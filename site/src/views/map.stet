@@ -6,10 +6,13 @@ import ../rules/atlas { Neighbor }
 import ../rules/dataset { Shared }
 import ../rules/trail { Trail }
 import ./modal { Modal }
+import ./preview { Preview }
 import ./rows { Rows }
 import ./wing { Wing }
 
 pub view MapPanel() {
+  var previewed_id: Text? = none
+  live overlapping = library.all.neighbors(journey.center.id)
   live neighbors = library.all.likely_neighbors(journey.center.id)
     .sorted_by(next => journey.base.stop_of(next.target.id) is none)
   live left_count = split_at(@neighbors)
@@ -41,9 +44,28 @@ pub view MapPanel() {
     </header>
     <div class="map" key={journey.center.id}>
       <Center source={journey.center} neighbors={@neighbors}/>
-      <Wing neighbors={@neighbors[..@left_count]} is_left={true}/>
-      <Wing neighbors={@neighbors[@left_count..]} is_left={false}/>
+      <Wing
+        neighbors={@neighbors[..@left_count]}
+        is_left={true}
+        on.preview={@previewed_id = value}
+      />
+      <Wing
+        neighbors={@neighbors[@left_count..]}
+        is_left={false}
+        on.preview={@previewed_id = value}
+      />
     </div>
+    <Coincidences
+      neighbors={@overlapping.filter(next => not next.link.is_likely)}
+      on.preview={@previewed_id = value}
+    />
+    if @overlapping.first_where(next => next.target.id == @previewed_id) is some(neighbor) {
+      <Preview
+        key="{journey.center.id} {journey.center_stop}"
+        neighbor={neighbor}
+        on.close={@previewed_id = none}
+      />
+    }
   </section>
 }
 
@@ -51,6 +73,24 @@ pub view MapPanel() {
 fn split_at(neighbors: [Neighbor]) -> Int {
   has_way_back = neighbors.any(next => journey.base.stop_of(next.target.id) is not none)
   max(neighbors.size / 2, Int(has_way_back))
+}
+
+view Coincidences(neighbors: [Neighbor], on.preview: Text) {
+  open = neighbors.filter(next => journey.base.stop_of(next.target.id) is none)
+
+  if open.is_empty() { return }
+  <p class="coincidences">
+    "It also shares values with these, probably by coincidence:"
+    for next in open key next.target.id {
+      <button
+        class="link"
+        aria-label="Preview {next.target.name}"
+        on.click={on.preview(next.target.id)}
+      >
+        {next.target.name}
+      </button>
+    }
+  </p>
 }
 
 view Center(source: Shared, neighbors: [Neighbor]) {

@@ -27,7 +27,8 @@ p { grid-column: 1; font-size: 0.8rem }
 .via { grid-column: 1 / -1; color: var(--muted-foreground); font: 0.75rem ui-monospace, monospace; overflow-wrap: anywhere }
 .costs { color: var(--muted-foreground); text-wrap: wrap }
 .caution { display: flex; gap: 0.25rem; align-items: center; font-size: 0.75rem; white-space: nowrap }
-footer { grid-area: 3 / 2 / 5; display: flex; gap: 0.25rem; place-self: end }
+footer { grid-area: 3 / 2 / 5; display: grid; gap: 0.15rem; place-self: end }
+footer .link { font-size: 0.8rem }
 
 .way-back {
   display: grid;

@@ -14,7 +14,7 @@ const card_height = 130.0
 const widest_ribbon = 84.0
 const center_height = 130.0
 
-pub view Wing(neighbors: [Neighbor], is_left: Bool) {
+pub view Wing(neighbors: [Neighbor], is_left: Bool, on.preview: Text) {
   live offers = neighbors.map(neighbor => offer_for(neighbor))
 
   if @offers.is_empty() { return }
@@ -38,7 +38,7 @@ pub view Wing(neighbors: [Neighbor], is_left: Bool) {
       for offer in @offers key offer.step.to {
         <li>
           if offer.tally is some(tally) {
-            <Choice offer={offer} tally={tally}/>
+            <Choice offer={offer} tally={tally} on.preview={on.preview(offer.step.to)}/>
           } else {
             <WayBack neighbor={offer.neighbor}/>
           }
@@ -48,7 +48,7 @@ pub view Wing(neighbors: [Neighbor], is_left: Bool) {
   </div>
 }
 
-view Choice(offer: Offer, tally: Tally) {
+view Choice(offer: Offer, tally: Tally, on.preview) {
   target = offer.neighbor.target
 
   <article class="choice">
@@ -74,6 +74,9 @@ view Choice(offer: Offer, tally: Tally) {
       <p class="caution repeated"><Icon name={icons.triangle_alert}/>"Sums would double count"</p>
     }
     <footer>
+      <button class="link" aria-label="Preview {target.name}" on.click={on.preview()}>
+        "Preview"
+      </button>
       <button
         class="small primary"
         aria-label="Hop to {target.name}"

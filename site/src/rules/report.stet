@@ -1,0 +1,79 @@
+// Everything that the page says about one hop, whether or not it has been taken.
+import ./codes { Leniency }
+import ./dataset { Shared }
+import ./examples { Miss, Repeat }
+import ./join { Tally }
+import ./totals { Total }
+import ./trail { Step, Trail }
+
+// A looser way of matching, and how many more rows it would match.
+pub data Rescue { leniency: Leniency, rows: Int }
+
+// A column whose sum this hop throws off.
+pub data Inflated { column: Text, places: Int, total: Total }
+
+pub data Report {
+  tally: Tally,
+  misses: List<Miss>,
+  unused: List<Miss>,
+  repeats: List<Repeat>,
+  rescue: Rescue?,
+  inflated: List<Inflated>,
+}
+
+pub fn report_on(before: Trail, step: Step, target: Shared) -> Report {
+  claim result.tally == before.forecast(step, target)
+
+  left = before.rows.map(row => Text(before.cell(row, step.from, step.from_column)))
+  right = target.columns[step.to_column].cells
+  tally = before.forecast(step, target)
+  misses = examples.misses(left, right, step.leniency)
+  Report {
+    tally,
+    unused: examples.misses(right, left, step.leniency),
+    repeats: examples.repeats(left, right, step.leniency),
+    rescue: rescue_for(misses, step.leniency),
+    inflated: if before.hop(step, target) is some(after) { inflated_by(tally, after) } else { [] },
+    misses,
+  }
+}
+
+// Suggests one change at a time, unless it takes both to match anything more.
+fn rescue_for(misses: [Miss], leniency: Leniency) -> Rescue? {
+  choices = [
+    Rescue {
+      leniency: Leniency { ..leniency, ignores_zeros: true },
+      rows: rows_where(misses, miss => miss.reason is :zeros(_)),
+    },
+    Rescue {
+      leniency: Leniency { ..leniency, ignores_case: true },
+      rows: rows_where(misses, miss => miss.reason is :capitals(_)),
+    },
+    Rescue {
+      leniency: codes.loosest,
+      rows: rows_where(misses, miss => miss.reason is :zeros_and_capitals(_)),
+    },
+  ]
+  choices.first_where(choice => choice.rows > 0)
+}
+
+fn rows_where(misses: [Miss], is_wanted: fn(Miss) -> Bool) -> Int {
+  misses.filter(miss => is_wanted(miss)).sum(miss => miss.rows)
+}
+
+// One example from each side that the hop repeats.
+fn inflated_by(tally: Tally, after: Trail) -> List<Inflated> {
+  wrong = totals.totals_of(after)
+    .filter(total => total.double_counts and total.added_up != total.counted_once)
+  last_stop = after.hops.size
+  var chosen = List<Total>()
+  if tally.repeated > 0 and wrong.first_where(it => it.place.stop < last_stop) is some(total) {
+    chosen.push(total)
+  }
+
+  if wrong.first_where(it => it.place.stop == last_stop) is some(total) { chosen.push(total) }
+  chosen.map(total => {
+    column = after.column(total.place.stop, total.place.column)
+    Inflated { column: column.name, places: column.places, total }
+  })
+}

@@ -1,0 +1,78 @@
+// Examples of the codes that a hop failed to match, and of those that it repeats.
+import ../rules/examples { Miss, Reason }
+import ../rules/report { Report }
+
+const first_examples = 4
+const further_examples = 20
+
+pub view Culprits(found: Report, target_name: Str) {
+  var shown = first_examples
+  live is_kept = found.tally.unmatched > found.tally.lost
+
+  <div class="culprits">
+    <h4>
+      "Codes that failed to match" if @is_kept { ", but were kept" }
+    </h4>
+    <div class="misses"><Misses misses={found.misses}/></div>
+    if found.tally.unused > 0 {
+      <details>
+        <summary>
+          "{found.tally.unused.with_noun("row", "rows")} of {target_name} went unused"
+        </summary>
+        <Misses misses={found.unused}/>
+      </details>
+    }
+  </div>
+  <div class="culprits repeats">
+    <h4>"Codes that repeat rows"</h4>
+    <ul>
+      for repeat in found.repeats.first_items(@shown) key repeat.code {
+        <li>
+          <code class="repeated">{repeat.code}</code>
+          <span>
+            " {repeat.left} × {repeat.right} = {(repeat.left * repeat.right).with_commas()} rows"
+          </span>
+        </li>
+      }
+    </ul>
+    <More count={found.repeats.size} shown={edit @shown}/>
+  </div>
+}
+
+view Misses(misses: [Miss]) {
+  var shown = first_examples
+
+  <ul>
+    for miss in misses.first_items(@shown) key miss.code {
+      <li>
+        if miss.reason == :blank {
+          <i class="blank">"blank"</i>
+        } else {
+          <code class="lost">{miss.code}</code>
+        }
+        <span>" {explain(miss.reason)} ({miss.rows.with_noun("row", "rows")})"</span>
+      </li>
+    }
+  </ul>
+  <More count={misses.size} shown={edit @shown}/>
+}
+
+view More(count: Int, edit shown: Int) {
+  if count == 0 { <p class="muted">"None."</p> }
+  if count > @shown {
+    <button class="link" on.click={@shown += further_examples}>
+      "and {(count - @shown).with_commas()} more"
+    </button>
+  }
+}
+
+fn explain(reason: Reason) -> Text {
+  match reason {
+    :blank => "never matches"
+    :absent => "isn't on the other side"
+    :zeros(near) => "differs from “{near}” by leading zeros"
+    :capitals(near) => "differs from “{near}” by capitals"
+    :zeros_and_capitals(near) => "differs from “{near}” by leading zeros and capitals"
+    :spelling(near) => "may be a spelling of “{near}”"
+  }
+}

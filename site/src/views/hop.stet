@@ -1,0 +1,152 @@
+// One hop in full: how it matches, what it does to the rows, and which codes are to blame.
+import icons { Icon }
+import ../library
+import ../rules/codes
+import ../rules/dataset { Shared }
+import ../rules/join { Tally }
+import ../rules/numbers { show_number }
+import ../rules/report { Report, Rescue, report_on }
+import ../rules/trail { Step, Trail }
+import ./culprits { Culprits }
+
+pub view HopDetails(before: Trail, step: Step, target: Shared, on.revise: Step) {
+  live found = report_on(before, step, target)
+
+  <div class="hop">
+    <Settings
+      source={before.tables[step.from]}
+      step={step}
+      target={target}
+      on.revise={on.revise(value)}
+    />
+    <Ledger tally={@found.tally}/>
+    <Culprits found={@found} target_name={target.name}/>
+    if @found.rescue is some(rescue) {
+      <RescueOffer
+        rescue={rescue}
+        step={step}
+        on.accept={on.revise(Step { ..step, leniency: rescue.leniency })}
+      />
+    }
+    if @found.tally.repeats_rows() { <Warning found={@found} target_name={target.name}/> }
+  </div>
+}
+
+view Settings(source: Shared, step: Step, target: Shared, on.revise: Step) {
+  live links = library.all.between(source.id, target.id)
+  live chosen = @links.find_where(
+    link => link.from_column == step.from_column and link.to_column == step.to_column
+  ) else -1
+
+  fn match_by(at: Int) {
+    link = @links[at]
+    on.revise(Step { ..step, from_column: link.from_column, to_column: link.to_column })
+  }
+
+  fn overlook(ignores_zeros: Bool, ignores_case: Bool) {
+    on.revise(Step { ..step, leniency: codes.Leniency { ignores_zeros, ignores_case } })
+  }
+
+  <div class="settings">
+    <select
+      aria-label="Columns to match {target.name} by"
+      value={@chosen}
+      on.change={match_by(value)}
+    >
+      for at, link in @links key at {
+        doubt = if link.is_likely { "" } else { " (coincidence?)" }
+        <option value="{at}">
+          "{source.columns[link.from_column].name} = {target.columns[link.to_column].name}{doubt}"
+        </option>
+      }
+    </select>
+    <label>
+      <input
+        type="checkbox"
+        checked={step.leniency.ignores_zeros}
+        on.change={overlook(checked, step.leniency.ignores_case)}
+      />
+      "Ignore leading zeros"
+    </label>
+    <label>
+      <input
+        type="checkbox"
+        checked={step.leniency.ignores_case}
+        on.change={overlook(step.leniency.ignores_zeros, checked)}
+      />
+      "Ignore capitals"
+    </label>
+    <label>
+      <input
+        type="checkbox"
+        checked={step.keeps_unmatched}
+        on.change={on.revise(Step { ..step, keeps_unmatched: checked })}
+      />
+      "Keep unmatched rows"
+    </label>
+  </div>
+}
+
+view Ledger(tally: Tally) {
+  <dl class="ledger">
+    <div><dt>"Rows before"</dt><dd>{tally.before.with_commas()}</dd></div>
+    <div class.lost={tally.lost > 0}><dt>"Lost"</dt><dd>"−{tally.lost.with_commas()}"</dd></div>
+    <div class.repeated={tally.repeated > 0}>
+      <dt>
+        "Extra copies" if tally.repeated > 0 { " of {tally.repeated.with_noun("row", "rows")}" }
+      </dt>
+      <dd>"+{tally.extra_copies.with_commas()}"</dd>
+    </div>
+    <div><dt>"Rows after"</dt><dd>{tally.after.with_commas()}</dd></div>
+  </dl>
+}
+
+view RescueOffer(rescue: Rescue, step: Step, on.accept) {
+  difference = if rescue.leniency.ignores_case == step.leniency.ignores_case {
+    "leading zeros"
+  } else if rescue.leniency.ignores_zeros == step.leniency.ignores_zeros {
+    "capitals"
+  } else {
+    "leading zeros and capitals"
+  }
+
+  <div class="notice rescue">
+    <Icon name={icons.lightbulb}/>
+    <p>
+      "{rescue.rows.with_noun("more row", "more rows")} would match if {difference} were ignored."
+    </p>
+    <button class="small" on.click={on.accept()}>"Match them"</button>
+  </div>
+}
+
+view Warning(found: Report, target_name: Str) {
+  <div class="notice double-count">
+    <Icon name={icons.triangle_alert}/>
+    <div>
+      <p>
+        "This hop repeats {repeated_rows(found.tally, target_name)}. "
+        <strong>"Adding up their numbers would double count."</strong>
+      </p>
+      for at, wrong in found.inflated key at {
+        <p class="example">
+          <code>{wrong.column}</code>
+          " would add up to {show_number(wrong.total.added_up, wrong.places)}"
+          " in place of {show_number(wrong.total.counted_once, wrong.places)}."
+        </p>
+      }
+    </div>
+  </div>
+}
+
+fn repeated_rows(tally: Tally, target_name: Str) -> Text {
+  var sides = List<Text>()
+  if tally.repeated > 0 {
+    sides.push("{tally.repeated.with_noun("row", "rows")} of your trail")
+  }
+
+  if tally.reused > 0 {
+    sides.push("{tally.reused.with_noun("row", "rows")} of {target_name}")
+  }
+
+  sides.join(" and ")
+}
