@@ -1,6 +1,7 @@
 import widgets/toasts
 import ./journey
 import ./views/catalog { Catalog }
+import ./views/itinerary { TrailPanel }
 import ./views/map { MapPanel }
 import ./views/rows { Rows }
 
@@ -18,6 +19,7 @@ view Page() {
     <Catalog center_id={journey.center.id} on.pick={journey.center_on(value)}/>
     <main>
       <MapPanel/>
+      <TrailPanel/>
       <section class="panel"><Rows walked={journey.whole} label="Combined table"/></section>
     </main>
     <toasts.ToastList/>

@@ -42,6 +42,15 @@ pub fn hop(step: Step) {
   follow(longer)
 }
 
+// The hops after this one are taken again from its new rows.
+pub fn revise(at: Int, step: Step) {
+  var revised = plan_of(@whole)
+  revised.steps[at] = step
+  _ = change_to(revised)
+}
+
+pub fn keep_first(hop_count: Int) { follow(plan_of(@stages[hop_count])) }
+
 pub fn start_over() { follow(Plan { start: @center.id }) }
 
 // Replaces the trail, and centers its last table.

@@ -76,3 +76,6 @@ pub fn copy_counts(trail: Trail, stop: Int) -> List<Int> {
 
   counts
 }
+
+// How many of the first table's rows are in the combined table at all.
+pub fn survivors(trail: Trail) -> Int { copy_counts(trail, 0).count(copies => copies > 0) }

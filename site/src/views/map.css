@@ -1,3 +1,7 @@
+.crumbs { display: flex; flex-wrap: wrap; gap: 0.25rem; align-items: center; color: var(--muted-foreground); font-size: 0.8rem }
+.crumbs button { width: auto; padding: 0.2rem 0.7rem; border-radius: 1rem; background: var(--paper); overflow-wrap: anywhere }
+.crumbs button[aria-pressed="true"] { background: color-mix(in srgb, var(--kept) 20%, transparent); color: var(--foreground) }
+
 .map {
   display: grid;
   grid-template: "left center right" / minmax(0, 1fr) 11.5rem minmax(0, 1fr);

@@ -18,6 +18,7 @@ pub view MapPanel() {
   live left_count = split_at(@neighbors)
 
   <section class="panel" id="map" tabindex="-1">
+    <Crumbs/>
     <header>
       <hgroup>
         <h2>"{journey.center.name} matches {@neighbors.size.with_noun("table", "tables")}"</h2>
@@ -73,6 +74,21 @@ pub view MapPanel() {
 fn split_at(neighbors: [Neighbor]) -> Int {
   has_way_back = neighbors.any(next => journey.base.stop_of(next.target.id) is not none)
   max(neighbors.size / 2, Int(has_way_back))
+}
+
+view Crumbs() {
+  <nav class="crumbs" aria-label="Stops on your trail">
+    for stop, visited in journey.whole.tables key visited.id {
+      if stop > 0 { <Icon name={icons.chevron_right}/> }
+      <button
+        class="plain"
+        aria-pressed={visited.id == journey.center.id}
+        on.click={journey.center_on(visited.id)}
+      >
+        "{visited.name} " <b>{journey.stages[stop].rows.size.with_commas()}</b>
+      </button>
+    }
+  </nav>
 }
 
 view Coincidences(neighbors: [Neighbor], on.preview: Text) {
