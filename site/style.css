@@ -21,10 +21,9 @@ h1, h2, h3, h4, p { margin-block: 0 }
 h2, h3 { font-family: var(--font-heading) }
 code { overflow-wrap: anywhere }
 
+.panel, .pile { display: grid; grid-template-columns: minmax(0, 1fr); gap: 1rem }
+
 .panel {
-  display: grid;
-  grid-template-columns: minmax(0, 1fr);
-  gap: 1rem;
   padding: clamp(0.875rem, 2vw, 1.5rem);
   border: 1px solid var(--border);
   border-radius: 14px;

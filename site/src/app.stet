@@ -1,9 +1,9 @@
 import widgets/toasts
 import ./journey
 import ./views/catalog { Catalog }
+import ./views/combined { CombinedPanel }
 import ./views/itinerary { TrailPanel }
 import ./views/map { MapPanel }
-import ./views/rows { Rows }
 
 view Page() {
   <div class="page">
@@ -20,7 +20,7 @@ view Page() {
     <main>
       <MapPanel/>
       <TrailPanel/>
-      <section class="panel"><Rows walked={journey.whole} label="Combined table"/></section>
+      <CombinedPanel walked={journey.whole}/>
     </main>
     <toasts.ToastList/>
   </div>

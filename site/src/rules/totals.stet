@@ -79,3 +79,13 @@ pub fn copy_counts(trail: Trail, stop: Int) -> List<Int> {
 
 // How many of the first table's rows are in the combined table at all.
 pub fn survivors(trail: Trail) -> Int { copy_counts(trail, 0).count(copies => copies > 0) }
+
+// Where in the combined table each row of a stop's table first appears.
+pub fn first_positions(trail: Trail, stop: Int) -> List<Int?> {
+  var firsts = List<Int?>.filled(trail.tables[stop].row_count, none)
+  for position, row in reverse trail.rows {
+    if row[stop] is some(at) { firsts[at] = position }
+  }
+
+  firsts
+}

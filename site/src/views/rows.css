@@ -1,5 +1,6 @@
 .rows { max-height: 32rem; --row-background: var(--sheet) }
-.rows :global(td:has(.copy)) { background: var(--repeated-wash) }
+.shading { padding: 0.2rem 0.6rem; border-radius: 6px; color: var(--repeated-text); font-size: 0.8rem }
+.shading, .rows :global(td:has(.copy)) { background: var(--repeated-wash) }
 
 /* Each column's heading has the name of its table above it. */
 .rows :global([data-source]) { position: relative; min-width: 6.5rem; margin-top: 1.1rem; justify-content: flex-start }

@@ -3,7 +3,7 @@ import fields
 import markup
 import extra/data_table { Query, ServerPage }
 import ../rules/listing
-import ../rules/totals { Place, copy_counts }
+import ../rules/totals { Place, first_positions }
 import ../rules/trail { Trail }
 
 data Line { position: Int }
@@ -12,7 +12,7 @@ Line is fields.Fields
 pub view Rows(walked: Trail, label: Str) {
   var query = Query {}
   live places = totals.all_places(walked)
-  live copies = List.filled_by(walked.tables.size, stop => copy_counts(walked, stop))
+  live firsts = List.filled_by(walked.tables.size, stop => first_positions(walked, stop))
   live columns = List.filled_by(@places.size, at => column_for(walked, @places[at], at))
   live found = answer(@query, walked, @places)
   live grid = data_table.table(
@@ -26,6 +26,9 @@ pub view Rows(walked: Trail, label: Str) {
 
   <div class="row">
     <data_table.Search table={@grid} label="Search the rows"/>
+    if walked.hops.any(hop => hop.tally.repeats_rows()) {
+      <p class="shading end">"Shaded cells are extra copies of a row."</p>
+    }
   </div>
   <data_table.Table
     table={@grid}
@@ -46,24 +49,15 @@ pub view Rows(walked: Trail, label: Str) {
     view cell(line, field) {
       place = place_of(field, @places) else return
       if walked.rows[line.position][place.stop] is some(at) {
-        <Cell
-          text={walked.column(place.stop, place.column).cells[at]}
-          copies={@copies[place.stop][at]}
-        />
+        <span class.copy={@firsts[place.stop][at] != line.position}>
+          {walked.column(place.stop, place.column).cells[at]}
+        </span>
       } else {
         <i class="muted">"no match"</i>
       }
     }
   </data_table.Table>
   <data_table.Footer table={@grid}/>
-}
-
-view Cell(text: Str, copies: Int) {
-  if copies > 1 {
-    <span class="copy" title="This row is here {copies} times">{text}</span>
-  } else {
-    {text}
-  }
 }
 
 fn column_for(walked: Trail, place: Place, at: Int) -> data_table.Column {

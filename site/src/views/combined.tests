@@ -1,0 +1,50 @@
+import csv
+import test_tabs { css, open_tab }
+
+with test_tabs
+
+test "the totals say which sums are right, short or double counted" {
+  tab = open_tab("/")
+  tab.click("Totals")
+  expect tab.texts(css(".sums td"))[..6]
+    == ["pupils_tested", "School results", "2,295", "2,295", "2,353", "misses rows"]
+  tab.click("Center Neighborhoods")
+  tab.click("Hop to Ward budgets")
+  expect tab.texts(css(".sums td"))[5..] == [
+    "is right", "annual_budget", "Ward budgets", "38,060,000", "14,650,000", "14,650,000",
+    "double counts",
+  ]
+}
+
+test "only the extra copies of a row are shaded" {
+  tab = open_tab("/")
+  expect tab.count(css(".copy")) == 0
+  tab.click("Center Ward budgets")
+  tab.click("Hop to Neighborhoods")
+  expect tab.texts(css("td:first-child .copy")) == ["W-A", "W-A", "W-B", "W-B", "W-C", "W-D", "W-E"]
+  expect tab.count(css(".copy")) == 21
+}
+
+test "a search narrows what's shown, but the download has every row" {
+  tab = open_tab("/")
+  tab.click("Hop to Bus stops")
+  tab.type("Search the rows", "heron")
+  test_tabs.wait(1s)
+  expect tab.texts(css(".rows td"))[..6]
+    == ["1132", "163", "71%", "1132", "Heron Point School", "152"]
+  expect tab.count(css(".rows tbody tr")) == 1
+  tab.click("Download")
+  tab.click("CSV for a program, exactly as shown")
+  rows = csv.rows(tab.downloads()[0].text(), ',')
+  expect rows.size == 1 + 33 and rows[1][0] == "0720"
+}
+
+test "the last page is left behind when the table shrinks" {
+  tab = open_tab("/")
+  tab.click("Hop to Kitchen inspections")
+  tab.click(css("#hop-2 label", text: "Keep unmatched rows"))
+  tab.click("Next page")
+  expect tab.is_visible("26–26 of 26")
+  tab.click("Undo")
+  expect tab.is_visible("1–20 of 20")
+}
