@@ -1,4 +1,5 @@
 import widgets/toasts
+import widgets/tooltips
 import ./journey
 import ./views/catalog { Catalog }
 import ./views/combined { CombinedPanel }
@@ -23,5 +24,6 @@ view Page() {
       <CombinedPanel walked={journey.whole}/>
     </main>
     <toasts.ToastList/>
+    <tooltips.Tooltips delay={0s}/>
   </div>
 }

@@ -4,12 +4,14 @@ import widgets/menus
 import widgets/tabs
 import ../rules/exporting
 import ../rules/trail { Trail }
+import ./compare { Compare }
 import ./rows { Rows }
 import ./sums { Sums }
 
 table Tab | title: Str {
   rows    | "Rows"
   totals  | "Totals"
+  compare | "Compare"
 }
 
 pub view CombinedPanel(walked: Trail) {
@@ -49,6 +51,7 @@ pub view CombinedPanel(walked: Trail) {
       match @chosen {
         :rows => <Rows key={@table_ids} walked={walked} label="Combined table"/>
         :totals => <Sums walked={walked}/>
+        :compare => <Compare key={@table_ids} walked={walked}/>
       }
     </tabs.Panel>
   </section>

@@ -1,0 +1,24 @@
+import ./samples { sample }
+import ./trail { Step }
+
+test "a row counts once toward a dot, however often a later hop repeats it" {
+  step = Step { from: 0, from_column: 0, to: "", to_column: 0, keeps_unmatched: true }
+  areas = Trail(sample("areas", "code,name,people / 1,North,100 / 2,South,200 / 3,East,300"))
+  with_stops = areas.hop(step, sample("stops", "code,trips / 1,10 / 1,10 / 1,40 / 2,7 / 2,"))
+    else panic("it's small")
+  whole = with_stops.hop(step, sample("parks", "code / 1 / 1 / 2")) else panic("it's small")
+  [people, _, total_trips, average_trips] = measures_of(whole) else panic("there are two amounts")
+  expect dots(whole, 0, total_trips, people)
+    == [Dot { label: "North", x: 60.0, y: 100.0 }, Dot { label: "South", x: 7.0, y: 200.0 }]
+  expect dots(whole, 0, average_trips, people).map(dot => dot.x) == [20.0, 7.0]
+}
+
+fn correlation_of(ys: [F64]) -> F64? {
+  correlation(List.filled_by(ys.size, at => Dot { label: "", x: F64(at), y: ys[at] }))
+}
+
+test "a correlation needs three dots that vary" {
+  expect correlation_of([6.0, 4.0, 2.0]) == -1.0
+  expect correlation_of([1.0, 3.0, 2.0]) == 0.5
+  expect correlation_of([1.0, 3.0]) is none and correlation_of([0.1, 0.1, 0.1]) is none
+}

@@ -1,0 +1,39 @@
+import test_tabs { css, open_tab }
+
+with test_tabs
+
+test "school results can be compared with bus service" {
+  tab = open_tab("/")
+  tab.click("Compare")
+  tab.click("Hop to Bus stops")
+  tab.click("Hop to Bus service")
+  expect tab.count(css(".dot")) == 12
+  expect tab.has_text(css(".finding"), "12 of the 22 rows could be plotted")
+  expect tab.has_text(css(".finding"), "The correlation is 0.75,")
+
+  // The axes run from 0 to 400 and from 60 to 90.
+  dot = css(`[aria-label="Waterwheel School: average pass_rate 72, total weekday_trips 108"]`)
+  expect tab.texts(css(".tick.across")) == ["0", "100", "200", "300", "400"]
+  expect tab.texts(css(".tick.up")) == ["60", "70", "80", "90"]
+  expect tab.attribute(dot, "style") == "left: 27%; bottom: 40%;"
+}
+
+test "the measures and the dots can be chosen" {
+  tab = open_tab("/")
+  tab.click("Center Neighborhoods")
+  tab.click("Hop to Ward budgets")
+  tab.click("Compare")
+  expect tab.count(css(".dot")) == 12
+  tab.type("A dot for each row of", "Ward budgets")
+  tab.type("Up the side", "total annual_budget (Ward budgets)")
+  expect tab.count(css(".dot")) == 5
+  expect tab.count(css(`[aria-label^="Imogen Achebe: total annual_budget 4,820,000,"]`)) == 1
+}
+
+test "one column of numbers isn't enough" {
+  tab = open_tab("/")
+  tab.click("Center Dog names")
+  tab.click("Start from here")
+  tab.click("Compare")
+  expect tab.is_visible("A comparison needs two columns of numbers. Hop to a table that has more.")
+}
