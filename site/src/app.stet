@@ -5,6 +5,7 @@ import ./views/catalog { Catalog }
 import ./views/combined { CombinedPanel }
 import ./views/itinerary { TrailPanel }
 import ./views/map { MapPanel }
+import ./views/question { Question }
 
 view Page() {
   <div class="page">
@@ -19,6 +20,7 @@ view Page() {
     </header>
     <Catalog center_id={journey.center.id} on.pick={journey.center_on(value)}/>
     <main>
+      <Question/>
       <MapPanel/>
       <TrailPanel/>
       <CombinedPanel walked={journey.whole}/>

@@ -1,0 +1,116 @@
+// The question in the page's title, asked of any two tables.
+import icons { Icon }
+import ../journey
+import ../library
+import ../rules/plan { Plan }
+import ../rules/routes { routes_between }
+import ../rules/totals
+import ../rules/trail { Trail }
+import ./modal { Modal }
+
+pub view Question() {
+  var chosen_from = "school_results"
+  var chosen_to = "bus_service"
+  var is_asking = false
+
+  // A table that was chosen may have been removed since.
+  live from = library.all.find(@chosen_from) else library.all.tables[0]
+  live to = library.all.find(@chosen_to) else library.all.tables[library.all.tables.size - 1]
+
+  <form class="question" on.submit={@is_asking = true}>
+    <span>"Can"</span>
+    <TableField label="First table" id={@from.id} on.pick={@chosen_from = value}/>
+    <span>"join"</span>
+    <TableField label="Second table" id={@to.id} on.pick={@chosen_to = value}/>
+    <button>"Find a way" <Icon name={icons.arrow_right}/></button>
+  </form>
+  if @is_asking {
+    <Modal title="Can {@from.name} join {@to.name}?" on.close={@is_asking = false}>
+      <Answer from={@from.id} to={@to.id} on.follow={@is_asking = false}/>
+    </Modal>
+  }
+}
+
+view TableField(label: Str, id: Text, on.pick: Text) {
+  <select aria-label={label} value={id} on.change={on.pick(value)}>
+    for listed in library.all.tables key listed.id {
+      <option value={listed.id}>{listed.name}</option>
+    }
+  </select>
+}
+
+view Answer(from: Str, to: Str, on.follow) {
+  live found = routes_between(library.all, from, to)
+
+  <p class="answer">{verdict(@found)}</p>
+  for at, route in @found key at {
+    if route.steps.is_empty() { continue }
+    <Route
+      number={at + 1}
+      route={route}
+      on.follow={
+        follow_and_show(route)
+        on.follow()
+      }
+    />
+  }
+}
+
+view Route(number: Int, route: Plan, on.follow) {
+  live walked = route.walk(library.all)
+
+  <article class="route">
+    <div>
+      <h3>{names_along(route).join(" → ")}</h3>
+      if @walked is some(whole) {
+        <Cost whole={whole}/>
+      } else {
+        <p class="repeated">
+          "This would repeat rows until there were over {trail.max_rows.with_commas()}, so sums would double count."
+        </p>
+      }
+    </div>
+    <button
+      class.primary={number == 1}
+      aria-label="Follow route {number}"
+      disabled={@walked is none}
+      on.click={on.follow()}
+    >
+      "Follow"
+    </button>
+  </article>
+}
+
+view Cost(whole: Trail) {
+  <p>
+    "With exact matching, it keeps {totals.survivors(whole).with_commas()} of {whole.tables[0].row_count.with_noun("row", "rows")}"
+    " and makes {whole.rows.size.with_commas()}."
+    if whole.hops.any(hop => hop.tally.repeats_rows()) {
+      <span class="repeated">" Sums would double count."</span>
+    }
+  </p>
+}
+
+action follow_and_show(route: Plan) {
+  restart if running
+
+  journey.follow(route)
+  await next_draw()
+  Window.focus("trail")
+  Window.scroll_to("trail")
+}
+
+fn names_along(route: Plan) -> List<Text> {
+  ([route.start] + route.steps.map(step => step.to)).filter_map(id => library.all.find(id)?.name)
+}
+
+fn verdict(found: [Plan]) -> Text {
+  shortest = found.first()
+    else return "Not with these tables. No chain of likely matches leads from one to the other."
+  match shortest.steps.size {
+    0 => "That's the same table twice. Choose two different ones."
+    1 => "Yes, they share a code."
+    else =>
+      "Yes, in {shortest.steps.size} hops. They share no code, but other tables bridge the gap."
+  }
+}

@@ -1,0 +1,27 @@
+import test_tabs { css, open_tab }
+
+with test_tabs
+
+test "a route makes as many rows as it promised" {
+  tab = open_tab("/")
+  tab.click("Find a way")
+  expect tab.is_visible("Yes, in 3 hops. They share no code, but other tables bridge the gap.")
+  expect tab.texts(css(".route h3"))[0]
+    == "School results → School directory → Bus stops → Bus service"
+  expect tab.texts(css(".route p"))[0]
+    == "With exact matching, it keeps 12 of 22 rows and makes 53. Sums would double count."
+  tab.click("Follow route 1")
+  expect tab.texts(css(".crumbs b")) == ["22", "20", "33", "53"]
+  expect tab.count(css("dialog")) == 0 and tab.is_focused(css("#trail"))
+}
+
+test "the answer can be no" {
+  tab = open_tab("/")
+  tab.type("Second table", "Dog names")
+  tab.click("Find a way")
+  expect tab.has_text(css(".answer"), "Not with these tables.") and tab.count(css(".route")) == 0
+  tab.click("Close")
+  tab.type("First table", "Dog names")
+  tab.click("Find a way")
+  expect tab.has_text(css(".answer"), "the same table twice") and tab.count(css(".route")) == 0
+}
