@@ -1,6 +1,7 @@
 import widgets/toasts
 import widgets/tooltips
 import ./journey
+import ./views/adding { AddButton }
 import ./views/catalog { Catalog }
 import ./views/combined { CombinedPanel }
 import ./views/itinerary { TrailPanel }
@@ -17,6 +18,7 @@ view Page() {
           "Hop between tables through the codes they share, and see what each hop does to your rows."
         </p>
       </hgroup>
+      <AddButton/>
     </header>
     <Catalog center_id={journey.center.id} on.pick={journey.center_on(value)}/>
     <main>

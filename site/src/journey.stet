@@ -20,6 +20,7 @@ var history = undo.History<Plan>.new()
 pub live stages: List<Trail> = or_first_table(@saved_plan.value.stages(library.all))
 pub live whole: Trail = @stages[@stages.size - 1]
 pub live center: Shared = library.all.find(@saved_center.value) else @whole.tables[@whole.hops.size]
+pub live is_cut_short = @whole.hops.size < @saved_plan.value.steps.size
 pub live can_undo = @history.can_undo()
 
 // What a hop from the center would extend. Looking at a table off the trail doesn't lose the trail.

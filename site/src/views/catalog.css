@@ -4,11 +4,14 @@ h2 small { display: block; font: 0.8rem var(--font-sans); color: var(--muted-for
 p, label { margin-inline: 0.75rem }
 ul { display: grid; gap: 2px; margin: 0; padding: 0; list-style: none }
 
-li button {
+li { display: flex; gap: 2px; align-items: center; margin: 0 }
+
+li .plain {
+  flex: 1;
   display: grid;
   gap: 0;
   justify-content: start;
-  width: 100%;
+  min-width: 0;
   padding: 0.35rem 0.75rem;
   border-radius: 8px;
   text-align: start;
@@ -17,8 +20,8 @@ li button {
 
 li strong { font-weight: 550 }
 li small { color: inherit; opacity: 0.75 }
-li button:hover { background: color-mix(in srgb, var(--kept) 14%, transparent) }
-li button[aria-pressed="true"] { background: var(--primary); color: var(--primary-foreground) }
+li .plain:hover { background: color-mix(in srgb, var(--kept) 14%, transparent) }
+li .plain[aria-pressed="true"] { background: var(--primary); color: var(--primary-foreground) }
 
 @media (max-width: 68rem) {
   ul { display: flex; overflow-x: auto; padding-bottom: 0.25rem }

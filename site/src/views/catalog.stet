@@ -1,4 +1,5 @@
 // The list of tables, with a search of their names, columns and cells.
+import icons { Icon }
 import text_search
 import ../library
 import ../rules/codes
@@ -6,6 +7,7 @@ import ../rules/dataset { Shared }
 
 pub view Catalog(center_id: Str, on.pick: Text) {
   var search = ""
+  live own = library.own_tables.filter(listed => is_found(listed, @search))
   live from_portal = library.portal_tables.filter(listed => is_found(listed, @search))
 
   <nav class="catalog" aria-label="Tables">
@@ -15,12 +17,27 @@ pub view Catalog(center_id: Str, on.pick: Text) {
       placeholder="Find a table, column or code"
       value={edit @search}
     />
-    <h2>"Alder Bay Open Data" <small>"A made-up town's portal"</small></h2>
-    <Shelf tables={@from_portal} center_id={center_id} on.pick={on.pick(value)}/>
+    if not library.own_tables.is_empty() {
+      <h2>"Your tables"</h2>
+      <Shelf tables={@own} center_id={center_id} is_own={true} on.pick={on.pick(value)}/>
+      <label>
+        <input
+          type="checkbox"
+          role="switch"
+          checked={library.shows_portal}
+          on.change={library.show_portal(checked)}
+        />
+        "Include the portal"
+      </label>
+    }
+    if library.shows_portal {
+      <h2>"Alder Bay Open Data" <small>"A made-up town's portal"</small></h2>
+      <Shelf tables={@from_portal} center_id={center_id} on.pick={on.pick(value)}/>
+    }
   </nav>
 }
 
-view Shelf(tables: [Shared], center_id: Str, on.pick: Text) {
+view Shelf(tables: [Shared], center_id: Str, is_own: Bool = false, on.pick: Text) {
   if tables.is_empty() { <p class="muted">"No table here has that."</p> }
   <ul>
     for listed in tables key listed.id {
@@ -37,6 +54,15 @@ view Shelf(tables: [Shared], center_id: Str, on.pick: Text) {
             "{listed.row_count.with_noun("row", "rows")} · {link_count.with_noun("link", "links")}"
           </small>
         </button>
+        if is_own {
+          <button
+            class="ghost icon small"
+            aria-label="Remove {listed.name}"
+            on.click={library.remove(listed.id)}
+          >
+            <Icon name={icons.x}/>
+          </button>
+        }
       </li>
     }
   </ul>

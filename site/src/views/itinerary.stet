@@ -19,6 +19,9 @@ pub view TrailPanel() {
         </ul>
       }
     </header>
+    if journey.is_cut_short {
+      <p class="lost">"Your trail was cut short, because one of its tables is gone."</p>
+    }
     if not whole.hops.is_empty() { <Flow stages={journey.stages}/> }
     for at, taken in whole.hops key taken.step.to {
       target = whole.tables[at + 1]

@@ -1,0 +1,121 @@
+import test_tabs { BrowserTab, css, open_tab }
+
+with test_tabs
+
+fn paste_table(tab: BrowserTab, title: Str, rows: Str) {
+  tab.click("Add your own tables")
+  tab.type("Name", title)
+  tab.type("Rows", rows)
+  tab.click("Add")
+}
+
+test "pasted tables join, but not on their blanks or across a zero" {
+  tab = open_tab("/")
+  paste_table(tab, "Owners", "pet_id\towner\n07\tAda\n8\tBo\n\tCy")
+  paste_table(tab, "Pets", "pet_id,pet\n7,Rex\n8,Tom\n,Stray")
+  tab.click("Include the portal")
+  expect tab.texts(css(".catalog strong")) == ["Owners", "Pets"]
+  tab.click("Hop to Owners")
+  expect tab.texts(css(".rows td")) == ["8", "Tom", "8", "Bo"]
+  tab.click("Ignore leading zeros")
+  tab.reload()
+  expect tab.texts(css(".rows td")) == ["7", "Rex", "07", "Ada", "8", "Tom", "8", "Bo"]
+}
+
+test "a mistake is explained, and a draft outlasts the dialog" {
+  tab = open_tab("/")
+  tab.click("Add your own tables")
+  tab.type("Rows", "a,b\n1,2,3")
+  tab.press("escape")
+  tab.click("Add your own tables")
+  expect tab.is_visible("Line 2 has more cells than the first line has column names.")
+  expect tab.is_disabled("Add")
+  tab.type("Rows", "a,b\n1,2")
+  expect tab.is_visible("1 row, under a · b")
+  tab.click("Add, then paste another")
+  tab.type("Rows", "a,b\n1,2")
+  tab.click("Add")
+  expect tab.texts(css(".catalog strong"))[..2] == ["My table", "My table (2)"]
+}
+
+test "the example matches the portal's schools" {
+  tab = open_tab("/")
+  tab.click("Add your own tables")
+  tab.click("Fill in an example")
+  tab.click("Add")
+  expect tab.texts(css(".choice h3")) == ["School results", "School directory"]
+}
+
+test "a bad file is named, and doesn't stop a good one" {
+  tab = open_tab("/")
+  tab.add_file("bad.csv", "text/csv", "only,names".bytes)
+  tab.add_file("good.csv", "text/csv", "a\n1".bytes)
+  tab.click("Add your own tables")
+  tab.drop_files(css(".drop-zone"), ["bad.csv", "good.csv"])
+  expect tab.has_text(
+    css("dialog form [role=alert]"),
+    "bad.csv: That's only a line of column names.",
+  )
+  tab.click("Close")
+  expect tab.texts(css(".catalog strong"))[..2] == ["good", "School results"]
+}
+
+test "removing a table cuts the trail, and putting it back mends it" {
+  tab = open_tab("/")
+  paste_table(tab, "Pools", "area_code\n104")
+  tab.click("Center School directory")
+  tab.click("Hop to Pools")
+  tab.click("Remove Pools")
+  expect tab.texts(css(".crumbs b")) == ["22", "20"]
+  expect tab.is_visible("Your trail was cut short, because one of its tables is gone.")
+  tab.click("Put it back")
+  expect tab.texts(css(".crumbs b")) == ["22", "20", "3"]
+}
+
+test "the portal comes back when the last table goes, and stays" {
+  tab = open_tab("/")
+  paste_table(tab, "Only", "a\n1")
+  tab.click("Include the portal")
+  tab.click("Remove Only")
+  expect tab.count(css(".catalog li")) == 12
+  paste_table(tab, "Next", "a\n1")
+  expect tab.count(css(".catalog li")) == 13
+}
+
+test "two tabs share their tables, and each keeps its own trail" {
+  (first, second) = (open_tab("/"), open_tab("/"))
+  paste_table(first, "One", "site\nOak")
+  paste_table(second, "Two", "site\nOak")
+  second.click("Hop to One")
+  expect first.texts(css(".catalog strong"))[..2] == ["One", "Two"]
+  expect first.texts(css(".crumbs b")) == ["22", "20"]
+  first.click("Preview Two")
+  second.click("Remove Two")
+  expect first.count(css("dialog")) == 0
+}
+
+test "a hop that's too large is counted and refused, whether it's new or revised" {
+  tab = open_tab("/")
+  paste_table(tab, "Big", "kind" + "\nx".repeat(250))
+  paste_table(tab, "Loud", "kind" + "\nX".repeat(250))
+  tab.click("Hop to Big")
+  expect tab.texts(css(".crumbs b")) == ["250", "0"] and tab.is_visible("No rows are left.")
+  tab.click("Ignore capitals")
+  expect tab.is_visible("That would make over 50,000 rows, so your trail is unchanged.")
+  expect not tab.is_checked("Ignore capitals")
+  tab.click("Remove the hop to Big")
+  tab.click("Preview Big")
+  tab.click("Match them")
+  expect tab.texts(css(".ledger dd"))[3] == "62,500" and tab.is_disabled("Take this hop")
+  expect tab.count(css(".double-count")) == 1
+}
+
+test "a hop can match by another pair of columns" {
+  tab = open_tab("/")
+  paste_table(tab, "Towns", "town\nAyr\nEly\nRye")
+  paste_table(tab, "Trips", "start,end\nAyr,Ely\nEly,Rye\nRye,Oban")
+  tab.click("Hop to Towns")
+  expect tab.texts(css(".rows td:last-child")) == ["Ayr", "Ely", "Rye"]
+  tab.type("Columns to match Towns by", "end = town")
+  expect tab.texts(css(".rows td:last-child")) == ["Ely", "Rye"]
+}
