@@ -5,7 +5,7 @@ with test_tabs
 fn paste_table(tab: BrowserTab, title: Str, rows: Str) {
   tab.click("Add your own tables")
   tab.type("Name", title)
-  tab.type("Rows", rows)
+  tab.paste("Rows", rows)
   tab.click("Add")
 }
 
@@ -118,4 +118,38 @@ test "a hop can match by another pair of columns" {
   expect tab.texts(css(".rows td:last-child")) == ["Ayr", "Ely", "Rye"]
   tab.type("Columns to match Towns by", "end = town")
   expect tab.texts(css(".rows td:last-child")) == ["Ely", "Rye"]
+}
+
+// 10,000 rows and nearly 1 MB, in which each of the codes is on `copies` rows.
+fn largest_table(prefix: Str, copies: Int) -> Text {
+  var rows = "code" + List.filled_by(12, column => ",{prefix}{column}").join("")
+  for row in 0..10_000 {
+    rows.add("\nC{row / copies}")
+    for column in 0..12 {
+      rows.add(",{(row * 7919 + column * 104_729 + copies) % 999_983}")
+    }
+  }
+
+  rows
+}
+
+test "the largest tables make the largest combined table" {
+  set_time_limit(120s)
+  tab = open_tab("/")
+  paste_table(tab, "Fives", largest_table("a", 5))
+  paste_table(tab, "More fives", largest_table("b", 5))
+  tab.click("Preview Fives")
+  tab.type("Columns to match Fives by", "code = code")
+  tab.click("Take this hop")
+  expect tab.texts(css(".ledger dd")) == ["10,000", "−0", "+40,000", "50,000"]
+  expect tab.is_visible("1–25 of 50,000")
+}
+
+test "tables can still be joined when there's no room to save them" {
+  tab = open_tab("/")
+  tab.set_storage_full(true)
+  paste_table(tab, "One", "site\nOak")
+  paste_table(tab, "Two", "site\nOak")
+  tab.click("Hop to One")
+  expect tab.texts(css(".rows td")) == ["Oak", "Oak"]
 }
