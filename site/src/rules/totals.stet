@@ -1,4 +1,5 @@
 // What adding up a column of the combined table gives, beside what it ought to give.
+import unicode
 import ./dataset { Column }
 import ./trail { Trail }
 
@@ -15,6 +16,8 @@ pub data Total {
   original: F64,
   double_counts: Bool,
   leaves_out: Bool,
+  // The cells that no sum includes, since they hold something other than a number.
+  unreadable: Int,
 }
 
 pub fn all_places(trail: Trail) -> List<Place> {
@@ -54,10 +57,15 @@ fn total_of(place: Place, column: Column, copies: [Int]) -> Total {
     original: 0.0,
     double_counts: false,
     leaves_out: false,
+    unreadable: 0,
   }
 
   for at, count in copies {
-    value = column.values[at] else continue
+    value = column.values[at] else {
+      if not unicode.trim(column.cells[at]).is_empty() { total.unreadable += 1 }
+      continue
+    }
+
     total.added_up += value * F64(count)
     total.original += value
     if count > 0 { total.counted_once += value } else { total.leaves_out = true }

@@ -153,3 +153,11 @@ test "tables can still be joined when there's no room to save them" {
   tab.click("Hop to One")
   expect tab.texts(css(".rows td")) == ["Oak", "Oak"]
 }
+
+test "a sum that skips a cell says so" {
+  tab = open_tab("/")
+  paste_table(tab, "Refunds", "shop,cost\nA,1.50\nB,2\nC,(3)\nD,")
+  tab.click("Start from here")
+  tab.click("Totals")
+  expect tab.texts(css(".sums td"))[2..] == ["3.50", "3.50", "3.50", "skips 1 unreadable cell"]
+}

@@ -14,6 +14,7 @@ data Line {
   original: Text,
   double_counts: Bool,
   leaves_out: Bool,
+  unreadable: Int,
 }
 
 Line is fields.Fields
@@ -25,10 +26,10 @@ pub view Sums(walked: Trail) {
     data_table.column("added_up", "Plain sum", sortable: false, numeric: true),
     data_table.column("counted_once", "Each row once", sortable: false, numeric: true),
     data_table.column("original", "Original table", sortable: false, numeric: true),
-    data_table.column("verdict", "The plain sum…", has_data: false),
+    data_table.column("verdict", "The plain sum…", cell_class: "wrap", has_data: false),
   ]
   live lines = totals_of(walked).map(total => line_for(walked, total))
-  live grid = data_table.table(@lines, line => line.id, @columns, is_paged: false)
+  live grid = data_table.table(@lines, line => line.id, @columns)
 
   <p class="muted">
     "The plain sum is what a spreadsheet would give you for the combined table. Rates and codes are left out, since they don't add up."
@@ -37,7 +38,6 @@ pub view Sums(walked: Trail) {
     table={@grid}
     label="Totals"
     class="sums"
-    style.max-height="32rem"
     empty="No column here looks like an amount."
   >
     view cell(line, field) {
@@ -49,12 +49,19 @@ pub view Sums(walked: Trail) {
       }
     }
   </data_table.Table>
+  if @grid.page_count > 1 { <data_table.Footer table={@grid}/> }
 }
 
 view Verdict(line: Line) {
   if line.double_counts { <span class="badge warning">"double counts"</span>" " }
-  if line.leaves_out { <span class="badge danger">"misses rows"</span> }
-  if not line.double_counts and not line.leaves_out {
+  if line.leaves_out { <span class="badge danger">"misses rows"</span>" " }
+  if line.unreadable > 0 {
+    <span class="badge">
+      "skips {line.unreadable.with_noun("unreadable cell", "unreadable cells")}"
+    </span>
+  }
+
+  if not line.double_counts and not line.leaves_out and line.unreadable == 0 {
     <span class="badge success">"is right"</span>
   }
 }
@@ -70,5 +77,6 @@ fn line_for(walked: Trail, total: Total) -> Line {
     original: show_number(total.original, column.places),
     double_counts: total.double_counts,
     leaves_out: total.leaves_out,
+    unreadable: total.unreadable,
   }
 }
