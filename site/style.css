@@ -28,12 +28,13 @@ code { overflow-wrap: anywhere }
   border: 1px solid var(--border);
   border-radius: 14px;
   background: var(--sheet);
-  scroll-margin: 1rem;
+  scroll-margin: 3.25rem;
 }
 
 .panel > header { display: flex; flex-wrap: wrap; gap: 0.5rem 1rem; align-items: start }
 .panel > header hgroup { flex: 1 1 18rem; min-width: 0 }
 .panel h2 { font-size: 1.4rem; overflow-wrap: anywhere }
+.panel table { --row-background: var(--sheet) }
 .panel:focus { outline: none }
 
 .lost { color: var(--lost-text) }

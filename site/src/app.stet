@@ -4,6 +4,7 @@ import ./journey
 import ./views/adding { AddButton }
 import ./views/catalog { Catalog }
 import ./views/combined { CombinedPanel }
+import ./views/crumbs { Crumbs, show_on_map }
 import ./views/itinerary { TrailPanel }
 import ./views/map { MapPanel }
 import ./views/question { Question }
@@ -20,9 +21,10 @@ view Page() {
       </hgroup>
       <AddButton/>
     </header>
-    <Catalog center_id={journey.center.id} on.pick={journey.center_on(value)}/>
+    <Catalog center_id={journey.center.id} on.pick={show_on_map(value)}/>
     <main>
       <Question/>
+      <Crumbs/>
       <MapPanel/>
       <TrailPanel/>
       <CombinedPanel walked={journey.whole}/>

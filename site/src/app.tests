@@ -123,3 +123,19 @@ test "a coincidence isn't on the map, but can be tried" {
   tab.click("Take this hop")
   expect tab.count(css(".rows tbody tr")) == 1
 }
+
+test "a long trail fits a phone" {
+  tab = open_tab("/")
+  tab.resize(360, 740)
+  for name in ["Bus stops", "Bus service", "Bus routes"] { tab.click("Hop to {name}") }
+  for name in ["Rows", "Totals", "Compare"] {
+    tab.click(name)
+    expect not tab.overflows_horizontally(css("html"))
+  }
+}
+
+test "the page stands up to random use" {
+  set_time_limit(5m)
+  tab = open_tab("/")
+  tab.run_random_steps(150)
+}

@@ -43,7 +43,9 @@ view Form() {
     <label>"Name" <input placeholder="My table" maxlength="60" value={edit @name}/></label>
     <label>
       "Rows"
+      // A spreadsheet may copy a picture along with its cells, which the drop zone mustn't take.
       <textarea
+        on.paste={event.stop_propagation()}
         id="pasted"
         autofocus
         spellcheck="false"

@@ -23,6 +23,10 @@ li small { color: inherit; opacity: 0.75 }
 li .plain:hover { background: color-mix(in srgb, var(--kept) 14%, transparent) }
 li .plain[aria-pressed="true"] { background: var(--primary); color: var(--primary-foreground) }
 
+@media (width > 68rem) {
+  .catalog { position: sticky; top: 0.5rem; align-self: start; max-height: calc(100dvh - 1rem); margin: -4px; padding: 4px; overflow-y: auto }
+}
+
 @media (max-width: 68rem) {
   ul { display: flex; overflow-x: auto; padding-bottom: 0.25rem }
   li { flex: none; max-width: 14rem }

@@ -1,10 +1,10 @@
 .river { display: flex; margin: 0; padding: 0.25rem 0 1.5rem; overflow-x: auto; list-style: none }
-li { flex: 1 0 8.5rem; display: grid; grid-template-columns: minmax(0, 1fr); gap: 0.4rem; align-content: end; margin: 0 }
-li:last-child { flex: 0 0 7.5rem }
+li { flex: 1 0 7.5rem; display: grid; grid-template-columns: minmax(0, 1fr); gap: 0.4rem; align-content: end; margin: 0 }
+li:last-child { flex: 0 0 5.75rem }
 
 button { display: grid; gap: 0; justify-content: start; padding-inline-end: 0.5rem; text-align: start; overflow-wrap: anywhere }
 button span { color: var(--muted-foreground) }
-button strong { font-size: 1.2rem }
+button strong { font-size: 1.2rem; overflow-wrap: normal }
 button:hover span { text-decoration: underline }
 
 .reach { position: relative; display: flex }

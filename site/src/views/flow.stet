@@ -1,8 +1,8 @@
 // The trail as a river of rows, which narrows where they're lost and swells where they're repeated.
-import ../journey
 import ../rules/join { Tally }
 import ../rules/ribbons { Edge, ribbons_for }
 import ../rules/trail { Trail }
+import ./crumbs { show_on_map }
 
 const tallest = 120.0
 const fall = 36.0
@@ -51,9 +51,4 @@ view Reach(tally: Tally, row_height: F64) {
       <span class="repeated">"+{tally.extra_copies.with_noun("copy", "copies")}"</span>
     }
   </p>
-}
-
-fn show_on_map(id: Str) {
-  journey.center_on(id)
-  Window.focus("map")
 }

@@ -1,6 +1,5 @@
-.crumbs { display: flex; flex-wrap: wrap; gap: 0.25rem; align-items: center; color: var(--muted-foreground); font-size: 0.8rem }
-.crumbs button { width: auto; padding: 0.2rem 0.7rem; border-radius: 1rem; background: var(--paper); overflow-wrap: anywhere }
-.crumbs button[aria-pressed="true"] { background: color-mix(in srgb, var(--kept) 20%, transparent); color: var(--foreground) }
+/* This is enough to bring the page back to its top. */
+h2 { scroll-margin-top: 16rem }
 
 .map {
   display: grid;

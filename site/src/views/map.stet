@@ -17,11 +17,12 @@ pub view MapPanel() {
     .sorted_by(next => journey.base.stop_of(next.target.id) is none)
   live left_count = split_at(@neighbors)
 
-  <section class="panel" id="map" tabindex="-1">
-    <Crumbs/>
+  <section class="panel" tabindex="-1">
     <header>
       <hgroup>
-        <h2>"{journey.center.name} matches {@neighbors.size.with_noun("table", "tables")}"</h2>
+        <h2 id="map-title">
+          "{journey.center.name} matches {@neighbors.size.with_noun("table", "tables")}"
+        </h2>
         <p>
           if @neighbors.is_empty() {
             "None of its columns looks like a code that another table uses."
@@ -32,9 +33,6 @@ pub view MapPanel() {
           }
         </p>
       </hgroup>
-      <button class="ghost" disabled={not journey.can_undo} on.click={journey.take_back()}>
-        <Icon name={icons.undo_2}/>"Undo"
-      </button>
       <button
         class="ghost"
         disabled={journey.whole.hops.is_empty()}
@@ -74,21 +72,6 @@ pub view MapPanel() {
 fn split_at(neighbors: [Neighbor]) -> Int {
   has_way_back = neighbors.any(next => journey.base.stop_of(next.target.id) is not none)
   max(neighbors.size / 2, Int(has_way_back))
-}
-
-view Crumbs() {
-  <nav class="crumbs" aria-label="Stops on your trail">
-    for stop, visited in journey.whole.tables key visited.id {
-      if stop > 0 { <Icon name={icons.chevron_right}/> }
-      <button
-        class="plain"
-        aria-pressed={visited.id == journey.center.id}
-        on.click={journey.center_on(visited.id)}
-      >
-        "{visited.name} " <b>{journey.stages[stop].rows.size.with_commas()}</b>
-      </button>
-    }
-  </nav>
 }
 
 view Coincidences(neighbors: [Neighbor], on.preview: Text) {

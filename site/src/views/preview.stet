@@ -2,6 +2,7 @@
 import ../journey
 import ../rules/atlas { Neighbor }
 import ../rules/trail
+import ./crumbs { reveal_map }
 import ./hop { HopDetails }
 import ./modal { Modal }
 
@@ -12,6 +13,7 @@ pub view Preview(neighbor: Neighbor, on.close) {
   fn accept() {
     journey.hop(@step)
     on.close()
+    reveal_map()
   }
 
   <Modal title="{journey.center.name} → {neighbor.target.name}" on.close={on.close()}>

@@ -6,6 +6,7 @@ import ../rules/plan { Plan }
 import ../rules/routes { routes_between }
 import ../rules/totals
 import ../rules/trail { Trail }
+import ./crumbs { go_to }
 import ./modal { Modal }
 
 pub view Question() {
@@ -91,13 +92,13 @@ view Cost(whole: Trail) {
   </p>
 }
 
+// The focus can only move to the trail once the dialog has gone.
 action follow_and_show(route: Plan) {
   restart if running
 
   journey.follow(route)
   await next_draw()
-  Window.focus("trail")
-  Window.scroll_to("trail")
+  go_to("trail")
 }
 
 fn names_along(route: Plan) -> List<Text> {

@@ -7,11 +7,11 @@
 .walked path { fill: var(--border) }
 
 ul { flex: 0 1 17.5rem; display: grid; grid-auto-rows: 1fr; grid-template-columns: minmax(0, 1fr); min-width: 0; margin: 0; padding: 0; list-style: none }
-li { display: grid; grid-template-columns: minmax(0, 1fr); align-items: center; margin: 0; padding-block: 0.3rem }
+li { display: grid; grid-template-columns: minmax(0, 1fr); align-items: center; margin: 0; padding-block: 0.5rem }
 
 .choice {
   display: grid;
-  grid-template: auto auto 1fr 1fr / minmax(0, 1fr) auto;
+  grid-template: auto auto 1fr 1fr / minmax(0, 1fr) auto 3.25rem;
   gap: 0.15rem 0.5rem;
   align-items: center;
   padding: 0.65rem 0.75rem;
@@ -22,12 +22,12 @@ li { display: grid; grid-template-columns: minmax(0, 1fr); align-items: center; 
 }
 
 h3 { font-size: 1rem; overflow-wrap: anywhere }
-p { grid-column: 1; font-size: 0.8rem }
-.outcome { justify-self: end; font-size: 0.85rem }
+p { grid-column: 1 / 3; font-size: 0.8rem }
+.outcome { grid-column: 2 / 4; justify-self: end; font-size: 0.85rem }
 .via { grid-column: 1 / -1; color: var(--muted-foreground); font: 0.75rem ui-monospace, monospace; overflow-wrap: anywhere }
 .costs { color: var(--muted-foreground); text-wrap: wrap }
 .caution { display: flex; gap: 0.25rem; align-items: center; font-size: 0.75rem; white-space: nowrap }
-footer { grid-area: 3 / 2 / 5; display: grid; gap: 0.15rem; place-self: end }
+footer { grid-area: 3 / 3 / 5; display: grid; gap: 0.15rem; place-self: end }
 footer .link { font-size: 0.8rem }
 
 .way-back {

@@ -5,6 +5,7 @@ import ../rules/atlas { Neighbor }
 import ../rules/join { Tally }
 import ../rules/ribbons { Edge, Ribbon, ribbons_for }
 import ../rules/trail { Step }
+import ./crumbs { reveal_map }
 
 // A neighbor that's already on the trail can't be hopped to again, so it has no tally.
 data Offer { neighbor: Neighbor, step: Step, tally: Tally? }
@@ -80,7 +81,10 @@ view Choice(offer: Offer, tally: Tally, on.preview) {
       <button
         class="small primary"
         aria-label="Hop to {target.name}"
-        on.click={journey.hop(offer.step)}
+        on.click={
+          journey.hop(offer.step)
+          reveal_map()
+        }
       >
         "Hop"
       </button>
