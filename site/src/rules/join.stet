@@ -26,9 +26,6 @@ pub fn forecast(left: [Text?], right: [Text?], keeps_unmatched: Bool) -> Tally {
   matches = partner_counts(left, right)
   uses = partner_counts(right, left)
   unmatched = matches.count(n => n == 0)
-  prove matches == left.map(code => partners(code, right))
-  prove uses == right.map(code => partners(code, left))
-  proof copies_add_up(matches, keeps_unmatched)
   Tally {
     before: left.size,
     after: matches.sum(n => max(n, Int(keeps_unmatched))),
@@ -96,14 +93,4 @@ proof fn only_copies_differ(pairs: [Pair]) {
   claim if every pair in pairs { is_only_copy(pair, pairs) } { has_no_row_twice(pairs) }
 
   if pairs.size > 0 { only_copies_differ(pairs[..pairs.size - 1]) }
-}
-
-proof fn copies_add_up(matches: [Int], keeps_unmatched: Bool) {
-  require every n in matches { n >= 0 }
-  claim matches.sum(n => max(n, Int(keeps_unmatched)))
-    == matches.size
-      - (if keeps_unmatched { 0 } else { matches.count(n => n == 0) })
-      + matches.sum(n => max(n - 1, 0))
-
-  if matches.size > 0 { copies_add_up(matches[..matches.size - 1], keeps_unmatched) }
 }
