@@ -1,5 +1,6 @@
 // A trail of hops between tables, and the combined table that it makes.
 import json { Json }
+import unicode
 import ./codes { Leniency, code_of }
 import ./dataset { Column, Shared }
 import ./join { Tally, foretells }
@@ -70,11 +71,11 @@ pub fn Trail.cell(self, row: Row, stop: Int, column: Int) -> Str {
 }
 
 // The code that each row of the combined table would hop by.
-pub fn Trail.left_codes(self, step: Step) -> List<Text?> {
+fn Trail.left_codes(self, step: Step) -> List<Text?> {
   @rows.map(row => code_of(@cell(row, step.from, step.from_column), step.leniency))
 }
 
-pub fn right_codes(step: Step, target: Shared) -> List<Text?> {
+fn right_codes(step: Step, target: Shared) -> List<Text?> {
   target.columns[step.to_column].cells.map(cell => code_of(cell, step.leniency))
 }
 
@@ -111,6 +112,19 @@ pub fn Trail.hop(self, step: Step, target: Shared) -> Trail? {
     }
   }
 
+  // However codes are defined, she's never given a match that she wouldn't accept.
+  claim if result is some(next) {
+    every row in next.rows {
+      if row[@tables.size] is some(at) {
+        is_acceptable(
+          @cell(row, step.from, step.from_column),
+          target.columns[step.to_column].cells[at],
+          step.leniency,
+        )
+      }
+    }
+  }
+
   (left, right) = (@left_codes(step), right_codes(step, target))
   tally = join.forecast(left, right, step.keeps_unmatched)
   if tally.after > max_rows { return none }
@@ -120,6 +134,13 @@ pub fn Trail.hop(self, step: Step, target: Shared) -> Trail? {
     hops: @hops + [Hop { step, tally }],
     rows: extended(@rows, joined, @tables.size),
   }
+}
+
+// Neither cell is blank, and unless she has said otherwise they're written alike, zeros and all.
+spec fn is_acceptable(a: Str, b: Str, leniency: Leniency) -> Bool {
+  not unicode.trim(a).is_empty()
+    and not unicode.trim(b).is_empty()
+    and (leniency.ignores_zeros or leniency.ignores_case or unicode.trim(a) == unicode.trim(b))
 }
 
 spec fn copies(rows: [Row], stop: Int, at: Int) -> Int {
