@@ -48,3 +48,10 @@ test "the last page is left behind when the table shrinks" {
   tab.click("Undo")
   expect tab.is_visible("1–20 of 20")
 }
+
+test "the download for a spreadsheet protects its zeros" {
+  tab = open_tab("/")
+  tab.click("Download")
+  tab.click("CSV for a spreadsheet, with zeros protected")
+  expect csv.rows(tab.downloads()[0].text(), ',')[1][..3] == ["'0305", "153", "81%"]
+}

@@ -68,3 +68,20 @@ test "removing a hop removes those after it, until that's undone" {
   tab.click("Undo")
   expect tab.texts(css(".crumbs b")) == ["22", "20", "33"]
 }
+
+test "a hop can branch off from an earlier stop" {
+  tab = open_tab("/")
+  tab.click("Hop to Kitchen inspections")
+  tab.click("Show School directory on the map")
+  tab.click("Hop to Street trees")
+  expect tab.texts(css("#hop-3 h3")) == ["3 School directory → Street trees"]
+  expect tab.texts(css(".crumbs b")) == ["22", "20", "20", "20"]
+}
+
+test "each side of a hop lists its own failed codes" {
+  tab = open_tab("/")
+  expect tab.texts(css(".misses li"))
+    == ["0388 isn't on the other side (1 row)", "blank never matches (1 row)"]
+  tab.click("1 row of School directory went unused")
+  expect tab.texts(css("details li")) == ["1954 isn't on the other side (1 row)"]
+}

@@ -25,3 +25,16 @@ test "the answer can be no" {
   tab.click("Find a way")
   expect tab.has_text(css(".answer"), "the same table twice") and tab.count(css(".route")) == 0
 }
+
+test "a route warns of a lookup's repeats, and not of a clean match" {
+  tab = open_tab("/")
+  tab.type("First table", "Neighborhoods")
+  tab.type("Second table", "Ward budgets")
+  tab.click("Find a way")
+  cost = "With exact matching, it keeps 12 of 12 rows and makes 12."
+  expect tab.texts(css(".route p")) == ["{cost} Sums would double count."]
+  tab.click("Close")
+  tab.type("Second table", "Street trees")
+  tab.click("Find a way")
+  expect tab.texts(css(".route p"))[0] == cost
+}
