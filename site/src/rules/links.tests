@@ -22,6 +22,40 @@ test "small numbers and stock answers are taken for coincidences, and come last"
     == [(2, true), (0, false), (1, false)]
 }
 
+// Whether two columns of 1, 2 and 3 are a likely link, from the first and from the second.
+fn likely_each_way(first: Str, second: Str) -> List<Bool> {
+  (a, b) = (sample("a", "{first} / 1 / 2 / 3"), sample("b", "{second} / 1 / 2 / 3"))
+  (links_between(a, b) + links_between(b, a)).map(link => link.is_likely)
+}
+
+test likely_each_way {
+  "id", "school_id"                     => [true, true]
+  "schoolID", "School No."              => [true, true]
+  "stop_id", "nearest_stop"             => [true, true]
+  "area", "area_code"                   => [true, true]
+  "Total", "TOTAL"                      => [true, true]
+  "id", "id"                            => [true, true]
+  "Number of pupils", "Number of stops" => [false, false]
+  "pupil_count", "trip_count"           => [false, false]
+  "school_id", "stop_id"                => [false, false]
+  "id", "code"                          => [false, false]
+  "id", "school"                        => [false, false]
+  "_", "school"                         => [false, false]
+}
+
+test "distinctive codes are a likely link, although the names don't agree" {
+  links = links_between(
+    sample("a", "Home ward / North / South"),
+    sample("b", "Ward name / North / South"),
+  )
+  expect links.map(link => link.is_likely) == [true]
+}
+
+test "a shared word breaks a tie between coincidences" {
+  links = links_between(sample("a", "floors,school_id / 1,1 / 2,2"), sample("b", "stop_id / 1 / 2"))
+  expect links.map(link => (link.from_column, link.is_likely)) == [(1, false), (0, false)]
+}
+
 test "the portal's likely links are just the ones that were meant" {
   all = portal.datasets()
   var found = List<Text>()

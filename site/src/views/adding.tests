@@ -1,13 +1,7 @@
-import test_tabs { BrowserTab, css, open_tab }
+import test_tabs { css, open_tab }
+import ./pasting { paste_table }
 
 with test_tabs
-
-fn paste_table(tab: BrowserTab, title: Str, rows: Str) {
-  tab.click("Add your own tables")
-  tab.type("Name", title)
-  tab.paste("Rows", rows)
-  tab.click("Add")
-}
 
 test "pasted tables join, but not on their blanks or across a zero" {
   tab = open_tab("/")

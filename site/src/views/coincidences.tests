@@ -1,0 +1,76 @@
+// What the page makes of columns whose names and small numbers overlap by chance.
+import test_tabs { BrowserTab, css, open_tab }
+import ./pasting { paste_table }
+
+with test_tabs
+
+const results = "School ID,Pass rate\n1,81%\n2,74%\n3,90%\n4,66%"
+const buses = "Route ID,Ward,On-time rate\n1,North,90%\n2,South,81%\n3,South,74%"
+const directory = "School code,Ward\n1,North\n2,North\n3,South\n4,East"
+
+// Centers a table, with Buses as the only other one.
+fn open_beside_buses(title: Str, rows: Str) -> BrowserTab {
+  tab = open_tab("/")
+  paste_table(tab, title, rows)
+  paste_table(tab, "Buses", buses)
+  tab.click("Include the portal")
+  tab.click("Center {title}")
+  tab
+}
+
+fn ask(tab: BrowserTab, from: Str, to: Str) {
+  tab.type("First table", from)
+  tab.type("Second table", to)
+  tab.click("Find a way")
+}
+
+test "one word in common makes no card and no route" {
+  tab = open_beside_buses("Results", results)
+  for (center, other) in [("Results", "Buses"), ("Buses", "Results")] {
+    ask(tab, center, other)
+    expect tab.texts(css(".answer"))
+      == ["Not with these tables. No chain of likely matches leads from one to the other."]
+    tab.click("Close")
+    tab.click("Center {center}")
+    expect tab.is_visible("{center} matches 0 tables") and tab.count(css(".choice")) == 0
+    expect tab.texts(css(".coincidences button")) == [other]
+  }
+}
+
+test "a route goes around a coincidence" {
+  tab = open_beside_buses("Results", results)
+  paste_table(tab, "Directory", directory)
+  ask(tab, "Results", "Buses")
+  expect tab.texts(css(".answer"))
+    == ["Yes, in 2 hops. They share no code, but other tables bridge the gap."]
+  expect tab.texts(css(".route h3")) == ["Results → Directory → Buses"]
+  expect tab.texts(css(".route p"))
+    == ["With exact matching, it keeps 3 of 4 rows and makes 4. Sums would double count."]
+}
+
+test "a card proposes the real link, although a coincidence shares more codes" {
+  tab = open_beside_buses(
+    "Schools",
+    each(
+      "Ward,Pass rate\nNorth,81%\nNorth,74%\nSouth,90%\nEast,66%",
+      "School ID,Ward\n1,North\n2,North\n3,South\n4,East",
+    ),
+  )
+  expect tab.texts(css(".choice .via")) == ["Ward = Ward"]
+  expect tab.texts(css(".outcome")) == ["4 → 4 rows"]
+  expect tab.texts(css(".costs")) == ["1 lost · 1 repeated"]
+  expect tab.texts(css(".caution")) == ["Sums would double count"]
+}
+
+test "a coincidence can be chosen for a hop, which outlasts a reload" {
+  tab = open_beside_buses("Results", results)
+  tab.click("Preview Buses")
+  expect tab.texts(css("dialog option"))
+    == ["School ID = Route ID (coincidence?)", "Pass rate = On-time rate (coincidence?)"]
+  tab.type("Columns to match Buses by", "Pass rate = On-time rate (coincidence?)")
+  tab.click("Take this hop")
+  if each(false, true) { tab.reload() }
+  expect tab.texts(css(".ledger dd")) == ["4", "−1", "+0", "3"]
+  expect tab.texts(css(".rows td")).join(" ")
+    == "1 81% 2 South 81% 2 74% 3 South 74% 3 90% 1 North 90%"
+}
