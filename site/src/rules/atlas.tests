@@ -11,3 +11,34 @@ test "a link can be followed either way, and a table isn't its own neighbor" {
     == [(1, 0)]
   expect made.neighbors("b").map(next => (next.link.from_column, next.link.to_column)) == [(0, 1)]
 }
+
+// There are few enough words that two names often share some.
+type Subject = school | route | rate
+type Marker = id | code | key | ref | no | number
+
+data Heading { subjects: List<Subject>, markers: List<Marker>, is_loud: Bool }
+  where subjects.size <= 3 and markers.size <= 2
+
+// The brackets keep a name that has no words from being blank.
+fn Heading.written(self) -> Text {
+  words = @subjects.map(word => Text(word.name)) + @markers.map(word => Text(word.name))
+  if @is_loud { "({words.join("_").upper_ascii()})" } else { "({words.reversed().join(" ")})" }
+}
+
+fn Heading.agrees_with(self, other: Heading) -> Bool {
+  common = Subject.all.count(word => @subjects.has(word) and other.subjects.has(word))
+  fewest = min(Set.of(@subjects).size, Set.of(other.subjects).size)
+  common == fewest and (common > 0 or @markers.any(word => other.markers.has(word)))
+}
+
+test "small numbers are a likely link just when the names agree, from either table" (
+  first: Heading,
+  second: Heading,
+) {
+  cells = each("1 / 2 / 999", "81% / 74%", "0.5 / -3 / $12", "007")
+  made =
+    Atlas([sample("a", "{first.written()} / {cells}"), sample("b", "{second.written()} / {cells}")])
+  for (from, to) in [("a", "b"), ("b", "a")] {
+    expect made.between(from, to).map(link => link.is_likely) == [first.agrees_with(second)]
+  }
+}

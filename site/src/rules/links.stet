@@ -8,9 +8,27 @@ pub data Link { from_column: Int, to_column: Int, shared: Int, is_likely: Bool }
 
 // Every pair of columns that share a code, with the most promising first.
 pub fn links_between(from: Dataset, to: Dataset) -> List<Link> {
+  // Any two columns that share a code can be chosen, however unlikely they look.
+  claim every from_column, a in from.columns { offers_all(result, from_column, a, to.columns) }
+
+  // She's never led to join unrelated columns just because both hold small numbers.
+  claim every link in result { is_fair(link, from, to) }
+
   var links = List<Link>()
   for from_column, a in from.columns {
+    invariant every link in links { is_fair(link, from, to) }
+    invariant every done in 0..from_column {
+      offers_all(links, done, from.columns[done], to.columns)
+    }
+
     for to_column, b in to.columns {
+      invariant every link in links { is_fair(link, from, to) }
+      invariant every done in 0..from_column {
+        offers_all(links, done, from.columns[done], to.columns)
+      }
+
+      invariant offers_all(links, from_column, a, to.columns[..to_column])
+
       shared = shared_codes(a, b)
       if shared.is_empty() { continue }
       links.push(Link {
@@ -31,7 +49,49 @@ pub fn links_between(from: Dataset, to: Dataset) -> List<Link> {
   )
 }
 
+spec fn offers_all(links: [Link], from_column: Int, a: Column, targets: [Column]) -> Bool {
+  every to_column, b in targets {
+    if any code in a.loose_codes { b.loose_codes.has(code) } {
+      any link in links {
+        link.from_column == from_column and link.to_column == to_column
+      }
+    }
+  }
+}
+
+// It names a column of each table, and isn't likely if those overlap by chance.
+spec fn is_fair(link: Link, from: Dataset, to: Dataset) -> Bool {
+  a = from.columns.get(link.from_column) else return false
+  b = to.columns.get(link.to_column) else return false
+  not (link.is_likely and overlap_by_chance(a, b))
+}
+
+// They share only small numbers, and their names have no word in common, or else each names
+// something that the other doesn't.
+spec fn overlap_by_chance(a: Column, b: Column) -> Bool {
+  (first, second) = (words_of(a.name), words_of(b.name))
+  are_unrelated = (every word in first { not second.has(word) })
+    or (has_own_subject(first, second) and has_own_subject(second, first))
+  are_unrelated and every code in a.loose_codes {
+    if b.loose_codes.has(code) { is_small_number(code) }
+  }
+}
+
+spec fn has_own_subject(name: [Text], other: [Text]) -> Bool {
+  any word in name {
+    not other.has(word) and word is not "id" | "code" | "key" | "ref" | "no" | "number"
+  }
+}
+
+spec fn is_small_number(code: Str) -> Bool {
+  read_number(code) is some(number) and number.value < 1000.0
+}
+
 fn shared_codes(a: Column, b: Column) -> List<Text> {
+  claim every code: Text {
+    result.has(code) == (a.loose_codes.has(code) and b.loose_codes.has(code))
+  }
+
   if a.loose_codes.size > b.loose_codes.size { return shared_codes(b, a) }
   var shared = List<Text>()
   for code in a.loose_codes {
