@@ -101,12 +101,24 @@ fn shared_codes(a: Column, b: Column) -> List<Text> {
   shared
 }
 
-// Any two columns of numbers tend to overlap, so those also need names that have something in
-// common.
+// Any two columns of numbers tend to overlap, so those also need names that agree.
 fn is_likely(a: Column, b: Column, shared: [Text]) -> Bool {
   if shared.size * 3 < min(a.loose_codes.size, b.loose_codes.size) { return false }
-  if shared_word_count(a, b) > 0 { return true }
+  if names_agree(a, b) { return true }
   shared.size >= 2 and shared.count(code => is_distinctive(code)) * 2 > shared.size
+}
+
+// "stop_id" agrees with "nearest_stop", but not with "school_id".
+fn names_agree(a: Column, b: Column) -> Bool {
+  (first, second) = (words_of(a.name), words_of(b.name))
+  first.any(word => second.has(word)) and (is_within(first, second) or is_within(second, first))
+}
+
+// These say that a column holds codes, and not what they're the codes of.
+const generic_words: List<Text> = ["id", "code", "key", "ref", "no", "number"]
+
+fn is_within(name: [Text], other: [Text]) -> Bool {
+  name.all(word => generic_words.has(word) or other.has(word))
 }
 
 fn shared_word_count(a: Column, b: Column) -> Int {
