@@ -37,7 +37,7 @@ The proofs take on trust the small function that looks up a row's cell. Whole tr
 - **A lookup counts as repeating rows.** If three neighborhoods share a ward, the number of rows doesn't change, but the ward's budget is there three times. So that hop warns too.
 - **A hop matches one column with one column,** and a table can be on a trail once. There are no keys of several columns, such as school and year.
 - **Spaces around a code are always ignored.** "N/A" and "0" are values, and not blanks. With zeros ignored, "000" is "0", and "A007" stays as it is.
-- **Links are found with zeros and capitals ignored,** so that a damaged code is still noticed, but every hop starts out exact. A link is *likely* if a third of the codes of the column with fewer are shared, and either the columns' names agree or the codes aren't small numbers or stock answers such as "yes". Other overlaps can be tried from under the map, but aren't used for routes.
+- **Links are found with zeros and capitals ignored,** so that a damaged code is still noticed, but every hop starts out exact. A link is *likely* if a third of the codes of the column with fewer are shared, and either the columns' names agree or the codes aren't small numbers or stock answers such as "yes". A cell that the page can't read as a number, such as "1,5", "+1" or "81 %", counts as text and not as a small number. Other overlaps can be tried from under the map, but aren't used for routes.
 - **Two names agree** if they share a word and, leaving aside *id*, *code*, *key*, *ref*, *no* and *number*, every word of one is also in the other. Either may be the one, and capitals don't matter. So stop_id agrees with nearest_stop and with id, but not with school_id. No rule can always tell a link from a coincidence: unrelated columns whose names agree, such as two called Total or id, can still be taken for a link, so check the columns that a card names.
 - **Whether a column holds amounts, rates or codes is a guess** from its name and cells. It affects totals, sorting, the plot and the spreadsheet download, but never matching. Numbers need a decimal point and not a decimal comma, and sums are exact to about 15 digits.
 - **Pasted text** has its column names in the first line. Lines with nothing in them are dropped, short rows are filled with blanks, and a row with extra cells is refused.
