@@ -40,7 +40,7 @@ The proofs take on trust the small function that looks up a row's cell. Whole tr
 - **Links are found with zeros and capitals ignored,** so that a damaged code is still noticed, but every hop starts out exact. A link is *likely* if a third of the codes of the column with fewer are shared, and either the columns' names agree or the codes aren't small numbers or stock answers such as "yes". A cell that the page can't read as a number, such as "1,5", "+1" or "81 %", counts as text and not as a small number. Other overlaps can be tried from under the map, but aren't used for routes.
 - **Two names agree** if they share a word and, leaving aside *id*, *code*, *key*, *ref*, *no* and *number*, every word of one is also in the other. Either may be the one, and capitals don't matter. So stop_id agrees with nearest_stop and with id, but not with school_id. No rule can always tell a link from a coincidence: unrelated columns whose names agree, such as two called Total or id, can still be taken for a link, so check the columns that a card names.
 - **Whether a column holds amounts, rates or codes is a guess** from its name and cells. It affects totals, sorting, the plot and the spreadsheet download, but never matching. Numbers need a decimal point and not a decimal comma, and sums are exact to about 15 digits.
-- **Pasted text** has its column names in the first line. Lines with nothing in them are dropped, short rows are filled with blanks, and a row with extra cells is refused.
+- **Pasted text** has its column names in the first line. Tabs between those names mean that it came from a spreadsheet, so its commas split nothing. Otherwise it's split at the commas, semicolons or bars that are between the names, and if there's more than one kind, that's a guess. Lines with nothing in them are dropped, short rows are filled with blanks, and a row with extra cells is refused.
 - **Limits.** A table may have 1 MB, 10,000 rows and 60 columns. A hop that would make over 50,000 rows is counted and explained, but can't be taken.
 - **The spreadsheet download** puts an apostrophe before cells such as 007 and =A1, which a spreadsheet would otherwise change or run. The other download is exact.
 

@@ -60,7 +60,7 @@ pub fn read_dataset(id: Str, name: Str, about: Str, text: Str) -> Shared {
 
 // The rows that have anything in them, each with its line number.
 fn filled_lines(text: Str) -> List<(Int, List<Text>)> {
-  separator = csv.guess_separator(text)
+  separator = separator_of(text)
   repaired =
     csv.repair(text, separator, csv.Leniency { quotes: :allow_stray, trim_around_quotes: true })
   var reader = csv.reader(repaired, separator), lines = List<(Int, List<Text>)>()
@@ -69,6 +69,43 @@ fn filled_lines(text: Str) -> List<(Int, List<Text>)> {
   }
 
   lines
+}
+
+const separators: List<csv.Separator> = [',', ';', '|', '\t']
+
+// The column names decide, since commas and semicolons inside the cells can mislead a guess.
+fn separator_of(text: Str) -> csv.Separator {
+  names = unquoted_header(text)
+  used = separators.filter(separator => names.has(separator))
+
+  // A spreadsheet puts tabs between cells, and leaves their commas bare. But a tab after a comma or
+  // at the end of the line may just be padding.
+  if names.trim_end().replace(",\t", ",").replace(";\t", ";").has('\t') { return '\t' }
+  guess = csv.guess_separator(text)
+  if used.has(guess) { guess } else { used.first() else guess }
+}
+
+// The first line that has anything in it, without what's between its quotation marks.
+fn unquoted_header(text: Str) -> List<u8> {
+  var line = List<u8>(), is_quoted = false, may_open = true, is_filled = false
+  for byte in text.trim_prefix("\u{feff}").bytes {
+    if is_quoted {
+      is_quoted = byte != '"'
+    } else if byte is '\r' | '\n' {
+      if is_filled { break }
+      line.clear()
+    } else {
+      line.push(byte)
+      is_separator = separators.any(separator => separator == byte)
+      is_filled = is_filled or not (is_separator or byte == ' ')
+
+      // A quotation mark only opens at the start of a cell, or as the second of a doubled pair.
+      is_quoted = byte == '"' and may_open
+      may_open = is_quoted or is_separator or (may_open and byte == ' ')
+    }
+  }
+
+  line
 }
 
 fn are_blank(cells: [Text]) -> Bool { cells.all(cell => unicode.trim(cell).is_empty()) }

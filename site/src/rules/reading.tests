@@ -1,3 +1,5 @@
+import ./sheets { Sheet, Style }
+
 test "commas, semicolons and tabs all separate cells, and zeros survive" {
   text = "code,name\r\n007,Bond\r\n".replace(",", each(",", ";", "\t"))
   expect read_grid(text) == Grid { header: ["code", "name"], rows: [["007", "Bond"]] }
@@ -9,6 +11,28 @@ test "a quoted cell can hold a comma or a line break" {
 
 test "a blank cell before a quoted one keeps its place between tabs" {
   expect read_grid("a\tb\tc\n1\t\t\"x\"\n\t2\t3").rows == [["1", "", "x"], ["", "2", "3"]]
+}
+
+test "a spreadsheet's cells aren't split at their commas" {
+  expect read_grid("School\tStreet, town, zip\n007\t1 High St, Ayr, 4")
+    == Grid { header: ["School", "Street, town, zip"], rows: [["007", "1 High St, Ayr, 4"]] }
+
+  expect read_grid("\tNet, gross, tax\n007\t1, 2, 3").rows == [["007", "1, 2, 3"]]
+  expect read_grid("Pipe, 5\", steel\tb\n1, 2, 3\t4").rows == [["1, 2, 3", "4"]]
+}
+
+test "tabs that only pad a file's column names don't separate its cells" {
+  expect read_grid(each("a,\tb\n1,2", "a,b\t\n1,2", "\t\na,b\n1,2", "a;\tb\n1;2"))
+    == Grid { header: ["a", "b"], rows: [["1", "2"]] }
+}
+
+test "a separator that isn't between the column names splits no cell" {
+  expect read_grid("code,note\n007\n008,a;b\n009,c;d").rows
+    == [["007"], ["008", "a;b"], ["009", "c;d"]]
+}
+
+test "decimal commas stay in the cells of a file with semicolons" {
+  expect read_grid("name;cost, net\nOak;1,5\nElm;2,5").rows == [["Oak", "1,5"], ["Elm", "2,5"]]
 }
 
 test "empty lines and trailing separators are left out" {
@@ -37,4 +61,18 @@ test "a table may be just as large as the limits" {
 test "any text is either read or refused" (text: Text) {
   read = read_dataset("t", "T", "", text) catch _ { return }
   expect read.row_count > 0 and not read.columns.is_empty()
+}
+
+test "a pasted table has the cells that were written" (sheet: Sheet, is_ragged: Bool) {
+  text = sheet.text(each(Style.all), is_ragged: is_ragged)
+  expected = sheet.filled_rows()
+  if expected.is_empty() {
+    expect read_grid(text) fails Problem.no_rows
+    return
+  }
+
+  pasted = read_dataset("t", "T", "", text)
+  expect pasted.columns.map(column => column.name) == sheet.header()
+  expect List.filled_by(pasted.row_count, at => pasted.columns.map(column => column.cells[at]))
+    == expected
 }
