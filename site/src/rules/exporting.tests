@@ -1,4 +1,6 @@
+import ./reading { read_dataset }
 import ./samples { sample }
+import ./sheets { Sheet, Style }
 import ./trail { Step }
 
 fn agents() -> Trail {
@@ -14,4 +16,31 @@ expect exact_csv(agents())
 test "a spreadsheet can't drop zeros or run formulas" {
   expect csv.rows(spreadsheet_csv(agents()), ',')[1..]
     == [["'007", "1,200", "'007", "'=SUM(A1)"], ["12", "5", "", ""]]
+}
+
+fn pasted(sheet: Sheet, style: Style) -> Trail {
+  Trail(read_dataset("t", "T", "", sheet.text(style)) catch _ { panic("it has a row") })
+}
+
+fn titled(sheet: Sheet) -> List<List<Text>> {
+  [sheet.header().map(name => "T: {name}")] + sheet.filled_rows()
+}
+
+test "the exact download has the cells that were pasted" (sheet: Sheet, style: Style) {
+  if sheet.filled_rows().is_empty() { return }
+  expect csv.rows(exact_csv(pasted(sheet, style)), ',') == titled(sheet)
+}
+
+test "the spreadsheet download only adds apostrophes, and has one before each leading zero" (
+  sheet: Sheet,
+  style: Style,
+) {
+  if sheet.filled_rows().is_empty() { return }
+  found = csv.rows(spreadsheet_csv(pasted(sheet, style)), ',')
+  expect found.map(row => row.map(cell => csv.unescape_formula(cell))) == titled(sheet)
+  for at, row in sheet.filled_rows() {
+    for column, cell in row {
+      if cell is "007" | "00" | " 012 " | "=A1" { expect found[at + 1][column] == "'{cell}" }
+    }
+  }
 }
