@@ -6,16 +6,29 @@ import ./numbers { Number, read_number }
 // Amounts can be added up. Rates, such as percentages and medians, can only be compared.
 pub type Kind = label | amount | rate
 
-pub data Column {
-  name: Text,
-  cells: List<Text>,
-  kind: Kind,
+pub type Column {
+  pub readonly name: Text,
+  pub readonly cells: List<Text>,
+  pub readonly kind: Kind,
   // What each cell is worth, and the most decimal places that any has.
-  values: List<F64?>,
-  places: Int,
+  pub readonly values: List<F64?>,
+  pub readonly places: Int,
   // Every code in the column under the loosest matching, for finding the columns that it overlaps.
-  loose_codes: Set<Text>,
+  pub readonly loose_codes: Set<Text>,
 }
+  claim @values.size == @cells.size
+  claim every at, cell in @cells { identical(@values[at], read_number(cell)?.value) }
+  // No cell's code is left out, and none is made up.
+  claim every cell in @cells {
+    if code_of(cell, codes.loosest) is some(code) { @loose_codes.has(code) }
+  }
+
+  claim every code in @loose_codes {
+    any cell in @cells { code_of(cell, codes.loosest) == code }
+  }
+
+  // A column with a leading zero is never taken for numbers, to be added up or left unprotected.
+  claim @kind == :label or every cell in @cells { not has_leading_zero(cell.trim()) }
 
 pub type Dataset {
   pub readonly id: Text,
@@ -31,6 +44,13 @@ pub type Shared = Frozen<Dataset>
 
 // A row that's too short is filled with blanks.
 pub fn Dataset.new(id: Str, name: Str, about: Str, header: [Text], rows: [List<Text>]) -> Dataset {
+  claim result.id == id and result.row_count == rows.size and result.columns.size == header.size
+  claim every at, column in result.columns {
+    column.name == header[at] and every position, row in rows {
+      column.cells[position] == (row.get(at) else "")
+    }
+  }
+
   var columns = List<Column>()
   for at, title in header {
     columns.push(Column(title, rows.map(row => row.get(at) else "")))
@@ -40,7 +60,7 @@ pub fn Dataset.new(id: Str, name: Str, about: Str, header: [Text], rows: [List<T
 }
 
 fn Column.new(name: Str, take cells: List<Text>) -> Column {
-  claim result.cells == cells
+  claim result.name == name and result.cells == cells
 
   parsed = cells.map(cell => read_number(cell))
   Column {
