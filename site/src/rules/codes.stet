@@ -17,6 +17,8 @@ pub fn code_of(cell: Str, leniency: Leniency) -> Text? {
     if leniency.ignores_case { code == unicode.fold_simple(written) } else { code == written }
   }
 
+  claim if result is some(code) { code == as_compared(written, leniency) }
+
   trimmed = unicode.trim(cell)
   if trimmed.is_empty() { return none }
   kept = if leniency.ignores_zeros { without_leading_zeros(trimmed) } else { trimmed }
@@ -25,6 +27,8 @@ pub fn code_of(cell: Str, leniency: Leniency) -> Text? {
 
 // A zero only leads if a digit follows it, so "0" and "0.5" have none.
 pub fn has_leading_zero(code: Str) -> Bool {
+  claim result == is_padded(code)
+
   code.size >= 2 and code[0] == '0' and code[1].is_digit()
 }
 
@@ -33,8 +37,130 @@ fn without_leading_zeros(code: Str) -> Str {
   claim code.ends_with(result)
   claim every at in 0..code.size - result.size { code[at] == '0' }
   claim result.is_empty() == code.is_empty()
+  claim result == unpadded(code)
 
   var start = 0
-  while has_leading_zero(code[start..]) { start += 1 }
+  while has_leading_zero(code[start..]) {
+    invariant unpadded(code.bytes[start..]) == unpadded(code)
+
+    start += 1
+  }
+
   code[start..]
+}
+
+// The rule for when two cells match.
+pub spec fn are_same_code(a: Str, b: Str, leniency: Leniency) -> Bool {
+  (first, second) = (unicode.trim(a), unicode.trim(b))
+  not first.is_empty()
+    and not second.is_empty()
+    and as_compared(first, leniency) == as_compared(second, leniency)
+}
+
+spec fn as_compared(written: [u8], leniency: Leniency) -> [u8] {
+  kept = if leniency.ignores_zeros { unpadded(written) } else { written }
+  if leniency.ignores_case { unicode.folded(kept) } else { kept }
+}
+
+spec fn is_padded(code: [u8]) -> Bool { code is ['0', '0'..='9', ..] }
+
+spec fn unpadded(code: [u8]) -> [u8] {
+  if is_padded(code) { unpadded(code[1..]) } else { code }
+}
+
+// Whatever the rule is, these are the matches that she could accept. Neither cell is blank, and
+// overlooking one kind of difference doesn't let the other kind through.
+pub spec fn is_acceptable(a: Str, b: Str, leniency: Leniency) -> Bool {
+  (first, second) = (unicode.trim(a), unicode.trim(b))
+  not first.is_empty()
+    and not second.is_empty()
+    and match (leniency.ignores_zeros, leniency.ignores_case) {
+      (false, false) => first == second
+      (true, false) => after_zeros(first) == after_zeros(second)
+      (false, true) => unicode.equals_no_case(first, second)
+        and if folding_keeps_digits() { zero_count(first) == zero_count(second) }
+      (true, true) => if folding_keeps_digits() {
+        unicode.folded(after_zeros(first)) == unicode.folded(after_zeros(second))
+      }
+    }
+}
+
+spec fn zero_count(code: [u8]) -> Int {
+  claim 0 <= result <= code.size
+
+  if code is ['0', ..] { 1 + zero_count(code[1..]) } else { 0 }
+}
+
+spec fn after_zeros(code: [u8]) -> [u8] {
+  if code is ['0', ..] { after_zeros(code[1..]) } else { code }
+}
+
+// The prover can't search Unicode's tables for this, so a test tries every character.
+pub spec fn folding_keeps_digits() -> Bool {
+  every letter: Char {
+    if letter.is_digit() or unicode.fold_char(letter).is_digit() {
+      unicode.fold_char(letter) == letter
+    }
+  }
+}
+
+pub proof fn same_codes_are_acceptable(a: Str, b: Str, leniency: Leniency) {
+  about is_acceptable(a, b, leniency)
+  claim if are_same_code(a, b, leniency) { is_acceptable(a, b, leniency) }
+
+  (first, second) = (unicode.trim(a), unicode.trim(b))
+  unpadding_drops_only_zeros(first)
+  unpadding_drops_only_zeros(second)
+  if folding_keeps_digits() {
+    folding_keeps_zeros(first)
+    folding_keeps_zeros(second)
+  }
+}
+
+// Links are sought with the loosest matching, so that has to find whatever any hop would.
+pub proof fn loosest_misses_nothing(a: Str, b: Str, leniency: Leniency) {
+  require are_same_code(a, b, leniency), not leniency.ignores_case or folding_keeps_digits()
+  claim are_same_code(a, b, loosest)
+
+  if folding_keeps_digits() {
+    folding_keeps_zeros(unicode.trim(a))
+    folding_keeps_zeros(unicode.trim(b))
+  }
+}
+
+proof fn unpadding_drops_only_zeros(code: [u8]) {
+  claim after_zeros(unpadded(code)) == after_zeros(code)
+}
+
+proof fn folding_keeps_zeros(code: Str) {
+  require folding_keeps_digits()
+  claim zero_count(unicode.folded(code)) == zero_count(code)
+  claim after_zeros(unicode.folded(code)) == unicode.folded(after_zeros(code))
+  claim unpadded(unicode.folded(code)) == unicode.folded(unpadded(code))
+
+  folding_keeps_first_digit(code)
+  if code.bytes is ['0', ..] {
+    prove unicode.folded(code) == "0" + unicode.folded(code[1..])
+    folding_keeps_first_digit(code[1..])
+    folding_keeps_zeros(code[1..])
+  }
+}
+
+proof fn folding_keeps_first_digit(code: Str) {
+  require folding_keeps_digits()
+
+  spec lowered = unicode.fold_simple(code)
+  claim lowered.is_empty() == code.is_empty()
+  claim if not code.is_empty() and (code[0].is_digit() or lowered[0].is_digit()) {
+    lowered[0] == code[0]
+  }
+
+  if not code.is_empty() {
+    letter = Char(utf8_chars(code)[0])
+    prove utf8_chars(lowered)[0] == Int(unicode.fold_char(letter))
+    prove if code[0].is_digit() or letter.is_digit() { Int(letter) == Int(code[0]) }
+    prove if lowered[0].is_digit() or unicode.fold_char(letter).is_digit() {
+      Int(unicode.fold_char(letter)) == Int(lowered[0])
+    }
+  }
 }

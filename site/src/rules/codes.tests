@@ -27,3 +27,16 @@ test "capitals are kept unless they're ignored" {
   expect code_of("ÉCOLE", no_zeros) == "ÉCOLE"
   expect code_of("ÉCOLE", no_case) == "école"
 }
+
+// The proofs rely on this, as `folding_keeps_digits`.
+test "ignoring capitals changes no digit, and turns no other character into one" {
+  var tried = 0
+  for number in 0..=0x10_ffff {
+    letter = Char.of(number) else continue
+    folded = unicode.fold_char(letter)
+    if letter.is_digit() or folded.is_digit() { expect folded == letter }
+    tried += 1
+  }
+
+  expect tried == 1_112_064
+}

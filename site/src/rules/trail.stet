@@ -1,10 +1,9 @@
 // A trail of hops between tables, and the combined table that it makes.
 import json { Json }
-import unicode
-import ./codes { Leniency, code_of }
+import ./codes { Leniency, are_same_code, code_of, is_acceptable }
 import ./dataset { Column, Shared }
 import ./join { Tally, foretells }
-import ./pairs { Pair, is_match }
+import ./pairs { Pair }
 
 // Two small tables can multiply into millions of rows, which would freeze the page.
 pub const max_rows = 50_000
@@ -104,9 +103,10 @@ pub fn Trail.hop(self, step: Step, target: Shared) -> Trail? {
   claim if result is some(next) {
     every row in next.rows {
       if row[@tables.size] is some(at) {
-        is_match(
-          code_of(@cell(row, step.from, step.from_column), step.leniency),
-          code_of(target.columns[step.to_column].cells[at], step.leniency),
+        are_same_code(
+          @cell(row, step.from, step.from_column),
+          target.columns[step.to_column].cells[at],
+          step.leniency,
         )
       }
     }
@@ -134,13 +134,6 @@ pub fn Trail.hop(self, step: Step, target: Shared) -> Trail? {
     hops: @hops + [Hop { step, tally }],
     rows: extended(@rows, joined, @tables.size),
   }
-}
-
-// Neither cell is blank, and unless she has said otherwise they're written alike, zeros and all.
-spec fn is_acceptable(a: Str, b: Str, leniency: Leniency) -> Bool {
-  not unicode.trim(a).is_empty()
-    and not unicode.trim(b).is_empty()
-    and (leniency.ignores_zeros or leniency.ignores_case or unicode.trim(a) == unicode.trim(b))
 }
 
 spec fn copies(rows: [Row], stop: Int, at: Int) -> Int {
