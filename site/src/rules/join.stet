@@ -1,6 +1,9 @@
 // Counts what a join does to its rows. The counts are worked out without making any pairs, so that
 // a hop can be sized up before it's taken, and they're proved to agree with the pairs.
-import ./pairs { Pair, is_sound, left_copies, pair_up, partner_counts, partners, right_copies }
+import ./pairs {
+  Pair, are_in_order, has_every_match, is_sound, left_copies, pair_up, partner_counts, partners,
+  right_copies,
+}
 
 pub data Tally {
   before: Int,
@@ -55,6 +58,8 @@ pub spec fn describes(tally: Tally, pairs: [Pair], right_size: Int) -> Bool {
   tally.after == pairs.size
     and tally.lost == range_list(0, tally.before).count(at => left_copies(pairs, at) == 0)
     and tally.repeated == range_list(0, tally.before).count(at => left_copies(pairs, at) > 1)
+    and tally.extra_copies
+      == range_list(0, tally.before).sum(at => max(left_copies(pairs, at) - 1, 0))
     and tally.unused == range_list(0, right_size).count(at => right_copies(pairs, at) == 0)
     and tally.reused == range_list(0, right_size).count(at => right_copies(pairs, at) > 1)
 }
@@ -72,6 +77,8 @@ pub spec fn has_no_row_twice(pairs: [Pair]) -> Bool {
 pub fn join(left: [Text?], right: [Text?], keeps_unmatched: Bool, tally: Tally) -> List<Pair> {
   proved require foretells(tally, left, right, keeps_unmatched)
   claim every pair in result { is_sound(pair, left, right) }
+  claim has_every_match(result, left, right, left.size) and are_in_order(result)
+  claim every pair in result { keeps_unmatched or pair.right is not none }
   claim describes(tally, result, right.size)
   claim tally.repeats_rows() or has_no_row_twice(result)
 

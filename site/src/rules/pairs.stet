@@ -33,6 +33,7 @@ pub fn pair_up(left: [Text?], right: [Text?], keeps_unmatched: Bool) -> List<Pai
   // Only equal codes are paired, blanks never are, and no match is missed.
   claim every pair in result { is_sound(pair, left, right) }
   claim has_every_match(result, left, right, left.size)
+  claim are_in_order(result)
 
   // Each row comes out once for each of its matches.
   claim every at, code in left {
@@ -47,6 +48,7 @@ pub fn pair_up(left: [Text?], right: [Text?], keeps_unmatched: Bool) -> List<Pai
   for at, code in left {
     invariant every pair in pairs { pair.left < at and is_sound(pair, left, right) }
     invariant has_every_match(pairs, left, right, at)
+    invariant are_in_order(pairs)
     invariant every done in 0..at {
       left_copies(pairs, done) == max(partners(left[done], right), Int(keeps_unmatched))
     }
@@ -57,6 +59,7 @@ pub fn pair_up(left: [Text?], right: [Text?], keeps_unmatched: Bool) -> List<Pai
 
     invariant pairs.size == left[..at].sum(done => max(partners(done, right), Int(keeps_unmatched)))
 
+    proof positions_ascend(code, right, right.size)
     more = pairs_for(at, positions.get(code) else [], keeps_unmatched)
     prove every other in 0..right.size {
       right_copies(more, other) == Int(is_match(code, right[other]))
@@ -78,7 +81,26 @@ pub spec fn has_every_match(pairs: [Pair], left: [Text?], right: [Text?], end: I
   }
 }
 
+// They follow the left rows, and then the right ones, so no pair is there twice.
+pub spec fn are_in_order(pairs: [Pair]) -> Bool {
+  every later in 0..pairs.size {
+    every earlier in 0..later { comes_before(pairs[earlier], pairs[later]) }
+  }
+}
+
+spec fn comes_before(a: Pair, b: Pair) -> Bool {
+  a.left < b.left
+    or (a.left == b.left and (a.right, b.right) is (some(first), some(second)) and first < second)
+}
+
+spec fn ascend(positions: [Int]) -> Bool {
+  every later in 0..positions.size {
+    every earlier in 0..later { positions[earlier] < positions[later] }
+  }
+}
+
 fn pairs_for(left: Int, rights: [Int], keeps_unmatched: Bool) -> List<Pair> {
+  claim if ascend(rights) { are_in_order(result) }
   claim result.size == max(rights.size, Int(keeps_unmatched))
   claim every right in rights { result.has(Pair { left, right }) }
   claim every at: Int {
@@ -126,4 +148,11 @@ proof fn position_is_listed_once(code: Text?, codes: [Text?], end: Int, at: Int)
     == Int(at < end and is_match(code, codes[at]))
 
   if end > 0 { position_is_listed_once(code, codes, end - 1, at) }
+}
+
+proof fn positions_ascend(code: Text?, codes: [Text?], end: Int) {
+  require 0 <= end <= codes.size
+  claim ascend(positions_of(code, codes, end))
+
+  if end > 0 { positions_ascend(code, codes, end - 1) }
 }

@@ -34,6 +34,7 @@ pub type Trail {
 }
   claim @tables.size == @hops.size + 1
   claim every row in @rows { row.size == @tables.size }
+  claim are_distinct(@rows)
   // The reported counts run without a break from the first table to the combined one.
   claim every at, hop in @hops { hop.tally.before == reported_size(@tables, @hops, at) }
   claim @rows.size == reported_size(@tables, @hops, @hops.size)
@@ -42,6 +43,12 @@ pub type Trail {
 
 spec fn reported_size(tables: [Shared], hops: [Hop], stop: Int) -> Int {
   if stop == 0 { tables[0].row_count } else { hops[stop - 1].tally.after }
+}
+
+spec fn are_distinct(rows: [Row]) -> Bool {
+  every later in 0..rows.size {
+    every earlier in 0..later { rows[earlier] != rows[later] }
+  }
 }
 
 spec fn counts_each_once(rows: [Row], stops: Int) -> Bool {
@@ -99,6 +106,48 @@ pub fn Trail.hop(self, step: Step, target: Shared) -> Trail? {
         == range_list(0, target.row_count).count(at => copies(next.rows, @tables.size, at) == 0)
   }
 
+  // Each new row is an old one with one more stop, and the forecast counts what became of the old.
+  claim if result is some(next) {
+    every row in next.rows { @rows.has(row[..@tables.size]) }
+  }
+
+  claim if result is some(next) {
+    expected.before == @rows.size
+      and expected.lost == @rows.count(row => successors(next.rows, row) == 0)
+      and expected.repeated == @rows.count(row => successors(next.rows, row) > 1)
+      and expected.extra_copies == @rows.sum(row => max(successors(next.rows, row) - 1, 0))
+  }
+
+  // It warns just when a row of either side is there twice.
+  claim if result is some(next) {
+    expected.repeats_rows()
+      == ((any row in @rows { successors(next.rows, row) > 1 })
+        or any at in 0..target.row_count { copies(next.rows, @tables.size, at) > 1 })
+  }
+
+  // No match is missed, and a row without one is kept just if she asked for that.
+  claim if result is some(next) {
+    every row in @rows {
+      every at, cell in target.columns[step.to_column].cells {
+        if are_same_code(@cell(row, step.from, step.from_column), cell, step.leniency) {
+          next.rows.has(row + [some(at)])
+        }
+      }
+    }
+  }
+
+  claim if result is some(next) {
+    every row in next.rows {
+      if row[@tables.size] is none {
+        step.keeps_unmatched and every cell in target.columns[step.to_column].cells {
+          not are_same_code(@cell(row, step.from, step.from_column), cell, step.leniency)
+        }
+      }
+    }
+  }
+
+  claim if step.keeps_unmatched { expected.lost == 0 }
+
   // Two cells are only put side by side if they have the same code.
   claim if result is some(next) {
     every row in next.rows {
@@ -140,11 +189,18 @@ spec fn copies(rows: [Row], stop: Int, at: Int) -> Int {
   rows.count(row => 0 <= stop < row.size and row[stop] == at)
 }
 
+// How many of the rows after a hop came from this one.
+spec fn successors(rows: [Row], earlier: Row) -> Int {
+  rows.count(row => earlier.is_prefix_of(row))
+}
+
 // Makes a row of each pair.
 fn extended(rows: [Row], joined: [Pair], stops: Int) -> List<Row> {
   proved require every row in rows { row.size == stops }
   proved require every pair in joined { 0 <= pair.left < rows.size }
-  claim result.size == joined.size
+  proved require are_distinct(rows) and pairs.are_in_order(joined)
+  claim result.size == joined.size and are_distinct(result)
+  claim every at, row in rows { successors(result, row) == pairs.left_copies(joined, at) }
   claim every at, pair in joined { result[at] == rows[pair.left] + [pair.right] }
   claim every at: Int { copies(result, stops, at) == pairs.right_copies(joined, at) }
   claim if counts_each_once(rows, stops) and join.has_no_row_twice(joined) {
