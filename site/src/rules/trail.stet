@@ -3,7 +3,9 @@ import json { Json }
 import ./codes { Leniency, are_same_code, code_of, is_acceptable }
 import ./dataset { Column, Shared }
 import ./join { Tally, foretells }
-import ./pairs { Pair }
+import ./pairs { Pair, is_match, partners }
+
+part proofs/trail
 
 // Two small tables can multiply into millions of rows, which would freeze the page.
 pub const max_rows = 50_000
@@ -34,7 +36,14 @@ pub type Trail {
 }
   claim @tables.size == @hops.size + 1
   claim every row in @rows { row.size == @tables.size }
+  claim every row in @rows { is_drawn_from(row, @tables) }
   claim are_distinct(@rows)
+  // However codes are defined, she's never given a match that she wouldn't accept.
+  claim every at, hop in @hops {
+    0 <= hop.step.from <= at
+      and every row in @rows { is_fairly_joined(row, @tables, hop.step, at + 1) }
+  }
+
   // The reported counts run without a break from the first table to the combined one.
   claim every at, hop in @hops { hop.tally.before == reported_size(@tables, @hops, at) }
   claim @rows.size == reported_size(@tables, @hops, @hops.size)
@@ -43,6 +52,31 @@ pub type Trail {
 
 spec fn reported_size(tables: [Shared], hops: [Hop], stop: Int) -> Int {
   if stop == 0 { tables[0].row_count } else { hops[stop - 1].tally.after }
+}
+
+// It has a row of the first table, and a row or none of each of the others.
+spec fn is_drawn_from(row: Row, tables: [Shared]) -> Bool {
+  row.size == tables.size > 0 and row[0] is not none and every stop, source in row {
+    if source is some(at) { 0 <= at < tables[stop].row_count }
+  }
+}
+
+// A row of the combined table is blank wherever it found no match.
+pub spec fn cell_in(row: Row, tables: [Shared], stop: Int, column: Int) -> Str {
+  some(some(at)) = row.get(stop) else return ""
+  source = tables.get(stop) else return ""
+  found = source.columns.get(column) else return ""
+  found.cells.get(at) else ""
+}
+
+// What the hop to `stop` put in this row is a match that she could accept, or a gap that she chose.
+spec fn is_fairly_joined(row: Row, tables: [Shared], step: Step, stop: Int) -> Bool {
+  if row.get(stop) is some(none) { return step.keeps_unmatched }
+  is_acceptable(
+    cell_in(row, tables, step.from, step.from_column),
+    cell_in(row, tables, stop, step.to_column),
+    step.leniency,
+  )
 }
 
 spec fn are_distinct(rows: [Row]) -> Bool {
@@ -62,6 +96,9 @@ spec fn counts_each_once(rows: [Row], stops: Int) -> Bool {
 }
 
 pub fn Trail.new(start: Shared) -> Trail {
+  claim identical(result.tables, [start]) and result.hops.is_empty()
+  claim every at, row in result.rows { row == [some(at)] }
+
   Trail { tables: [start], hops: [], rows: List.filled_by(start.row_count, at => only_row(at)) }
 }
 
@@ -72,47 +109,83 @@ pub fn Trail.stop_of(self, id: Str) -> Int? { @tables.find_where(visited => visi
 pub fn Trail.column(self, stop: Int, column: Int) -> read Column { @tables[stop].columns[column] }
 
 pub fn Trail.cell(self, row: Row, stop: Int, column: Int) -> Str {
+  claim result == cell_in(row, @tables, stop, column)
+
   at = row[stop] else return ""
   @tables[stop].columns[column].cells[at]
 }
 
-// The code that each row of the combined table would hop by.
-fn Trail.left_codes(self, step: Step) -> List<Text?> {
-  @rows.map(row => code_of(@cell(row, step.from, step.from_column), step.leniency))
+// Whether a row of the trail has the same code as this cell of the next table.
+spec fn Trail.matches(self, row: Row, step: Step, cell: Str) -> Bool {
+  opaque
+  are_same_code(cell_in(row, @tables, step.from, step.from_column), cell, step.leniency)
 }
 
-fn right_codes(step: Step, target: Shared) -> List<Text?> {
-  target.columns[step.to_column].cells.map(cell => code_of(cell, step.leniency))
+// The code that each row of the combined table would hop by, and that of each row of the next.
+fn Trail.codes(self, step: Step, target: Shared) -> (List<Text?>, List<Text?>) {
+  spec cells = target.columns[step.to_column].cells
+  claim result.0.size == @rows.size and result.1.size == cells.size
+  claim every a, row in @rows {
+    every b, cell in cells {
+      is_match(result.0[a], result.1[b]) == @matches(row, step, cell)
+    }
+  }
+
+  (
+    @rows.map(row => code_of(@cell(row, step.from, step.from_column), step.leniency)),
+    target.columns[step.to_column].cells.map(cell => code_of(cell, step.leniency)),
+  )
 }
 
 // What a hop would do, without taking it.
 pub fn Trail.forecast(self, step: Step, target: Shared) -> Tally {
-  join.forecast(@left_codes(step), right_codes(step, target), step.keeps_unmatched)
+  // These hold even of a hop that's too large to take.
+  spec cells = target.columns[step.to_column].cells
+  spec found = @rows.map(row => cells.count(cell => @matches(row, step, cell)))
+  spec uses = cells.map(cell => @rows.count(row => @matches(row, step, cell)))
+  claim result.before == @rows.size and result.unmatched == found.count(n => n == 0)
+  claim result.after == found.sum(n => max(n, Int(step.keeps_unmatched)))
+  claim result.lost == if step.keeps_unmatched { 0 } else { result.unmatched }
+  claim result.after == result.before - result.lost + result.extra_copies
+  claim result.repeated == found.count(n => n > 1) and result.reused == uses.count(n => n > 1)
+  claim result.unused == uses.count(n => n == 0)
+
+  (left, right) = @codes(step, target)
+  prove every a, row in @rows {
+    partners(left[a], right) == cells.count(cell => @matches(row, step, cell))
+  }
+
+  prove every b, cell in cells {
+    partners(right[b], left) == @rows.count(row => @matches(row, step, cell))
+  }
+
+  join.forecast(left, right, step.keeps_unmatched)
 }
 
 // The trail after one more hop, or none if that would make too many rows.
 pub fn Trail.hop(self, step: Step, target: Shared) -> Trail? {
+  require 0 <= step.from < @tables.size
+
   spec expected = @forecast(step, target)
+  spec stop = @tables.size
+  spec cells = target.columns[step.to_column].cells
   claim (result is none) == (expected.after > max_rows)
   claim if result is some(next) {
-    next.rows.size == expected.after and next.hops == @hops + [Hop { step, tally: expected }]
+    next.rows.size == expected.after
+      and next.hops == @hops + [Hop { step, tally: expected }]
+      and identical(next.tables, @tables + [target])
   }
 
   // The forecast's counts are those of the new table's rows in the combined table.
   claim if result is some(next) {
-    expected.reused
-        == range_list(0, target.row_count).count(at => copies(next.rows, @tables.size, at) > 1)
+    expected.reused == range_list(0, target.row_count).count(at => copies(next.rows, stop, at) > 1)
       and expected.unused
-        == range_list(0, target.row_count).count(at => copies(next.rows, @tables.size, at) == 0)
+        == range_list(0, target.row_count).count(at => copies(next.rows, stop, at) == 0)
   }
 
   // Each new row is an old one with one more stop, and the forecast counts what became of the old.
   claim if result is some(next) {
-    every row in next.rows { @rows.has(row[..@tables.size]) }
-  }
-
-  claim if result is some(next) {
-    expected.before == @rows.size
+    (every row in next.rows { @rows.has(row[..stop]) })
       and expected.lost == @rows.count(row => successors(next.rows, row) == 0)
       and expected.repeated == @rows.count(row => successors(next.rows, row) > 1)
       and expected.extra_copies == @rows.sum(row => max(successors(next.rows, row) - 1, 0))
@@ -122,67 +195,40 @@ pub fn Trail.hop(self, step: Step, target: Shared) -> Trail? {
   claim if result is some(next) {
     expected.repeats_rows()
       == ((any row in @rows { successors(next.rows, row) > 1 })
-        or any at in 0..target.row_count { copies(next.rows, @tables.size, at) > 1 })
+        or any at in 0..target.row_count { copies(next.rows, stop, at) > 1 })
   }
 
-  // No match is missed, and a row without one is kept just if she asked for that.
+  // Two cells are only put side by side if they have the same code, and a gap is only left beside
+  // one that matches nothing.
   claim if result is some(next) {
-    every row in @rows {
-      every at, cell in target.columns[step.to_column].cells {
-        if are_same_code(@cell(row, step.from, step.from_column), cell, step.leniency) {
-          next.rows.has(row + [some(at)])
-        }
+    every row in next.rows {
+      match row[stop] {
+        some(at) => @matches(row, step, cells[at])
+        none => every cell in cells { not @matches(row, step, cell) }
       }
     }
   }
 
+  // No match is missed, and no row is lost if she asked to keep them.
   claim if result is some(next) {
-    every row in next.rows {
-      if row[@tables.size] is none {
-        step.keeps_unmatched and every cell in target.columns[step.to_column].cells {
-          not are_same_code(@cell(row, step.from, step.from_column), cell, step.leniency)
-        }
+    every row in @rows {
+      every at, cell in cells {
+        if @matches(row, step, cell) { next.rows.has(row + [some(at)]) }
       }
     }
   }
 
   claim if step.keeps_unmatched { expected.lost == 0 }
 
-  // Two cells are only put side by side if they have the same code.
-  claim if result is some(next) {
-    every row in next.rows {
-      if row[@tables.size] is some(at) {
-        are_same_code(
-          @cell(row, step.from, step.from_column),
-          target.columns[step.to_column].cells[at],
-          step.leniency,
-        )
-      }
-    }
-  }
-
-  // However codes are defined, she's never given a match that she wouldn't accept.
-  claim if result is some(next) {
-    every row in next.rows {
-      if row[@tables.size] is some(at) {
-        is_acceptable(
-          @cell(row, step.from, step.from_column),
-          target.columns[step.to_column].cells[at],
-          step.leniency,
-        )
-      }
-    }
-  }
-
-  (left, right) = (@left_codes(step), right_codes(step, target))
+  (left, right) = @codes(step, target)
   tally = join.forecast(left, right, step.keeps_unmatched)
+  prove tally == expected
   if tally.after > max_rows { return none }
   joined = join.join(left, right, step.keeps_unmatched, tally)
-  Trail {
-    tables: @tables + [target],
-    hops: @hops + [Hop { step, tally }],
-    rows: extended(@rows, joined, @tables.size),
-  }
+  rows = extended(@rows, joined, @tables.size)
+  proof counts_carry_over(tally, @rows, joined, rows, stop, target.row_count)
+  proof matches_carry_over(self, step, cells, left, right, joined, rows)
+  Trail { tables: @tables + [target], hops: @hops + [Hop { step, tally }], rows }
 }
 
 spec fn copies(rows: [Row], stop: Int, at: Int) -> Int {

@@ -1,0 +1,57 @@
+// What's known of a join's pairs is also true of the rows that a hop makes from them.
+part of trail
+
+proof fn counts_carry_over(
+  tally: Tally,
+  before: [Row],
+  joined: [Pair],
+  rows: [Row],
+  stop: Int,
+  size: Size,
+) {
+  require join.describes(tally, joined, size), tally.before == before.size
+  require every at, row in before { successors(rows, row) == pairs.left_copies(joined, at) }
+  require every at: Int { copies(rows, stop, at) == pairs.right_copies(joined, at) }
+  claim tally.reused == range_list(0, size).count(at => copies(rows, stop, at) > 1)
+  claim tally.unused == range_list(0, size).count(at => copies(rows, stop, at) == 0)
+  claim tally.lost == before.count(row => successors(rows, row) == 0)
+  claim tally.repeated == before.count(row => successors(rows, row) > 1)
+  claim tally.extra_copies == before.sum(row => max(successors(rows, row) - 1, 0))
+  claim (tally.repeated > 0) == any row in before { successors(rows, row) > 1 }
+  claim (tally.reused > 0) == any at in 0..size { copies(rows, stop, at) > 1 }
+}
+
+proof fn matches_carry_over(
+  before: Trail,
+  step: Step,
+  cells: [Text],
+  left: [Text?],
+  right: [Text?],
+  joined: [Pair],
+  rows: [Row],
+) {
+  require 0 <= step.from < before.tables.size,
+    left.size == before.rows.size,
+    right.size == cells.size
+  require every a, row in before.rows {
+    every b, cell in cells {
+      is_match(left[a], right[b]) == before.matches(row, step, cell)
+    }
+  }
+
+  require every pair in joined { pairs.is_sound(pair, left, right) }
+  require pairs.has_every_match(joined, left, right, left.size), rows.size == joined.size
+  require every at, pair in joined { rows[at] == before.rows[pair.left] + [pair.right] }
+  claim every row in rows {
+    match row[before.tables.size] {
+      some(at) => before.matches(row, step, cells[at])
+      none => every cell in cells { not before.matches(row, step, cell) }
+    }
+  }
+
+  claim every row in before.rows {
+    every at, cell in cells {
+      if before.matches(row, step, cell) { rows.has(row + [some(at)]) }
+    }
+  }
+}
