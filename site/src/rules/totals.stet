@@ -1,7 +1,7 @@
 // What adding up a column of the combined table gives, beside what it ought to give.
 import unicode
 import ./dataset { Column }
-import ./trail { Trail }
+import ./trail { Trail, copies, unwarned_rows_appear_once }
 
 // A column of the combined table.
 pub data Place { stop: Int, column: Int }
@@ -20,13 +20,41 @@ pub data Total {
   unreadable: Int,
 }
 
+// Every column of every table, once each and in order.
 pub fn all_places(trail: Trail) -> List<Place> {
+  claim every place: Place { result.has(place) == is_on(trail, place) }
+  claim are_in_order(result)
+
   var places = List<Place>()
   for stop, visited in trail.tables {
-    for column in 0..visited.columns.size { places.push(Place { stop, column }) }
+    invariant are_in_order(places)
+    invariant every place: Place {
+      places.has(place) == (is_on(trail, place) and place.stop < stop)
+    }
+
+    for column in 0..visited.columns.size {
+      invariant are_in_order(places)
+      invariant every place: Place {
+        places.has(place) == (is_on(trail, place) and comes_before(place, Place { stop, column }))
+      }
+
+      places.push(Place { stop, column })
+    }
   }
 
   places
+}
+
+spec fn comes_before(a: Place, b: Place) -> Bool {
+  a.stop < b.stop or (a.stop == b.stop and a.column < b.column)
+}
+
+spec fn are_in_order(places: [Place]) -> Bool {
+  every at in 1..places.size { comes_before(places[at - 1], places[at]) }
+}
+
+pub spec fn is_on(trail: Trail, place: Place) -> Bool {
+  0 <= place.stop < trail.tables.size and 0 <= place.column < trail.tables[place.stop].columns.size
 }
 
 // The columns of numbers. One that a hop matched by holds codes, whatever it looks like.
@@ -43,13 +71,59 @@ fn is_matched_by(trail: Trail, place: Place) -> Bool {
 }
 
 pub fn totals_of(trail: Trail) -> List<Total> {
+  claim every total in result {
+    is_on(trail, total.place)
+      and sums_up(
+        total,
+        trail.tables[total.place.stop].columns[total.place.column],
+        copies_of_each(trail, total.place.stop),
+      )
+  }
+
+  // No sum double counts unless a hop has warned of it.
+  claim trail.hops.any(hop => hop.tally.repeats_rows())
+    or every total in result { not total.double_counts }
+
   amounts =
     number_places(trail).filter(place => trail.column(place.stop, place.column).kind == :amount)
-  copies = List.filled_by(trail.tables.size, stop => copy_counts(trail, stop))
-  amounts.map(place => total_of(place, trail.column(place.stop, place.column), copies[place.stop]))
+  proof unwarned_rows_appear_once(trail)
+  counts = List.filled_by(trail.tables.size, stop => copy_counts(trail, stop))
+  amounts.map(place => total_of(place, trail.column(place.stop, place.column), counts[place.stop]))
 }
 
-fn total_of(place: Place, column: Column, copies: [Int]) -> Total {
+spec fn copies_of_each(trail: Trail, stop: Int) -> [Int] {
+  require 0 <= stop < trail.tables.size
+
+  range_list(0, trail.tables[stop].row_count).map(at => copies(trail.rows, stop, at))
+}
+
+// What a total has to say of a column, given how many copies each of its rows has.
+spec fn sums_up(total: Total, column: Column, counts: [Int]) -> Bool {
+  counts.size <= column.cells.size
+    and total.double_counts
+      == (any at, count in counts { column.values[at] is not none and count > 1 })
+    and total.leaves_out
+      == (any at, count in counts { column.values[at] is not none and count <= 0 })
+    and total.unreadable == range_list(0, counts.size)
+      .count(at => column.values[at] is none and not unicode.trim(column.cells[at]).is_empty())
+    and identical((total.added_up, total.counted_once, total.original), sums(column.values, counts))
+}
+
+// With each value counted for every copy, once if it has any, and once in any case.
+spec fn sums(values: [F64?], counts: [Int]) -> (F64, F64, F64) {
+  count = counts.last() else return (0.0, 0.0, 0.0)
+  (each_copy, once, all) = sums(values, counts[..counts.size - 1])
+  some(some(value)) = values.get(counts.size - 1) else return (each_copy, once, all)
+
+  // A proof's numbers have no limit, so this one has to be brought into an Int's range.
+  weight = F64(count.clamp(Int.min_value(), Int.max_value()))
+  (each_copy + value * weight, if count > 0 { once + value } else { once }, all + value)
+}
+
+fn total_of(place: Place, column: Column, counts: [Int]) -> Total {
+  proved require counts.size == column.cells.size
+  claim result.place == place and sums_up(result, column, counts)
+
   var total = Total {
     place,
     added_up: 0.0,
@@ -60,7 +134,9 @@ fn total_of(place: Place, column: Column, copies: [Int]) -> Total {
     unreadable: 0,
   }
 
-  for at, count in copies {
+  for at, count in counts {
+    invariant total.place == place and sums_up(total, column, counts[..at])
+
     value = column.values[at] else {
       if not unicode.trim(column.cells[at]).is_empty() { total.unreadable += 1 }
       continue
@@ -77,8 +153,14 @@ fn total_of(place: Place, column: Column, copies: [Int]) -> Total {
 
 // How many times each row of a stop's table is in the combined table.
 pub fn copy_counts(trail: Trail, stop: Int) -> List<Int> {
+  require 0 <= stop < trail.tables.size
+  claim result == copies_of_each(trail, stop)
+
   var counts = List.filled(trail.tables[stop].row_count, 0)
-  for row in trail.rows {
+  for done, row in trail.rows {
+    invariant counts.size == trail.tables[stop].row_count
+    invariant every at, count in counts { count == copies(trail.rows[..done], stop, at) }
+
     if row[stop] is some(at) { counts[at] += 1 }
   }
 
@@ -86,7 +168,12 @@ pub fn copy_counts(trail: Trail, stop: Int) -> List<Int> {
 }
 
 // How many of the first table's rows are in the combined table at all.
-pub fn survivors(trail: Trail) -> Int { copy_counts(trail, 0).count(copies => copies > 0) }
+pub fn survivors(trail: Trail) -> Int {
+  claim result
+    == range_list(0, trail.tables[0].row_count).count(at => copies(trail.rows, 0, at) > 0)
+
+  copy_counts(trail, 0).count(count => count > 0)
+}
 
 // Where in the combined table each row of a stop's table first appears.
 pub fn first_positions(trail: Trail, stop: Int) -> List<Int?> {

@@ -1,3 +1,4 @@
+import ./dataset { Shared }
 import ./samples { sample }
 import ./trail { Step }
 
@@ -16,4 +17,33 @@ test "a lookup double counts the table that's looked in, and leaves out rates an
     (2500.0, 1500.0, 1500.0, true, false),
   ]
   expect copy_counts(joined, 1) == [2, 1, 0]
+}
+
+type Area = north | south | east
+type Entries = List<(Area, i8)> where 1 <= it.size <= 5
+
+fn ledger(name: Str, entries: Entries) -> Shared {
+  sample(name, "area,cost" + entries.map(((area, cost)) => " / {area.name},{cost}").join(""))
+}
+
+// The sums that `own` gives beside `others`, in whole numbers.
+fn model_summary(own: Entries, others: Entries, is_kept: Bool) -> (F64, F64, F64, Bool, Bool) {
+  var added_up = 0, counted_once = 0, double_counts = false, leaves_out = false
+  for (area, cost) in own {
+    times = max(others.count(other => other.0 == area), Int(is_kept))
+    added_up += times * cost
+    counted_once += min(times, 1) * cost
+    double_counts = double_counts or times > 1
+    leaves_out = leaves_out or times == 0
+  }
+
+  original = own.sum(((_, cost)) => Int(cost))
+  (F64(added_up), F64(counted_once), F64(original), double_counts, leaves_out)
+}
+
+test "the totals agree with sums in whole numbers" (a: Entries, b: Entries, keeps_unmatched: Bool) {
+  step = Step { from: 0, from_column: 0, to: "b", to_column: 0, keeps_unmatched }
+  joined = Trail(ledger("a", a)).hop(step, ledger("b", b)) else panic("it's small")
+  expect totals_of(joined).map(total => summary(total))
+    == [model_summary(a, b, keeps_unmatched), model_summary(b, a, false)]
 }

@@ -231,8 +231,23 @@ pub fn Trail.hop(self, step: Step, target: Shared) -> Trail? {
   Trail { tables: @tables + [target], hops: @hops + [Hop { step, tally }], rows }
 }
 
-spec fn copies(rows: [Row], stop: Int, at: Int) -> Int {
+// How many times a row of the table at `stop` is among these.
+pub spec fn copies(rows: [Row], stop: Int, at: Int) -> Int {
   rows.count(row => 0 <= stop < row.size and row[stop] == at)
+}
+
+pub proof fn unwarned_rows_appear_once(walked: Trail) {
+  claim walked.hops.any(hop => hop.tally.repeats_rows()) or every stop in 0..walked.tables.size {
+    every at in 0..walked.tables[stop].row_count { copies(walked.rows, stop, at) <= 1 }
+  }
+
+  if not walked.hops.any(hop => hop.tally.repeats_rows()) {
+    prove every stop in 0..walked.tables.size {
+      every at in 0..walked.tables[stop].row_count { copies(walked.rows, stop, at) <= 1 }
+    } by {
+      has_one_copy(walked.rows, walked.tables.size, stop, at)
+    }
+  }
 }
 
 // How many of the rows after a hop came from this one.

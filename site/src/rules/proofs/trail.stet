@@ -55,3 +55,11 @@ proof fn matches_carry_over(
     }
   }
 }
+
+proof fn has_one_copy(rows: [Row], stops: Int, stop: Int, at: Int) {
+  require 0 <= stop < stops, every row in rows { row.size == stops }
+  require counts_each_once(rows, stops)
+  claim copies(rows, stop, at) <= 1
+
+  if rows.size > 0 { has_one_copy(rows[..rows.size - 1], stops, stop, at) }
+}
