@@ -37,6 +37,7 @@ pub type Dataset {
   pub readonly row_count: Size,
   pub readonly columns: List<Column>,
 }
+  claim not @columns.is_empty()
   claim every column in @columns { column.cells.size == @row_count }
 
 // Trails and maps hold many references to the same few tables.
@@ -44,11 +45,11 @@ pub type Shared = Frozen<Dataset>
 
 // A row that's too short is filled with blanks.
 pub fn Dataset.new(id: Str, name: Str, about: Str, header: [Text], rows: [List<Text>]) -> Dataset {
+  require not header.is_empty()
   claim result.id == id and result.row_count == rows.size and result.columns.size == header.size
   claim every at, column in result.columns {
-    column.name == header[at] and every position, row in rows {
-      column.cells[position] == (row.get(at) else "")
-    }
+    column.name == header[at]
+      and every position, row in rows { column.cells[position] == (row.get(at) else "") }
   }
 
   var columns = List<Column>()

@@ -1,15 +1,23 @@
 // Writes a combined table as CSV.
 import csv
 import ./dataset { Column }
-import ./totals { all_places }
-import ./trail { Trail }
+import ./totals { Place, all_places }
+import ./trail { Row, Trail, cell_in }
 
 // Every cell just as it was given.
-pub fn exact_csv(trail: Trail) -> Text { write(trail, csv.Writer.for_programs(',')) }
+pub fn exact_csv(trail: Trail) -> Text {
+  claim reads_back(result, trail, all_places(trail), false)
+
+  write(trail, csv.Writer.for_programs(','))
+}
 
 // A spreadsheet would drop leading zeros and run formulas, so those cells are marked with an
 // apostrophe. Excel also needs a byte order mark to read accents.
 pub fn spreadsheet_csv(trail: Trail) -> Text {
+  claim result.starts_with("\u{feff}")
+    and reads_back(result.bytes[3..], trail, all_places(trail), true)
+  claim csv.is_formula_free(result.bytes[3..])
+
   formats = all_places(trail).map(place => format_for(trail.column(place.stop, place.column)))
   "\u{feff}{write(trail, csv.Writer.for_people(',', formats))}"
 }
@@ -18,17 +26,59 @@ fn format_for(column: Column) -> csv.ColumnFormat {
   if column.kind == :label { :words } else { :general }
 }
 
+// A CSV reader finds a line of titles, and then just the combined table's rows, cell for cell. If
+// the text `is_marked`, that's once the added apostrophes have been taken off.
+spec fn reads_back(text: [u8], trail: Trail, places: [Place], is_marked: Bool) -> Bool {
+  lines = csv.table_of(text, ',')
+  lines.size == 1 + trail.rows.size and every at, row in trail.rows {
+    lines[1 + at].size == places.size and every column, place in places {
+      csv.reads_back_as(
+        lines[1 + at][column],
+        cell_in(row, trail.tables, place.stop, place.column),
+        is_marked,
+      )
+    }
+  }
+}
+
 fn write(trail: Trail, take writer: csv.Writer) -> Text {
+  proved require writer.pending_text() == "" and writer.separator_byte() == ','
+  spec is_marked = (old writer).escapes_formulas()
+  claim reads_back(result, trail, all_places(trail), is_marked)
+  claim if is_marked { csv.is_formula_free(result) }
+
   places = all_places(trail)
-  writer.write_row(
-    places.map(
-      place => "{trail.tables[place.stop].name}: {trail.column(place.stop, place.column).name}"
-    )
+  prove places.has(Place { stop: 0, column: 0 })
+  titles = places.map(
+    place => "{trail.tables[place.stop].name}: {trail.column(place.stop, place.column).name}"
   )
-  for row in trail.rows {
-    for place in places { writer.write_cell(trail.cell(row, place.stop, place.column)) }
-    writer.end_row()
+  spec lines = [titles] + trail.rows.map(
+    row => places.map(place => Text(cell_in(row, trail.tables, place.stop, place.column)))
+  )
+  writer.write_row(titles)
+  proof csv.written_table_grows(writer.pending_text(), "", lines, 0, writer)
+
+  for at, row in trail.rows {
+    invariant writer.separator_byte() == ',' and writer.escapes_formulas() == is_marked
+    invariant csv.is_written_table(writer.pending_text(), lines[..at + 1], ',', is_marked)
+
+    spec before = writer.pending_text()
+    cells = cells_of(trail, row, places)
+    prove cells == lines[at + 1]
+    writer.write_row(cells)
+    proof csv.written_table_grows(writer.pending_text(), before, lines, at + 1, writer)
   }
 
+  proof csv.written_table_reads_back(writer.pending_text(), lines, ',', is_marked)
+
   writer.take_text()
+}
+
+fn cells_of(trail: Trail, row: Row, places: [Place]) -> List<Text> {
+  claim result.size == places.size
+  claim every at, place in places {
+    result[at] == cell_in(row, trail.tables, place.stop, place.column)
+  }
+
+  places.map(place => Text(trail.cell(row, place.stop, place.column)))
 }

@@ -137,6 +137,9 @@ test "the largest tables make the largest combined table" {
   tab.click("Take this hop")
   expect tab.texts(css(".ledger dd")) == ["10,000", "−0", "+40,000", "50,000"]
   expect tab.is_visible("1–25 of 50,000")
+  tab.click("Download")
+  tab.click("CSV for a program, exactly as shown")
+  expect tab.downloads()[0].text().lines().size == 1 + 50_000
 }
 
 test "tables can still be joined when there's no room to save them" {
