@@ -1,9 +1,23 @@
 // The tables on offer, and the links between each two of them.
 import ./dataset { Shared }
-import ./links { Link, links_between }
+import ./links { Link, are_links, is_fair, links_between, turned_around }
 import ./trail { Step }
 
 pub type Atlas { pub readonly tables: List<Shared>, links: Map<(Text, Text), List<Link>> }
+  claim have_own_ids(@tables)
+  claim every a in @tables {
+    every b in @tables { a.id == b.id or are_listed(@links, a, b) }
+  }
+
+spec fn have_own_ids(tables: [Shared]) -> Bool {
+  every later in 0..tables.size {
+    every earlier in 0..later { tables[earlier].id != tables[later].id }
+  }
+}
+
+spec fn are_listed(links: Map<(Text, Text), List<Link>>, a: Shared, b: Shared) -> Bool {
+  links.get((a.id, b.id)) is some(listed) and are_links(listed, a.value, b.value)
+}
 
 // A table that another overlaps, with the most promising link to it.
 pub data Neighbor { target: Shared, link: Link }
@@ -15,27 +29,52 @@ pub fn Neighbor.step_from(self, stop: Int) -> Step {
   Step { from: stop, from_column: @link.from_column, to: @target.id, to_column: @link.to_column }
 }
 
-pub fn Atlas.new(take tables: List<Shared>) -> Atlas {
-  var found = Map<(Text, Text), List<Link>>()
-  for at, a in tables {
-    for b in tables[at + 1..] {
-      forward = links_between(a.value, b.value)
-      found[(b.id, a.id)] = forward.map(link => Link {
-        ..link,
-        from_column: link.to_column,
-        to_column: link.from_column,
-      })
+pub fn Atlas.new(tables: [Shared]) -> Atlas {
+  claim if have_own_ids(tables) { identical(result.tables, tables) }
 
-      found[(a.id, b.id)] = forward
-    }
+  var made = Atlas { tables: [], links: Map() }
+  for at, next in tables {
+    invariant if have_own_ids(tables) { identical(made.tables, tables[..at]) }
+
+    made.add(next)
   }
 
-  Atlas { tables, links: found }
+  made
+}
+
+// Links are looked up by id, so a second table with the same id would be given the first's.
+fn Atlas.add(edit self, added: Shared) {
+  claim if every known in old @tables { known.id != added.id } {
+    identical(@tables, old @tables + [added])
+  }
+
+  if @tables.any(known => known.id == added.id) { return }
+  var found = replace(edit @links, Map())
+  for at, known in @tables {
+    invariant every a in @tables {
+      every b in @tables { a.id == b.id or are_listed(found, a, b) }
+    }
+
+    invariant every done in @tables[..at] {
+      are_listed(found, done, added) and are_listed(found, added, done)
+    }
+
+    forward = links_between(known.value, added.value)
+    found[(added.id, known.id)] = turned_around(forward, known.value, added.value)
+    found[(known.id, added.id)] = forward
+  }
+
+  @links = found
+  @tables.push(added)
 }
 
 pub fn Atlas.find(self, id: Str) -> Shared? { @tables.first_where(found => found.id == id) }
 
 pub fn Atlas.between(self, from: Str, to: Str) -> List<Link> {
+  claim if @find(from) is some(a) and @find(to) is some(b) and from != to {
+    are_links(result, a.value, b.value)
+  }
+
   @links.get((Text(from), Text(to))) else []
 }
 

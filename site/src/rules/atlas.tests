@@ -12,6 +12,16 @@ test "a link can be followed either way, and a table isn't its own neighbor" {
   expect made.neighbors("b").map(next => (next.link.from_column, next.link.to_column)) == [(0, 1)]
 }
 
+test "a table whose id is taken is left out, so it isn't given another's links" {
+  made = Atlas([
+    sample("a", "site / Oak"),
+    sample("b", "site / Oak"),
+    sample("b", "n,site / 1,Oak"),
+  ])
+  expect made.tables.map(listed => listed.columns.size) == [1, 1]
+  expect made.between("a", "b").map(link => link.to_column) == [0]
+}
+
 // There are few enough words that two names often share some.
 type Subject = school | route | rate
 type Marker = id | code | key | ref | no | number

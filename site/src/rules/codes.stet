@@ -57,6 +57,10 @@ pub spec fn are_same_code(a: Str, b: Str, leniency: Leniency) -> Bool {
     and as_compared(first, leniency) == as_compared(second, leniency)
 }
 
+pub spec fn is_code_of(code: Str, cell: Str, leniency: Leniency) -> Bool {
+  not unicode.trim(cell).is_empty() and code == as_compared(unicode.trim(cell), leniency)
+}
+
 spec fn as_compared(written: [u8], leniency: Leniency) -> [u8] {
   kept = if leniency.ignores_zeros { unpadded(written) } else { written }
   if leniency.ignores_case { unicode.folded(kept) } else { kept }

@@ -1,6 +1,6 @@
 // A table. Its cells stay as the text that they were given in, so no zero is ever lost in reading.
 import unicode
-import ./codes { code_of, has_leading_zero }
+import ./codes { code_of, has_leading_zero, is_code_of }
 import ./numbers { Number, read_number }
 
 // Amounts can be added up. Rates, such as percentages and medians, can only be compared.
@@ -20,11 +20,12 @@ pub type Column {
   claim every at, cell in @cells { identical(@values[at], read_number(cell)?.value) }
   // No cell's code is left out, and none is made up.
   claim every cell in @cells {
-    if code_of(cell, codes.loosest) is some(code) { @loose_codes.has(code) }
+    unicode.trim(cell).is_empty()
+      or any code in @loose_codes { is_code_of(code, cell, codes.loosest) }
   }
 
   claim every code in @loose_codes {
-    any cell in @cells { code_of(cell, codes.loosest) == code }
+    any cell in @cells { is_code_of(code, cell, codes.loosest) }
   }
 
   // A column with a leading zero is never taken for numbers, to be added up or left unprotected.

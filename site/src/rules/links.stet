@@ -1,5 +1,6 @@
 // Finds the columns whose values overlap. It looks with the loosest matching, so that a link is
 // still found when one side has lost its zeros. Whether to hop that loosely is the reader's choice.
+import ./codes { Leniency, are_same_code }
 import ./dataset { Column, Dataset, words_of }
 import ./numbers { read_number }
 
@@ -13,6 +14,9 @@ pub fn links_between(from: Dataset, to: Dataset) -> List<Link> {
 
   // She's never led to join unrelated columns just because both hold small numbers.
   claim every link in result { is_fair(link, from, to) }
+
+  // So a table's best link is a likely one, if it has any.
+  claim likely_come_first(result)
 
   var links = List<Link>()
   for from_column, a in from.columns {
@@ -49,6 +53,80 @@ pub fn links_between(from: Dataset, to: Dataset) -> List<Link> {
   )
 }
 
+// The same links, as they're seen from the other table.
+pub fn turned_around(links: [Link], from: Dataset, to: Dataset) -> List<Link> {
+  proved require are_links(links, from, to)
+  claim are_links(result, to, from)
+
+  turned =
+    links.map(link => Link { ..link, from_column: link.to_column, to_column: link.from_column })
+  prove every link in links {
+    turned.has(Link { ..link, from_column: link.to_column, to_column: link.from_column })
+  }
+
+  turned
+}
+
+// All that's claimed of the links from one table to another.
+pub spec fn are_links(links: [Link], from: Dataset, to: Dataset) -> Bool {
+  (every from_column, a in from.columns { offers_all(links, from_column, a, to.columns) })
+    and (every link in links { is_fair(link, from, to) })
+    and likely_come_first(links)
+}
+
+// If a hop could match two cells under any settings, their columns are among the links.
+pub proof fn matches_are_offered(links: [Link], from: Dataset, to: Dataset, leniency: Leniency) {
+  require are_links(links, from, to), not leniency.ignores_case or codes.folding_keeps_digits()
+  claim every from_column, a in from.columns {
+    every to_column, b in to.columns {
+      if have_a_match(a, b, leniency) {
+        any link in links {
+          link.from_column == from_column and link.to_column == to_column
+        }
+      }
+    }
+  }
+
+  prove every a in from.columns {
+    every b in to.columns {
+      if have_a_match(a, b, leniency) {
+        any code in a.loose_codes { b.loose_codes.has(code) }
+      }
+    }
+  } by {
+    matches_are_shared(a, b, leniency)
+  }
+}
+
+spec fn have_a_match(a: Column, b: Column, leniency: Leniency) -> Bool {
+  any first in a.cells {
+    any second in b.cells { are_same_code(first, second, leniency) }
+  }
+}
+
+proof fn matches_are_shared(a: Column, b: Column, leniency: Leniency) {
+  require not leniency.ignores_case or codes.folding_keeps_digits()
+  claim if have_a_match(a, b, leniency) {
+    any code in a.loose_codes { b.loose_codes.has(code) }
+  }
+
+  prove every first in a.cells {
+    every second in b.cells {
+      if are_same_code(first, second, leniency) {
+        any code in a.loose_codes { b.loose_codes.has(code) }
+      }
+    }
+  } by {
+    codes.loosest_misses_nothing(first, second, leniency)
+  }
+}
+
+spec fn likely_come_first(links: [Link]) -> Bool {
+  every link in links {
+    if link.is_likely { links[0].is_likely }
+  }
+}
+
 spec fn offers_all(links: [Link], from_column: Int, a: Column, targets: [Column]) -> Bool {
   every to_column, b in targets {
     if any code in a.loose_codes { b.loose_codes.has(code) } {
@@ -60,7 +138,7 @@ spec fn offers_all(links: [Link], from_column: Int, a: Column, targets: [Column]
 }
 
 // It names a column of each table, and isn't likely if those overlap by chance.
-spec fn is_fair(link: Link, from: Dataset, to: Dataset) -> Bool {
+pub spec fn is_fair(link: Link, from: Dataset, to: Dataset) -> Bool {
   a = from.columns.get(link.from_column) else return false
   b = to.columns.get(link.to_column) else return false
   not (link.is_likely and overlap_by_chance(a, b))
