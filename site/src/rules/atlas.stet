@@ -5,6 +5,7 @@ import ./trail { Step }
 
 pub type Atlas { pub readonly tables: List<Shared>, links: Map<(Text, Text), List<Link>> }
   claim have_own_ids(@tables)
+  claim every id: Text { not @links.has((id, id)) }
   claim every a in @tables {
     every b in @tables { a.id == b.id or are_listed(@links, a, b) }
   }
@@ -25,6 +26,8 @@ pub data Neighbor { target: Shared, link: Link }
 // The page only ever proposes exact matching.
 pub fn Neighbor.step_from(self, stop: Int) -> Step {
   claim not result.leniency.ignores_zeros and not result.leniency.ignores_case
+  claim result.from == stop and result.to == @target.id
+  claim result.from_column == @link.from_column and result.to_column == @link.to_column
 
   Step { from: stop, from_column: @link.from_column, to: @target.id, to_column: @link.to_column }
 }
@@ -55,6 +58,7 @@ fn Atlas.add(edit self, added: Shared) {
       every b in @tables { a.id == b.id or are_listed(found, a, b) }
     }
 
+    invariant every id: Text { not found.has((id, id)) }
     invariant every done in @tables[..at] {
       are_listed(found, done, added) and are_listed(found, added, done)
     }
@@ -79,9 +83,34 @@ pub fn Atlas.between(self, from: Str, to: Str) -> List<Link> {
 }
 
 pub fn Atlas.neighbors(self, id: Str) -> List<Neighbor> {
+  claim every next in result { @is_neighbor(id, next) }
+  claim every target in @tables {
+    @listed(id, target.id).is_empty() or any next in result { next.target.id == target.id }
+  }
+
   @tables.filter_map(target => Neighbor { target, link: try @between(id, target.id).first() })
 }
 
+// These are the map's cards, and the hops that a route may take.
 pub fn Atlas.likely_neighbors(self, id: Str) -> List<Neighbor> {
+  claim every next in result { @is_neighbor(id, next) and next.link.is_likely }
+  claim every target in @tables {
+    if any link in @listed(id, target.id) { link.is_likely } and @find(id) is not none {
+      any next in result { next.target.id == target.id }
+    }
+  }
+
+  // No card proposes columns that overlap by chance.
+  claim if @find(id) is some(from) {
+    every next in result { is_fair(next.link, from.value, next.target.value) }
+  }
+
   @neighbors(id).filter(neighbor => neighbor.link.is_likely)
+}
+
+pub spec fn Atlas.listed(self, from: Text, to: Text) -> [Link] { @links.get((from, to)) else [] }
+
+spec fn Atlas.is_neighbor(self, id: Str, next: Neighbor) -> Bool {
+  (any target in @tables { identical(target, next.target) })
+    and @listed(id, next.target.id).first() == next.link
 }

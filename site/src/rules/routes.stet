@@ -1,14 +1,27 @@
 // Finds the chains of likely links from one table to another.
 import ./atlas { Atlas }
+import ./codes
 import ./plan { Plan }
 
 pub const max_routes = 3
 
 // The shortest few, shortest first.
 pub fn routes_between(atlas: Atlas, from: Str, to: Str) -> List<Plan> {
+  claim result.size <= max_routes
+  claim every route in result {
+    is_route(atlas, route, from) and stop_on(route, route.steps.size) == to
+  }
+
   var waiting = Deque<Plan>(), found = List<Plan>(), visits = Map<Text, Int>()
   waiting.push_back(Plan { start: from })
   while found.size < max_routes and waiting.pop_front() is some(route) {
+    invariant found.size <= max_routes
+    invariant every done in found {
+      is_route(atlas, done, from) and stop_on(done, done.steps.size) == to
+    }
+
+    invariant every open in waiting { is_route(atlas, open, from) }
+
     end = route.steps.last()?.to else route.start
     if end == to {
       found.push(route)
@@ -19,6 +32,8 @@ pub fn routes_between(atlas: Atlas, from: Str, to: Str) -> List<Plan> {
     visits.get_or_insert(end, 0) += 1
     if visits[end] > max_routes { continue }
     for next in atlas.likely_neighbors(end) {
+      invariant every open in waiting { is_route(atlas, open, from) }
+
       if passes_through(route, next.target.id) { continue }
       waiting.push_back(Plan {
         start: from,
@@ -29,6 +44,19 @@ pub fn routes_between(atlas: Atlas, from: Str, to: Str) -> List<Plan> {
 
   found
 }
+
+// Each hop goes on from the last, and matches exactly, by a likely link.
+spec fn is_route(atlas: Atlas, route: Plan, from: Str) -> Bool {
+  route.start == from and every at, step in route.steps {
+    step.from == at
+      and step.leniency == codes.strictest
+      and atlas.listed(stop_on(route, at), step.to).first() is some(link)
+      and link.is_likely
+      and (link.from_column, link.to_column) == (step.from_column, step.to_column)
+  }
+}
+
+spec fn stop_on(route: Plan, stop: Int) -> Text { route.steps.get(stop - 1)?.to else route.start }
 
 fn passes_through(route: Plan, id: Str) -> Bool {
   route.start == id or route.steps.any(step => step.to == id)
