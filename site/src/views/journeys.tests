@@ -1,0 +1,192 @@
+// Walks generated trails through generated tables, and compares all that the page reports with
+// nested loops. The model shares no code with the page.
+import csv
+import random
+import test_tabs { BrowserTab, css, open_tab }
+import ./pasting { paste_table }
+
+with test_tabs
+
+table Cell | text: Str | word: Str | is_padded: Bool | is_upper: Bool {
+  blank    | ""        | ""        | false           | false
+  plain    | "7a"      | "7a"      | false           | false
+  padded   | "07a"     | "7a"      | true            | false
+  upper    | "7A"      | "7a"      | false           | true
+  other    | "9"       | "9"       | false           | false
+}
+
+table Setting | label: Str {
+  zeros       | "Ignore leading zeros"
+  capitals    | "Ignore capitals"
+  unmatched   | "Keep unmatched rows"
+}
+
+data ModelHop { from: Int, settings: List<Setting> }
+
+type Move = hop | toggle | remove | undo | reload
+
+// Every walk makes these moves. Its tables, stops and settings are drawn at random.
+const moves: List<Move> = [
+  :hop, :hop, :toggle, :toggle, :remove, :undo, :undo, :toggle, :reload, :remove, :hop,
+]
+
+// The tables are hopped to in this order.
+const names: List<Text> = ["Ants", "Bees", "Cows"]
+
+// For each table, the rows that a row of the combined table came from.
+type ModelRow = List<Int?>
+
+fn are_matched(a: Cell, b: Cell, settings: [Setting]) -> Bool {
+  a != :blank
+    and a.word == b.word
+    and (settings.has(:zeros) or a.is_padded == b.is_padded)
+    and (settings.has(:capitals) or a.is_upper == b.is_upper)
+}
+
+// `figures` are the rows before, those lost, the extra copies and the rows after.
+data Outcome { rows: List<ModelRow>, figures: List<Text>, repeats: Bool }
+
+fn outcome_of(rows: [ModelRow], tables: [List<Cell>], hop: ModelHop, to: Int) -> Outcome {
+  var made = List<ModelRow>(), lost = 0, extra = 0
+  for row in rows {
+    cell = if row[hop.from] is some(at) { tables[hop.from][at] } else { Cell.blank }
+    before = made.size
+    for at, other in tables[to] {
+      if are_matched(cell, other, hop.settings) { made.push(row + [some(at)]) }
+    }
+
+    if made.size == before and hop.settings.has(:unmatched) { made.push(row + [none]) }
+    if made.size == before { lost += 1 } else { extra += made.size - before - 1 }
+  }
+
+  used = made.filter_map(row => row[to])
+  Outcome {
+    figures: ["{rows.size}", "−{lost}", "+{extra}", "{made.size}"],
+    repeats: extra > 0 or Set.of(used).size < used.size,
+    rows: made,
+  }
+}
+
+// The first is the first table by itself, and each of the others is a hop's.
+fn outcomes_of(tables: [List<Cell>], hops: [ModelHop]) -> List<Outcome> {
+  first: List<ModelRow> = List.filled_by(tables[0].size, at => [some(at)])
+  var outcomes: List<Outcome> = [Outcome { rows: first, figures: [], repeats: false }]
+  for at, hop in hops {
+    outcomes.push(outcome_of(outcomes[at].rows, tables, hop, at + 1))
+  }
+
+  outcomes
+}
+
+// Each row has a tag of its own, so that one can't pass for another.
+fn line_for(tables: [List<Cell>], stop: Int, source: Int?) -> List<Text> {
+  at = source else return ["", ""]
+  [tables[stop][at].text, "{names[stop]} {at}"]
+}
+
+fn cells_for(tables: [List<Cell>], row: ModelRow) -> List<Text> {
+  List.filled_by(row.size, stop => line_for(tables, stop, row[stop])).flat_map(cells => cells)
+}
+
+fn open_with(tables: [List<Cell>]) -> BrowserTab {
+  tab = open_tab("/")
+  for stop, cells in tables {
+    lines = List.filled_by(cells.size, at => line_for(tables, stop, at).join("\t"))
+    paste_table(tab, names[stop], "code\ttag\n{lines.join("\n")}")
+  }
+
+  tab.click("Include the portal")
+  tab.click("Center Ants")
+  tab
+}
+
+// Takes a hop by way of its preview, and checks its forecasts on the way.
+fn take_hop(tab: BrowserTab, tables: [List<Cell>], hops: [ModelHop], hop: ModelHop) {
+  name = names[hops.size + 1]
+  tab.click("Center {names[hop.from]}")
+  exact = outcomes_of(tables, hops + [ModelHop { ..hop, settings: [] }])[hops.size + 1]
+  card = `.choice:has([aria-label="Hop to ` + name + `"])`
+  expect tab.texts(css("{card} .outcome"))
+    == ["{exact.figures[0]} → {exact.rows.size.with_noun("row", "rows")}"]
+  expect tab.count(css("{card} .caution")) == Int(exact.repeats)
+
+  tab.click("Preview {name}")
+  for setting in hop.settings { tab.click(css("dialog label", text: setting.label)) }
+  expected = outcomes_of(tables, hops + [hop])[hops.size + 1]
+  expect tab.texts(css("dialog .ledger dd")) == expected.figures
+  expect tab.count(css("dialog .double-count")) == Int(expected.repeats)
+  tab.click("Take this hop")
+}
+
+fn expect_trail(tab: BrowserTab, tables: [List<Cell>], hops: [ModelHop]) {
+  outcomes = outcomes_of(tables, hops)
+  expect tab.texts(css(".crumbs b")) == outcomes.map(outcome => "{outcome.rows.size}")
+  for at in 1..outcomes.size {
+    expect tab.texts(css("#hop-{at} .ledger dd")) == outcomes[at].figures
+    expect tab.count(css("#hop-{at} .double-count")) == Int(outcomes[at].repeats)
+  }
+
+  rows = outcomes[hops.size].rows
+  expect tab.texts(css("#combined hgroup p"))
+    == ["{rows.size.with_noun("row", "rows")} from {outcomes.size.with_noun("table", "tables")}."]
+  if not hops.is_empty() {
+    reached = Set.of(rows.map(row => row[0])).size
+    expect tab.has_text(css("#trail hgroup p"), ", {reached} reached the end, as {rows.size} row")
+  }
+
+  tab.click("Download")
+  tab.click("CSV for a program, exactly as shown")
+  download = tab.downloads().last() else panic("it was just downloaded")
+  expect csv.rows(download.text(), ',')[1..] == rows.map(row => cells_for(tables, row))
+}
+
+// A walk takes seconds, so there are a few seeds here in place of generated parameters.
+test "the page agrees with nested loops, whatever she does to her trail" {
+  set_time_limit(5m)
+  var rng = random.new(each(0..8))
+
+  // Any two tables share a code, so that each hop is on offer.
+  var tables: List<List<Cell>> = [[:padded], [:plain], [:upper]]
+  for edit cells in tables {
+    for _ in 0..rng.below(5) { cells.push(Cell.all[rng.below(Cell.all.size)]) }
+    rng.shuffle(edit cells)
+  }
+
+  tab = open_with(tables)
+  var hops = List<ModelHop>(), history = List<List<ModelHop>>()
+  for move in moves {
+    if move is :hop | :toggle | :remove { history.push(hops) }
+    match move {
+      :hop => {
+        var hop = ModelHop { from: rng.below(hops.size + 1), settings: [] }
+        for setting in Setting.all {
+          if rng.below(2) == 0 { hop.settings.push(setting) }
+        }
+
+        take_hop(tab, tables, hops, hop)
+        hops.push(hop)
+      }
+      :toggle => {
+        (at, setting) = (rng.below(hops.size), Setting.all[rng.below(Setting.all.size)])
+        tab.click(css("#hop-{at + 1} label", text: setting.label))
+        hops[at].settings = Setting.all.filter(it => hops[at].settings.has(it) != (it == setting))
+      }
+      :remove => {
+        at = rng.below(hops.size)
+        tab.click("Remove the hop to {names[at + 1]}")
+        hops.truncate(at)
+      }
+      :undo => {
+        tab.click("Undo")
+        hops = history.pop() else panic("there's a move to undo")
+      }
+      :reload => {
+        tab.reload()
+        history.clear()
+      }
+    }
+
+    expect tab.is_disabled("Undo") == history.is_empty()
+    expect_trail(tab, tables, hops)
+  }
+}
