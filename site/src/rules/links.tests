@@ -51,6 +51,38 @@ test "distinctive codes are a likely link, although the names don't agree" {
   expect links.map(link => link.is_likely) == [true]
 }
 
+// Whether two columns with these cells are a likely link, which is the same from either one.
+fn is_likely_link(names: (Str, Str), first: Str, second: Str) -> Bool {
+  (a, b) = (sample("a", "{names.0} / {first}"), sample("b", "{names.1} / {second}"))
+  verdict = links_between(a, b)[0].is_likely
+  expect links_between(b, a)[0].is_likely == verdict
+  verdict
+}
+
+test "a likely link shares a third of the codes of the column with fewer" {
+  same = ("site", "site")
+  expect is_likely_link(same, "A / B / C", "A / V / W / X / Y / Z")
+  expect is_likely_link(same, "A / B / C / C / C", "A / V / W / X / Y / Z")
+  expect not is_likely_link(same, "A / B / C / D", "A / V / W / X / Y / Z")
+}
+
+fn is_likely_by_codes(cells: Str) -> Bool { is_likely_link(("home", "work"), cells, cells) }
+
+// Without names that agree, it takes two codes, and more than half have to be distinctive.
+test is_likely_by_codes {
+  "Oak"                => false
+  "Oak / Elm"          => true
+  "Oak / 1"            => false
+  "Oak / Elm / 1"      => true
+  "Oak / Elm / 1 / no" => false
+  "998 / 999"          => false
+  "1000 / 1001"        => true
+  "0998 / 0999"        => false
+  "1000.5 / 1001.5"    => false
+  "£1 / £2"            => false
+  "€1 / €2"            => false
+}
+
 test "a shared word breaks a tie between coincidences" {
   links = links_between(sample("a", "floors,school_id / 1,1 / 2,2"), sample("b", "stop_id / 1 / 2"))
   expect links.map(link => (link.from_column, link.is_likely)) == [(1, false), (0, false)]

@@ -23,3 +23,21 @@ test "each side that's repeated gives an example of a wrong sum" {
   expect found.inflated.map(it => (it.column, it.total.added_up, it.total.counted_once))
     == [("cats", 9.0, 3.0), ("dogs", 120.0, 60.0)]
 }
+
+test "a lookup isn't blamed for a sum that an earlier hop threw off" {
+  before = Trail(sample("a", "code,cats / x,1")).hop(step, sample("b", "code / x / x"))
+    else panic("it's small")
+  found = report_on(before, Step { ..step, to: "c" }, sample("c", "code,dogs / x,10"))
+  expect found.inflated.map(it => (it.column, it.total.added_up)) == [("dogs", 20.0)]
+}
+
+test "the examples follow the hop's settings" {
+  found = report_on(
+    Trail(sample("a", "code / 01 / x / y")),
+    Step { ..step, leniency: codes.loosest },
+    sample("b", "code / 1 / 1 / X / z"),
+  )
+  expect found.misses.map(miss => miss.code) == ["y"]
+  expect found.unused.map(miss => miss.code) == ["z"]
+  expect found.repeats == [Repeat { code: "01", left: 1, right: 2 }]
+}

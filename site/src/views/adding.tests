@@ -158,3 +158,19 @@ test "a sum that skips a cell says so" {
   tab.click("Totals")
   expect tab.texts(css(".sums td"))[2..] == ["3.50", "3.50", "3.50", "skips 1 unreadable cell"]
 }
+
+test "an offer to match more rows names just what it would ignore" {
+  (code, difference, ignored) = each(
+    ("07a", "leading zeros", (true, false)),
+    ("7A", "capitals", (false, true)),
+    ("07A", "leading zeros and capitals", (true, true)),
+  )
+  tab = open_tab("/")
+  paste_table(tab, "Owners", "pet\n7a")
+  paste_table(tab, "Pets", "pet\n{code}")
+  tab.click("Hop to Owners")
+  expect tab.is_visible("1 more row would match if {difference} were ignored.")
+  tab.click("Match them")
+  expect (tab.is_checked("Ignore leading zeros"), tab.is_checked("Ignore capitals")) == ignored
+  expect tab.texts(css(".rows td")) == [code, "7a"]
+}

@@ -10,7 +10,7 @@ with test_tabs
 table Cell | text: Str | word: Str | is_padded: Bool | is_upper: Bool {
   blank    | ""        | ""        | false           | false
   plain    | "7a"      | "7a"      | false           | false
-  padded   | "07a"     | "7a"      | true            | false
+  padded   | "007a"    | "7a"      | true            | false
   upper    | "7A"      | "7a"      | false           | true
   other    | "9"       | "9"       | false           | false
 }
@@ -43,34 +43,44 @@ fn are_matched(a: Cell, b: Cell, settings: [Setting]) -> Bool {
     and (settings.has(:capitals) or a.is_upper == b.is_upper)
 }
 
-// `figures` are the rows before, those lost, the extra copies and the rows after.
-data Outcome { rows: List<ModelRow>, figures: List<Text>, repeats: Bool }
+data Outcome {
+  rows: List<ModelRow>,
+  before: Int = 0,
+  lost: Int = 0,
+  extra: Int = 0,
+  // The rows that are there more than once, from the trail and from the next table.
+  repeated: Int = 0,
+  reused: Int = 0,
+}
+
+fn Outcome.repeats(self) -> Bool { @repeated + @reused > 0 }
 
 fn outcome_of(rows: [ModelRow], tables: [List<Cell>], hop: ModelHop, to: Int) -> Outcome {
-  var made = List<ModelRow>(), lost = 0, extra = 0
+  var made = Outcome { rows: [], before: rows.size }
   for row in rows {
     cell = if row[hop.from] is some(at) { tables[hop.from][at] } else { Cell.blank }
-    before = made.size
+    var found = List<Int?>()
     for at, other in tables[to] {
-      if are_matched(cell, other, hop.settings) { made.push(row + [some(at)]) }
+      if are_matched(cell, other, hop.settings) { found.push(at) }
     }
 
-    if made.size == before and hop.settings.has(:unmatched) { made.push(row + [none]) }
-    if made.size == before { lost += 1 } else { extra += made.size - before - 1 }
+    if found.is_empty() and hop.settings.has(:unmatched) { found.push(none) }
+    if found.is_empty() { made.lost += 1 } else { made.extra += found.size - 1 }
+    if found.size > 1 { made.repeated += 1 }
+    for source in found { made.rows.push(row + [source]) }
   }
 
-  used = made.filter_map(row => row[to])
-  Outcome {
-    figures: ["{rows.size}", "−{lost}", "+{extra}", "{made.size}"],
-    repeats: extra > 0 or Set.of(used).size < used.size,
-    rows: made,
+  for at in 0..tables[to].size {
+    if made.rows.count(row => row[to] == at) > 1 { made.reused += 1 }
   }
+
+  made
 }
 
 // The first is the first table by itself, and each of the others is a hop's.
 fn outcomes_of(tables: [List<Cell>], hops: [ModelHop]) -> List<Outcome> {
   first: List<ModelRow> = List.filled_by(tables[0].size, at => [some(at)])
-  var outcomes: List<Outcome> = [Outcome { rows: first, figures: [], repeats: false }]
+  var outcomes: List<Outcome> = [Outcome { rows: first }]
   for at, hop in hops {
     outcomes.push(outcome_of(outcomes[at].rows, tables, hop, at + 1))
   }
@@ -100,6 +110,23 @@ fn open_with(tables: [List<Cell>]) -> BrowserTab {
   tab
 }
 
+// Checks the ledger and the warning that are inside the element `within`.
+fn expect_hop(tab: BrowserTab, within: Str, outcome: Outcome, name: Str) {
+  expect tab.texts(css("{within} .ledger dd"))
+    == ["{outcome.before}", "−{outcome.lost}", "+{outcome.extra}", "{outcome.rows.size}"]
+  expect tab.count(css("{within} .double-count")) == Int(outcome.repeats())
+  if outcome.repeated > 0 {
+    repeated = outcome.repeated.with_noun("row", "rows")
+    expect tab.texts(css("{within} .ledger .repeated dt")) == ["Extra copies of {repeated}"]
+    expect tab.has_text(css("{within} .double-count"), "This hop repeats {repeated} of your trail")
+  }
+
+  if outcome.reused > 0 {
+    reused = outcome.reused.with_noun("row", "rows")
+    expect tab.has_text(css("{within} .double-count"), " {reused} of {name}.")
+  }
+}
+
 // Takes a hop by way of its preview, and checks its forecasts on the way.
 fn take_hop(tab: BrowserTab, tables: [List<Cell>], hops: [ModelHop], hop: ModelHop) {
   name = names[hops.size + 1]
@@ -107,14 +134,13 @@ fn take_hop(tab: BrowserTab, tables: [List<Cell>], hops: [ModelHop], hop: ModelH
   exact = outcomes_of(tables, hops + [ModelHop { ..hop, settings: [] }])[hops.size + 1]
   card = `.choice:has([aria-label="Hop to ` + name + `"])`
   expect tab.texts(css("{card} .outcome"))
-    == ["{exact.figures[0]} → {exact.rows.size.with_noun("row", "rows")}"]
-  expect tab.count(css("{card} .caution")) == Int(exact.repeats)
+    == ["{exact.before} → {exact.rows.size.with_noun("row", "rows")}"]
+  expect tab.count(css("{card} .caution")) == Int(exact.repeats())
 
   tab.click("Preview {name}")
   for setting in hop.settings { tab.click(css("dialog label", text: setting.label)) }
   expected = outcomes_of(tables, hops + [hop])[hops.size + 1]
-  expect tab.texts(css("dialog .ledger dd")) == expected.figures
-  expect tab.count(css("dialog .double-count")) == Int(expected.repeats)
+  expect_hop(tab, "dialog", expected, name)
   tab.click("Take this hop")
 }
 
@@ -122,8 +148,9 @@ fn expect_trail(tab: BrowserTab, tables: [List<Cell>], hops: [ModelHop]) {
   outcomes = outcomes_of(tables, hops)
   expect tab.texts(css(".crumbs b")) == outcomes.map(outcome => "{outcome.rows.size}")
   for at in 1..outcomes.size {
-    expect tab.texts(css("#hop-{at} .ledger dd")) == outcomes[at].figures
-    expect tab.count(css("#hop-{at} .double-count")) == Int(outcomes[at].repeats)
+    expect_hop(tab, "#hop-{at}", outcomes[at], names[at])
+    expect tab.texts(css(".river li:nth-child({at}) .lost")).join("")
+      == if outcomes[at].lost > 0 { "{outcomes[at].lost} lost" } else { "" }
   }
 
   rows = outcomes[hops.size].rows
@@ -133,6 +160,10 @@ fn expect_trail(tab: BrowserTab, tables: [List<Cell>], hops: [ModelHop]) {
     reached = Set.of(rows.map(row => row[0])).size
     expect tab.has_text(css("#trail hgroup p"), ", {reached} reached the end, as {rows.size} row")
   }
+
+  // The page shows 25 rows at a time, and has nothing to show of a blank cell.
+  expect tab.texts(css(".rows td span")).filter(text => text != "")
+    == rows.first_items(25).flat_map(row => cells_for(tables, row)).filter(text => text != "")
 
   tab.click("Download")
   tab.click("CSV for a program, exactly as shown")

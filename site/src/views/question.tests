@@ -1,4 +1,5 @@
 import test_tabs { css, open_tab }
+import ./pasting { paste_table }
 
 with test_tabs
 
@@ -37,4 +38,16 @@ test "a route warns of a lookup's repeats, and not of a clean match" {
   tab.type("Second table", "Street trees")
   tab.click("Find a way")
   expect tab.texts(css(".route p"))[0] == cost
+}
+
+test "a route warns of repeats, although its last hop has none" {
+  tab = open_tab("/")
+  paste_table(tab, "Farms", "farm\nOak")
+  paste_table(tab, "Fields", "farm,field\nOak,Top\nOak,Low")
+  paste_table(tab, "Crops", "field\nTop\nLow")
+  tab.type("First table", "Farms")
+  tab.type("Second table", "Crops")
+  tab.click("Find a way")
+  expect tab.texts(css(".route p"))
+    == ["With exact matching, it keeps 1 of 1 row and makes 2. Sums would double count."]
 }
