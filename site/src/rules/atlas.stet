@@ -105,7 +105,9 @@ pub fn Atlas.likely_neighbors(self, id: Str) -> List<Neighbor> {
     every next in result { is_fair(next.link, from.value, next.target.value) }
   }
 
-  @neighbors(id).filter(neighbor => neighbor.link.is_likely)
+  all = @neighbors(id)
+  proof neighbors_are_fair(self, id, all)
+  all.filter(neighbor => neighbor.link.is_likely)
 }
 
 pub spec fn Atlas.listed(self, from: Text, to: Text) -> [Link] { @links.get((from, to)) else [] }
@@ -113,4 +115,24 @@ pub spec fn Atlas.listed(self, from: Text, to: Text) -> [Link] { @links.get((fro
 spec fn Atlas.is_neighbor(self, id: Str, next: Neighbor) -> Bool {
   (any target in @tables { identical(target, next.target) })
     and @listed(id, next.target.id).first() == next.link
+}
+
+proof fn neighbors_are_fair(atlas: Atlas, id: Str, all: [Neighbor]) {
+  require every next in all { atlas.is_neighbor(id, next) }
+  claim every from in atlas.tables {
+    every next in all {
+      if from.id == id { is_fair(next.link, from.value, next.target.value) }
+    }
+  }
+
+  prove every from in atlas.tables {
+    every next in all {
+      if from.id == id { is_fair(next.link, from.value, next.target.value) }
+    }
+  } by {
+    if from.id == id {
+      prove are_links(atlas.listed(id, next.target.id), from.value, next.target.value)
+      unfold are_links(atlas.listed(id, next.target.id), from.value, next.target.value)
+    }
+  }
 }

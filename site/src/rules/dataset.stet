@@ -49,16 +49,24 @@ pub fn Dataset.new(id: Str, name: Str, about: Str, header: [Text], rows: [List<T
   require not header.is_empty()
   claim result.id == id and result.row_count == rows.size and result.columns.size == header.size
   claim every at, column in result.columns {
-    column.name == header[at]
-      and every position, row in rows { column.cells[position] == (row.get(at) else "") }
+    column.name == header[at] and holds_cells(column, rows, at)
   }
 
   var columns = List<Column>()
   for at, title in header {
+    invariant columns.size == at and every done, column in columns {
+      column.name == header[done] and holds_cells(column, rows, done)
+    }
+
     columns.push(Column(title, rows.map(row => row.get(at) else "")))
   }
 
   Dataset { id, name, about, row_count: rows.size, columns }
+}
+
+spec fn holds_cells(column: Column, rows: [List<Text>], at: Int) -> Bool {
+  column.cells.size == rows.size
+    and every position, row in rows { column.cells[position] == (row.get(at) else "") }
 }
 
 fn Column.new(name: Str, take cells: List<Text>) -> Column {

@@ -69,6 +69,7 @@ pub fn turned_around(links: [Link], from: Dataset, to: Dataset) -> List<Link> {
 
 // All that's claimed of the links from one table to another.
 pub spec fn are_links(links: [Link], from: Dataset, to: Dataset) -> Bool {
+  opaque
   (every from_column, a in from.columns { offers_all(links, from_column, a, to.columns) })
     and (every link in links { is_fair(link, from, to) })
     and likely_come_first(links)
