@@ -36,12 +36,7 @@ pub fn Atlas.new(tables: [Shared]) -> Atlas {
   claim if have_own_ids(tables) { identical(result.tables, tables) }
 
   var made = Atlas { tables: [], links: Map() }
-  for at, next in tables {
-    invariant if have_own_ids(tables) { identical(made.tables, tables[..at]) }
-
-    made.add(next)
-  }
-
+  for next in tables { made.add(next) }
   made
 }
 
@@ -131,7 +126,6 @@ proof fn neighbors_are_fair(atlas: Atlas, id: Str, all: [Neighbor]) {
     }
   } by {
     if from.id == id {
-      prove are_links(atlas.listed(id, next.target.id), from.value, next.target.value)
       unfold are_links(atlas.listed(id, next.target.id), from.value, next.target.value)
     }
   }

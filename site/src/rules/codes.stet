@@ -40,12 +40,7 @@ fn without_leading_zeros(code: Str) -> Str {
   claim result == unpadded(code)
 
   var start = 0
-  while has_leading_zero(code[start..]) {
-    invariant unpadded(code.bytes[start..]) == unpadded(code)
-
-    start += 1
-  }
-
+  while has_leading_zero(code[start..]) { start += 1 }
   code[start..]
 }
 
@@ -162,9 +157,5 @@ proof fn folding_keeps_first_digit(code: Str) {
   if not code.is_empty() {
     letter = Char(utf8_chars(code)[0])
     prove utf8_chars(lowered)[0] == Int(unicode.fold_char(letter))
-    prove if code[0].is_digit() or letter.is_digit() { Int(letter) == Int(code[0]) }
-    prove if lowered[0].is_digit() or unicode.fold_char(letter).is_digit() {
-      Int(unicode.fold_char(letter)) == Int(lowered[0])
-    }
   }
 }

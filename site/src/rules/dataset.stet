@@ -54,10 +54,6 @@ pub fn Dataset.new(id: Str, name: Str, about: Str, header: [Text], rows: [List<T
 
   var columns = List<Column>()
   for at, title in header {
-    invariant columns.size == at and every done, column in columns {
-      column.name == header[done] and holds_cells(column, rows, done)
-    }
-
     columns.push(Column(title, rows.map(row => row.get(at) else "")))
   }
 

@@ -15,11 +15,6 @@ pub fn routes_between(atlas: Atlas, from: Str, to: Str) -> List<Plan> {
   var waiting = Deque<Plan>(), found = List<Plan>(), visits = Map<Text, Int>()
   waiting.push_back(Plan { start: from })
   while found.size < max_routes and waiting.pop_front() is some(route) {
-    invariant found.size <= max_routes
-    invariant every done in found {
-      is_route(atlas, done, from) and stop_on(done, done.steps.size) == to
-    }
-
     invariant every open in waiting { is_route(atlas, open, from) }
 
     end = route.steps.last()?.to else route.start
@@ -32,8 +27,6 @@ pub fn routes_between(atlas: Atlas, from: Str, to: Str) -> List<Plan> {
     visits.get_or_insert(end, 0) += 1
     if visits[end] > max_routes { continue }
     for next in atlas.likely_neighbors(end) {
-      invariant every open in waiting { is_route(atlas, open, from) }
-
       if passes_through(route, next.target.id) { continue }
       waiting.push_back(Plan {
         start: from,

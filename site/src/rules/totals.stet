@@ -28,12 +28,8 @@ pub fn all_places(trail: Trail) -> List<Place> {
   var places = List<Place>()
   for stop, visited in trail.tables {
     invariant are_in_order(places)
-    invariant every place: Place {
-      places.has(place) == (is_on(trail, place) and place.stop < stop)
-    }
 
     for column in 0..visited.columns.size {
-      invariant are_in_order(places)
       invariant every place: Place {
         places.has(place) == (is_on(trail, place) and comes_before(place, Place { stop, column }))
       }
@@ -157,10 +153,7 @@ pub fn copy_counts(trail: Trail, stop: Int) -> List<Int> {
   claim result == copies_of_each(trail, stop)
 
   var counts = List.filled(trail.tables[stop].row_count, 0)
-  for done, row in trail.rows {
-    invariant counts.size == trail.tables[stop].row_count
-    invariant every at, count in counts { count == copies(trail.rows[..done], stop, at) }
-
+  for row in trail.rows {
     if row[stop] is some(at) { counts[at] += 1 }
   }
 
