@@ -67,7 +67,14 @@ fn Atlas.add(edit self, added: Shared) {
   @tables.push(added)
 }
 
-pub fn Atlas.find(self, id: Str) -> Shared? { @tables.first_where(found => found.id == id) }
+pub fn Atlas.find(self, id: Str) -> Shared? {
+  claim (result is none) == every listed in @tables { listed.id != id }
+  claim every listed in @tables {
+    if listed.id == id { identical(result, some(listed)) }
+  }
+
+  @tables.first_where(found => found.id == id)
+}
 
 pub fn Atlas.between(self, from: Str, to: Str) -> List<Link> {
   claim if @find(from) is some(a) and @find(to) is some(b) and from != to {
