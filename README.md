@@ -23,14 +23,21 @@ In site/src, rules/ has the logic and its claims, with no state or views. librar
 
 | Rule | Proved, for any tables | Only tested |
 |-|-|-|
-| Blank values never match. | No hop matches a cell that's empty or all whitespace, whatever its settings. | That pasted text is split into the right cells. |
-| Leading zeros are kept unless you choose otherwise. | With nothing ignored, a hop only matches cells that are written alike, apart from spaces around them. The step that's proposed for a link ignores nothing. | That ignoring capitals leaves zeros alone, just what ignoring zeros matches, that the checkboxes set these, and that zeros survive pasting and downloading. |
-| Reported row counts equal those of the combined table. | A hop makes exactly as many rows as its forecast, and each hop starts from the count that the last one ended on. A join misses no match, and its counts of lost, repeated and unused rows are what you'd find by counting its rows. Rows before, less those lost, plus the extra copies, are the rows after. | That the page draws those counts, that the download has those rows, and how many of the first table's rows reach the end. |
-| Any hop that repeats rows warns of double counting. | Unless one of a trail's hops is marked as repeating rows, no row of any table is in the combined table twice. | That the warning shows for each marked hop, and the sums that it gives as examples. |
-| Columns that share only small numbers are never a likely link unless their names agree. | When two tables are searched for links, in either order, none is marked likely if its shared codes are all numbers under 1,000 and its names don't agree. | Collecting a column's codes, reading them as numbers, splitting names into words, that real links are marked likely, turning a link around for the other table, and that cards and routes use only likely links. |
-| Any two columns that share a code can be chosen for a hop. | The search lists every pair of columns that share a code, likely or not. | Collecting a column's codes, turning a link around, and that the page offers each listed pair. |
+| Blank values never match. | In no row of a combined table did any hop match a cell that's empty or all whitespace, whatever its settings. | That pasted text is split into the right cells. |
+| Leading zeros are kept unless you choose otherwise. | With nothing ignored, a hop only matches cells that are written alike, apart from spaces around them. Ignoring zeros lets no other difference through, and nor does ignoring capitals.\* A card or a route proposes to ignore nothing, and each hop is taken with the settings in your plan. A column that has a cell such as 007 is never classed as numbers. | That the checkboxes set those settings, that zeros survive pasting and are drawn, and that the spreadsheet download protects them. |
+| Reported row counts equal those of the combined table. | A hop makes exactly as many rows as its forecast. Each is an earlier row with one more table, none is made twice, and no match is missed. Its counts of lost, repeated, extra and unused rows are what you'd find by counting the combined table, and so is the number that reach the end. A hop that's too large is still counted correctly. | That the page draws those counts, each in its own place. |
+| Your trail is the one that you asked for. | Each stage of a plan is one hop on from the last, and agrees with the whole trail. No table is on it twice. It only stops short at a hop that's too large, that names a stop, table or column that isn't there, or whose table is already on it. | That hopping, changing a hop, removing one, Undo and a reload leave the right plan. |
+| Any hop that repeats rows warns of double counting. | A hop is marked as repeating rows just when it puts a row of either side in the combined table twice. If none is marked, no row of any table is there twice, and no total is said to double count. | That the warning shows for each marked hop, on its card and on a route, and which sums it gives as examples. |
+| A total says whether it can be trusted. | It's marked as double counting just when a row with a number is there twice, and as missing rows just when one isn't there. Its three sums count each number for every copy, once if it's there, and once in any case. | Which columns get a total, reading cells as numbers, and how the totals are drawn. Nothing is proved about rounding. |
+| A download is the combined table. | After its line of titles, each download has just the combined table's rows, cell for cell. The one for a spreadsheet differs only by its apostrophes, and has no cell that starts a formula. | The titles, and that each menu item gives its own download. |
+| Columns that share only small numbers are never a likely link unless their names agree. | No link is marked likely, from either table, if the codes that its cells share are all numbers under 1,000 and its names don't agree. The links that are chosen for cards and routes are all likely ones, and any table with a likely link is chosen for a card. | Reading codes as numbers, splitting names into words, that real links are marked likely, that the shortest routes are found, and that the page draws the chosen links. |
+| Any two columns that share a code can be chosen for a hop. | If a hop could match a cell of one column with a cell of another, under any settings,\* that pair is listed from both tables, likely or not. | That the page offers each listed pair. |
 
-The proofs take on trust the small function that looks up a row's cell. Whole trails are also compared with plain nested loops, on generated tables. Everything else is only tested: ordering links, finding routes, the examples of failed codes, totals, the plot, the drawings, saving and Undo.
+\* Where capitals are ignored, these proofs rest on one fact about Unicode: changing case never makes or alters a digit. A test checks that for every character.
+
+The proofs are about calls that finish, so they don't rule out a panic or running out of memory. They rely on the claims of Stet's own libraries, such as csv and unicode. They start from a table's cells and a plan of hops, and stop before anything is drawn. Everything else is only tested: the order of links after the likely ones, the examples of failed codes, searching and sorting, the plot, the drawings and saving. The limits on a pasted table's size are checked each time that it's read.
+
+Tests on generated inputs reach past both ends of the proofs. Generated tables are pasted as spreadsheet cells and as CSV, and have to come back the same from both downloads. Generated trails and totals are compared with plain nested loops. And the page itself is compared with such loops, on eight random walks that hop, change and remove hops, undo and reload.
 
 ## What it decides where the brief is silent
 
@@ -40,7 +47,7 @@ The proofs take on trust the small function that looks up a row's cell. Whole tr
 - **Links are found with zeros and capitals ignored,** so that a damaged code is still noticed, but every hop starts out exact. A link is *likely* if a third of the codes of the column with fewer are shared, and either the columns' names agree or the codes aren't small numbers or stock answers such as "yes". A cell that the page can't read as a number, such as "1,5", "+1" or "81 %", counts as text and not as a small number. Other overlaps can be tried from under the map, but aren't used for routes.
 - **Two names agree** if they share a word and, leaving aside *id*, *code*, *key*, *ref*, *no* and *number*, every word of one is also in the other. Either may be the one, and capitals don't matter. So stop_id agrees with nearest_stop and with id, but not with school_id. No rule can always tell a link from a coincidence: unrelated columns whose names agree, such as two called Total or id, can still be taken for a link, so check the columns that a card names.
 - **Whether a column holds amounts, rates or codes is a guess** from its name and cells. It affects totals, sorting, the plot and the spreadsheet download, but never matching. Numbers need a decimal point and not a decimal comma, and sums are exact to about 15 digits.
-- **Pasted text** has its column names in the first line. Tabs between those names mean that it came from a spreadsheet, so its commas split nothing. Otherwise it's split at the commas, semicolons or bars that are between the names, and if there's more than one kind, that's a guess. Lines with nothing in them are dropped, short rows are filled with blanks, and a row with extra cells is refused.
+- **Pasted text** has its column names in the first line. Tabs between those names mean that it came from a spreadsheet, so its commas split nothing. Otherwise it's split at the commas, semicolons or bars that are between the names, and if there's more than one kind, that's a guess. Lines with nothing in them are dropped, short rows are filled with blanks, and a row with extra cells is refused. A single column has nothing to tell it from CSV, so a cell of one that holds a separator may need quotation marks.
 - **Limits.** A table may have 1 MB, 10,000 rows and 60 columns. A hop that would make over 50,000 rows is counted and explained, but can't be taken.
 - **The spreadsheet download** puts an apostrophe before cells such as 007 and =A1, which a spreadsheet would otherwise change or run. The other download is exact.
 
