@@ -39,6 +39,11 @@ test "empty lines and trailing separators are left out" {
   expect read_grid("\na,b\n\n1,2,,\n,\n3\n").rows == [["1", "2"], ["3"]]
 }
 
+test "a blank line above the column names doesn't decide the separator" {
+  expect read_grid("\u{a0}\nSchool\tStreet, town, zip\n007\t1 High St, Ayr, 4").header
+    == ["School", "Street, town, zip"]
+}
+
 test "every column gets a name of its own" {
   expect read_grid("\u{feff}id, id,,id\n1,2,3,4").header == ["id", "id (2)", "column 3", "id (3)"]
 }

@@ -16,6 +16,15 @@ test "pasted tables join, but not on their blanks or across a zero" {
   expect tab.texts(css(".rows td")) == ["7", "Rex", "07", "Ada", "8", "Tom", "8", "Bo"]
 }
 
+test "cells with nothing to see in them are blanks" {
+  tab = open_tab("/")
+  paste_table(tab, "Owners", "pet_id,owner\n\u{200b},Ada\n8,Bo")
+  paste_table(tab, "Pets", "pet_id,pet\n\u{200b},Stray\n8,Tom")
+  tab.click("Hop to Owners")
+  expect tab.texts(css(".rows td")) == ["8", "Tom", "8", "Bo"]
+  expect tab.texts(css(".misses li")) == ["blank never matches (1 row)"]
+}
+
 test "a mistake is explained, and a draft outlasts the dialog" {
   tab = open_tab("/")
   tab.click("Add your own tables")
