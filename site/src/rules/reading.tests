@@ -63,6 +63,14 @@ test "a table may be just as large as the limits" {
   expect read_grid("a\n" + "1".repeat(999_999)) fails Problem.too_large
 }
 
+const unseen: List<Text> = [" ", "\u{a0}", "\u{3000}", "\u{feff}", "\u{200b}", "\u{200e}", "\u{ad}"]
+
+test "a line that looks blank changes nothing" (sheet: Sheet, style: Style, picks: List<u8>) {
+  if sheet.filled_rows().is_empty() { return }
+  blank = picks.map(n => unseen[Int(n) % unseen.size]).join("") + style.line_end
+  expect read_grid(blank + sheet.text(style) + blank) == read_grid(sheet.text(style))
+}
+
 test "any text is either read or refused" (text: Text) {
   read = read_dataset("t", "T", "", text) catch _ { return }
   expect read.row_count > 0 and not read.columns.is_empty()
