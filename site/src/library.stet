@@ -6,6 +6,7 @@ import unicode
 import widgets/toasts
 import ./portal
 import ./rules/atlas { Atlas }
+import ./rules/codes { is_blank }
 import ./rules/dataset { Shared }
 import ./rules/reading { read_dataset, read_grid, unused_name }
 
@@ -55,5 +56,5 @@ pub fn show_portal(is_shown: Bool) { @shelf.change(it => it.hides_portal = not i
 fn free_name(wanted: Str) -> Text {
   name = unicode.trim(wanted).first_chars(max_name_length)
   taken = (@own_tables + @portal_tables).map(other => other.name)
-  unused_name(if name.is_empty() { "My table" } else { name }, taken)
+  unused_name(if is_blank(name) { "My table" } else { name }, taken)
 }

@@ -9,18 +9,25 @@ pub Leniency is Json
 pub const strictest = Leniency {}
 pub const loosest = Leniency { ignores_zeros: true, ignores_case: true }
 
+// Text that's copied from a web page can hold characters with no shape, such as a zero-width space.
+pub fn is_blank(cell: Str) -> Bool {
+  trimmed = unicode.trim(cell)
+  trimmed.is_empty()
+    or trimmed.chars.all(letter => letter.is_space() or unicode.is_default_ignorable(letter))
+}
+
 // A blank cell has no code, which is how it's kept from matching another blank.
 pub fn code_of(cell: Str, leniency: Leniency) -> Text? {
   spec written = unicode.trim(cell)
-  claim (result is none) == written.is_empty()
+  claim (result is none) == is_blank(cell)
   claim if result is some(code) and not leniency.ignores_zeros {
     if leniency.ignores_case { code == unicode.fold_simple(written) } else { code == written }
   }
 
   claim if result is some(code) { code == as_compared(written, leniency) }
 
+  if is_blank(cell) { return none }
   trimmed = unicode.trim(cell)
-  if trimmed.is_empty() { return none }
   kept = if leniency.ignores_zeros { without_leading_zeros(trimmed) } else { trimmed }
   if leniency.ignores_case { unicode.fold_simple(kept) } else { kept }
 }
@@ -46,14 +53,13 @@ fn without_leading_zeros(code: Str) -> Str {
 
 // The rule for when two cells match.
 pub spec fn are_same_code(a: Str, b: Str, leniency: Leniency) -> Bool {
-  (first, second) = (unicode.trim(a), unicode.trim(b))
-  not first.is_empty()
-    and not second.is_empty()
-    and as_compared(first, leniency) == as_compared(second, leniency)
+  not is_blank(a)
+    and not is_blank(b)
+    and as_compared(unicode.trim(a), leniency) == as_compared(unicode.trim(b), leniency)
 }
 
 pub spec fn is_code_of(code: Str, cell: Str, leniency: Leniency) -> Bool {
-  not unicode.trim(cell).is_empty() and code == as_compared(unicode.trim(cell), leniency)
+  not is_blank(cell) and code == as_compared(unicode.trim(cell), leniency)
 }
 
 spec fn as_compared(written: [u8], leniency: Leniency) -> [u8] {
@@ -87,7 +93,9 @@ pub spec fn is_acceptable(a: Str, b: Str, leniency: Leniency) -> Bool {
 }
 
 spec fn can_be_seen(written: Str) -> Bool {
-  any letter in written.chars { not letter.is_space() and not unicode.is_default_ignorable(letter) }
+  any letter in written.chars {
+    not letter.is_space() and not unicode.is_default_ignorable(letter)
+  }
 }
 
 spec fn zero_count(code: [u8]) -> Int {

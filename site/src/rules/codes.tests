@@ -2,7 +2,10 @@ const no_zeros = Leniency { ignores_zeros: true }
 const no_case = Leniency { ignores_case: true }
 
 test "a blank has no code, however lenient the matching is" (leniency: Leniency) {
-  expect code_of(each("", " ", "\t", "\u{a0}", "\u{3000} ", "\u{feff}"), leniency) is none
+  expect code_of(
+    each("", " ", "\t", "\u{a0}", "\u{3000} ", "\u{feff}", "\u{200b} \u{ad}"),
+    leniency,
+  ) is none
 }
 
 test "spaces around a code are dropped, and those inside it are kept" {

@@ -1,6 +1,6 @@
 // A table. Its cells stay as the text that they were given in, so no zero is ever lost in reading.
 import unicode
-import ./codes { code_of, has_leading_zero, is_code_of }
+import ./codes { code_of, has_leading_zero, is_blank, is_code_of }
 import ./numbers { Number, read_number }
 
 // Amounts can be added up. Rates, such as percentages and medians, can only be compared.
@@ -20,8 +20,7 @@ pub type Column {
   claim every at, cell in @cells { identical(@values[at], read_number(cell)?.value) }
   // No cell's code is left out, and none is made up.
   claim every cell in @cells {
-    unicode.trim(cell).is_empty()
-      or any code in @loose_codes { is_code_of(code, cell, codes.loosest) }
+    is_blank(cell) or any code in @loose_codes { is_code_of(code, cell, codes.loosest) }
   }
 
   claim every code in @loose_codes {
@@ -92,7 +91,7 @@ const rate_words: List<Text> = [
 // A few notes such as "n/a" don't stop a column from being one of numbers.
 fn guess_kind(name: Str, cells: [Text], parsed: [Number?]) -> Kind {
   number_count = parsed.count(number => number is not none)
-  filled_count = cells.count(cell => not unicode.trim(cell).is_empty())
+  filled_count = cells.count(cell => not is_blank(cell))
   words = words_of(name)
   if number_count * 2 <= filled_count { return :label }
   if cells.any(cell => has_leading_zero(cell.trim())) { return :label }

@@ -1,6 +1,6 @@
 // The codes that are to blame for a hop's lost and repeated rows.
 import unicode
-import ./codes { Leniency, code_of }
+import ./codes { Leniency, code_of, is_blank }
 
 // Why a code matched nothing. Each case but the first two has the code that it nearly matched.
 pub type Reason =
@@ -59,7 +59,7 @@ fn count_codes(cells: [Text], leniency: Leniency) -> Map<Text?, Seen> {
 }
 
 fn reason_for(written: Str, lookalikes: [Text], leniency: Leniency) -> Reason {
-  if written.is_empty() { return :blank }
+  if is_blank(written) { return :blank }
   if match_for(written, lookalikes, Leniency { ..leniency, ignores_zeros: true }) is some(near) {
     return :zeros(near)
   }

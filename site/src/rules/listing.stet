@@ -1,6 +1,7 @@
 // Searches and sorts the rows of a combined table, by their positions in it.
 import text_search
 import extra/text_order
+import ./codes { is_blank }
 import ./dataset { Shared }
 import ./totals { Place }
 import ./trail { Trail }
@@ -33,7 +34,7 @@ pub fn sorted(trail: Trail, positions: [Int], place: Place, is_descending: Bool)
   column = trail.column(place.stop, place.column)
   var filled = List<(Int, Int)>(), blanks = List<Int>()
   for position in positions {
-    if trail.rows[position][place.stop] is some(at) and not column.cells[at].is_blank() {
+    if trail.rows[position][place.stop] is some(at) and not is_blank(column.cells[at]) {
       filled.push((position, at))
     } else {
       blanks.push(position)

@@ -1,6 +1,7 @@
 // Reads a table from CSV, or from cells that were copied out of a spreadsheet.
 import csv
 import unicode
+import ./codes { is_blank }
 import ./dataset { Dataset, Shared }
 
 // These keep the page quick, and leave room in the browser's storage for several tables.
@@ -87,35 +88,35 @@ fn separator_of(text: Str) -> csv.Separator {
 
 // The first line that has anything in it, without what's between its quotation marks.
 fn unquoted_header(text: Str) -> List<u8> {
-  var line = List<u8>(), is_quoted = false, may_open = true, is_filled = false
+  var line = List<u8>(), is_quoted = false, may_open = true
   for byte in text.trim_prefix("\u{feff}").bytes {
     if is_quoted {
       is_quoted = byte != '"'
     } else if byte is '\r' | '\n' {
-      if is_filled { break }
+      if not is_blank(line.filter(other => not is_separator(other)).utf8_lossy()) { break }
       line.clear()
+      may_open = true
     } else {
       line.push(byte)
-      is_separator = separators.any(separator => separator == byte)
-      is_filled = is_filled or not (is_separator or byte == ' ')
 
       // A quotation mark only opens at the start of a cell, or as the second of a doubled pair.
       is_quoted = byte == '"' and may_open
-      may_open = is_quoted or is_separator or (may_open and byte == ' ')
+      may_open = is_quoted or is_separator(byte) or (may_open and byte == ' ')
     }
   }
 
   line
 }
 
-fn are_blank(cells: [Text]) -> Bool { cells.all(cell => unicode.trim(cell).is_empty()) }
+fn is_separator(byte: u8) -> Bool { separators.any(separator => separator == byte) }
+
+fn are_blank(cells: [Text]) -> Bool { cells.all(cell => is_blank(cell)) }
 
 fn distinct_names(names: [Text]) -> List<Text> {
   var distinct = List<Text>()
   for at, name in names {
-    trimmed = unicode.trim(name)
     distinct.push(
-      unused_name(if trimmed.is_empty() { "column {at + 1}" } else { trimmed }, distinct)
+      unused_name(if is_blank(name) { "column {at + 1}" } else { unicode.trim(name) }, distinct)
     )
   }
 

@@ -1,5 +1,5 @@
 // What adding up a column of the combined table gives, beside what it ought to give.
-import unicode
+import ./codes { is_blank }
 import ./dataset { Column }
 import ./trail { Trail, copies, unwarned_rows_appear_once }
 
@@ -101,7 +101,7 @@ spec fn sums_up(total: Total, column: Column, counts: [Int]) -> Bool {
     and total.leaves_out
       == (any at, count in counts { column.values[at] is not none and count <= 0 })
     and total.unreadable == range_list(0, counts.size)
-      .count(at => column.values[at] is none and not unicode.trim(column.cells[at]).is_empty())
+      .count(at => column.values[at] is none and not is_blank(column.cells[at]))
     and identical((total.added_up, total.counted_once, total.original), sums(column.values, counts))
 }
 
@@ -134,7 +134,7 @@ fn total_of(place: Place, column: Column, counts: [Int]) -> Total {
     invariant total.place == place and sums_up(total, column, counts[..at])
 
     value = column.values[at] else {
-      if not unicode.trim(column.cells[at]).is_empty() { total.unreadable += 1 }
+      if not is_blank(column.cells[at]) { total.unreadable += 1 }
       continue
     }
 
