@@ -75,6 +75,16 @@ test "removing a table cuts the trail, and putting it back mends it" {
   expect tab.texts(css(".crumbs b")) == ["22", "20", "3"]
 }
 
+test "a trail comes back with the portal, although she has looked elsewhere" {
+  tab = open_tab("/")
+  tab.click("Hop to Bus stops")
+  paste_table(tab, "Pools", "pool\nLido")
+  tab.click("Include the portal")
+  tab.click("Center Pools")
+  tab.click("Include the portal")
+  expect tab.texts(css(".crumbs b")) == ["22", "20", "33"]
+}
+
 test "the portal comes back when the last table goes, and stays" {
   tab = open_tab("/")
   paste_table(tab, "Only", "a\n1")
