@@ -1,0 +1,67 @@
+// Nothing that she has put into a trail is lost because one of its tables is away for a while.
+import random
+import test_tabs { BrowserTab, css, open_tab }
+import ./views/pasting { paste_table }
+
+with test_tabs
+
+const on_trail: List<Text> = ["Ants", "Bees", "Cows"]
+const whole_trail: List<Text> = ["Ants 1", "Bees 2", "Cows 4"]
+
+// The last hop only finds its rows with capitals ignored. Dogs is off the trail.
+fn open_on_trail() -> BrowserTab {
+  tab = open_tab("/")
+  paste_table(tab, "Ants", "site\nOak")
+  paste_table(tab, "Bees", "site\nOak\nOak")
+  paste_table(tab, "Cows", "site\nOAK\nOAK")
+  paste_table(tab, "Dogs", "site\nOak")
+  tab.click("Include the portal")
+  tab.click("Center Ants")
+  tab.click("Hop to Bees")
+  tab.click("Hop to Cows")
+  tab.click(css("#hop-2 label", text: "Ignore capitals"))
+  expect tab.texts(css(".crumbs button")) == whole_trail
+  tab
+}
+
+type Look = center | preview | ask | add
+
+fn look_around(tab: BrowserTab, gone: Str, look: Look, choice: Int) {
+  match look {
+    :center => tab.click("Center {(on_trail.filter(name => name != gone) + ["Dogs"])[choice]}")
+    :preview => {
+      tab.click("Center Dogs")
+      tab.click("Preview {on_trail.filter(name => name != gone)[1]}")
+      tab.click("Close")
+    }
+    :ask => {
+      tab.click("Find a way")
+      tab.click("Close")
+    }
+    :add => paste_table(tab, "Eels", "pond\nMill")
+  }
+}
+
+test "looking around doesn't change a trail, whichever of its tables is away" {
+  set_time_limit(2m)
+  (gone, seed) = (each(on_trail), each(0..2))
+  var rng = random.new(seed), looks: List<Look> = Look.all
+  rng.shuffle(edit looks)
+  tab = open_on_trail()
+  tab.click("Remove {gone}")
+  for look in looks { look_around(tab, gone, look, rng.below(3)) }
+  tab.click("Put it back")
+  expect tab.texts(css(".crumbs button")) == whole_trail
+}
+
+test "Undo brings back the whole of a trail that was changed while a table was away" {
+  set_time_limit(2m)
+  gone = each(on_trail)
+  tab = open_on_trail()
+  tab.click("Remove {gone}")
+  tab.click("Center {if gone == "Ants" { "Bees" } else { "Ants" }}")
+  tab.click(each("Hop to Dogs", "Start from here"))
+  tab.click("Put it back")
+  tab.click("Undo")
+  expect tab.texts(css(".crumbs button")) == whole_trail
+}
