@@ -17,7 +17,9 @@ live saved_plan = storage.slot("trail", opening, area: :session)
 live saved_center = storage.slot("center", Text(""), area: :session)
 var history = undo.History<Plan>.new()
 
-pub live stages: List<Trail> = or_first_table(@saved_plan.value.stages(library.all))
+// The plan keeps its hops while a table is away, though the stages stop short of it.
+pub live has_hops = not @saved_plan.value.steps.is_empty()
+pub live stages: List<Trail> = or_center_alone(@saved_plan.value.stages(library.all))
 pub live whole: Trail = @stages[@stages.size - 1]
 pub live center: Shared = library.all.find(@saved_center.value) else @whole.tables[@whole.hops.size]
 pub live is_cut_short = @whole.hops.size < @saved_plan.value.steps.size
@@ -28,12 +30,13 @@ pub live is_off_trail = @whole.stop_of(@center.id) is none
 pub live base: Trail = if @is_off_trail { Trail(@center) } else { @whole }
 pub live center_stop = @base.stop_of(@center.id) else panic("the base has the center")
 
-fn or_first_table(take walked: List<Trail>) -> List<Trail> {
-  if walked.is_empty() { [Trail(library.all.tables[0])] } else { walked }
+fn or_center_alone(take walked: List<Trail>) -> List<Trail> {
+  if not walked.is_empty() { return walked }
+  [Trail(library.all.find(@saved_center.value) else library.all.tables[0])]
 }
 
 pub fn center_on(id: Str) {
-  if @whole.hops.is_empty() { @saved_plan.set(Plan { start: id }) }
+  if not @has_hops { @saved_plan.set(Plan { start: id }) }
   @saved_center.set(id)
 }
 
@@ -60,7 +63,7 @@ pub fn follow(next: Plan) {
 }
 
 pub fn take_back() {
-  var earlier = plan_of(@whole)
+  var earlier = copy @saved_plan.value
   if not @history.undo(edit earlier) { return }
   @saved_plan.set(earlier)
   center_on_end()
@@ -78,7 +81,7 @@ fn change_to(next: Plan) -> Bool {
     return false
   }
 
-  if next != plan_of(@whole) { @history.record(plan_of(@whole)) }
+  if next != @saved_plan.value { @history.record(@saved_plan.value) }
   @saved_plan.set(next)
   true
 }

@@ -35,7 +35,7 @@ pub view MapPanel() {
       </hgroup>
       <button
         class="ghost"
-        disabled={journey.whole.hops.is_empty()}
+        disabled={not journey.has_hops}
         on.click={journey.start_over()}
       >
         <Icon name={icons.flag}/>"Start from here"
