@@ -74,3 +74,12 @@ test "a coincidence can be chosen for a hop, which outlasts a reload" {
   expect tab.texts(css(".rows td")).join(" ")
     == "1 81% 2 South 81% 2 74% 3 South 74% 3 90% 1 North 90%"
 }
+
+test "two files that number their rows in a column with no name aren't joined by it" {
+  tab = open_tab("/")
+  paste_table(tab, "Scores", ",school,score\n0,Oak,61\n1,Elm,72\n2,Ash,83\n3,Yew,55")
+  paste_table(tab, "Trips", ",school,trips\n0,Ash,10\n1,Oak,20\n2,Elm,30\n3,Fir,5")
+  tab.click("Include the portal")
+  expect tab.texts(css(".choice .via")) == ["school = school"]
+  expect tab.texts(css(".outcome")) == ["4 → 3 rows"]
+}

@@ -33,11 +33,7 @@ pub view MapPanel() {
           }
         </p>
       </hgroup>
-      <button
-        class="ghost"
-        disabled={not journey.has_hops}
-        on.click={journey.start_over()}
-      >
+      <button class="ghost" disabled={not journey.has_hops} on.click={journey.start_over()}>
         <Icon name={icons.flag}/>"Start from here"
       </button>
     </header>
