@@ -52,3 +52,20 @@ test "small numbers are a likely link just when the names agree, from either tab
     expect made.between(from, to).map(link => link.is_likely) == [first.agrees_with(second)]
   }
 }
+
+// The page has to make up a name for a column that has none, or that has another's.
+type Given = nothing | id | total | column
+
+fn numbered(id: Str, names: (Given, Given, Given)) -> Shared {
+  header = [names.0, names.1, names.2].map(name => if name == :nothing { "" } else { name.name })
+  sample(id, "{header.join(",")},{id} / 1,1,1,{id} / 2,2,2,{id}")
+}
+
+test "only the names that she gave can agree" (a: (Given, Given, Given), b: (Given, Given, Given)) {
+  links = Atlas([numbered("a", a), numbered("b", b)]).between("a", "b")
+  expect links.size == 9
+  for link in links {
+    (first, second) = ([a.0, a.1, a.2][link.from_column], [b.0, b.1, b.2][link.to_column])
+    expect link.is_likely == (first == second and first != :nothing)
+  }
+}
