@@ -7,8 +7,8 @@ import widgets/toasts
 import ./portal
 import ./rules/atlas { Atlas }
 import ./rules/codes { is_blank }
-import ./rules/dataset { Shared }
-import ./rules/reading { read_dataset, read_grid, unused_name }
+import ./rules/dataset { Shared, unused_name }
+import ./rules/reading { read_dataset, read_grid }
 
 const max_name_length = 60
 

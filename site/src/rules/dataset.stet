@@ -7,7 +7,9 @@ import ./numbers { Number, read_number }
 pub type Kind = label | amount | rate
 
 pub type Column {
+  // `name` may be partly made up, so only `given_name` says what the column holds.
   pub readonly name: Text,
+  pub readonly given_name: Text,
   pub readonly cells: List<Text>,
   pub readonly kind: Kind,
   // What each cell is worth, and the most decimal places that any has.
@@ -48,12 +50,12 @@ pub fn Dataset.new(id: Str, name: Str, about: Str, header: [Text], rows: [List<T
   require not header.is_empty()
   claim result.id == id and result.row_count == rows.size and result.columns.size == header.size
   claim every at, column in result.columns {
-    column.name == header[at] and holds_cells(column, rows, at)
+    column.given_name == header[at] and holds_cells(column, rows, at)
   }
 
   var columns = List<Column>()
-  for at, title in header {
-    columns.push(Column(title, rows.map(row => row.get(at) else "")))
+  for at, title in distinct_names(header) {
+    columns.push(Column(title, header[at], rows.map(row => row.get(at) else "")))
   }
 
   Dataset { id, name, about, row_count: rows.size, columns }
@@ -64,13 +66,14 @@ spec fn holds_cells(column: Column, rows: [List<Text>], at: Int) -> Bool {
     and every position, row in rows { column.cells[position] == (row.get(at) else "") }
 }
 
-fn Column.new(name: Str, take cells: List<Text>) -> Column {
-  claim result.name == name and result.cells == cells
+fn Column.new(name: Str, given_name: Str, take cells: List<Text>) -> Column {
+  claim result.given_name == given_name and result.cells == cells
 
   parsed = cells.map(cell => read_number(cell))
   Column {
     name,
-    kind: guess_kind(name, cells, parsed),
+    given_name,
+    kind: guess_kind(given_name, cells, parsed),
     values: parsed.map(number => number?.value),
     places: parsed.filter_map(number => number?.places).max() else 0,
     loose_codes: Set.of(cells.filter_map(cell => code_of(cell, codes.loosest))),
@@ -109,4 +112,29 @@ pub fn words_of(name: Str) -> List<Text> {
   }
 
   unicode.lower(spaced).words().list().map(word => Text(word))
+}
+
+// A column that has no name, or has another's, is shown under one that's made up.
+pub fn distinct_names(names: [Text]) -> List<Text> {
+  claim result.size == names.size
+
+  var distinct = List<Text>()
+  for at, name in names {
+    distinct.push(unused_name(if name.is_empty() { "column {at + 1}" } else { name }, distinct))
+  }
+
+  distinct
+}
+
+// Adds a number to a name that's taken.
+pub fn unused_name(name: Str, taken: [Text]) -> Text {
+  claim not taken.has(result)
+
+  var candidate: Text = name, number = 1
+  while taken.has(candidate) {
+    number += 1
+    candidate = "{name} ({number})"
+  }
+
+  candidate
 }

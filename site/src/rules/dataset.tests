@@ -1,4 +1,4 @@
-fn kind_of(name: Str, cells: List<Text>) -> Kind { Column(name, cells).kind }
+fn kind_of(name: Str, cells: List<Text>) -> Kind { Column(name, name, cells).kind }
 
 test "numbers are amounts, unless they look like codes or rates" {
   expect kind_of("pupils", ["120", "", "1,300", "n/a"]) == :amount

@@ -148,7 +148,7 @@ pub spec fn is_fair(link: Link, from: Dataset, to: Dataset) -> Bool {
 // They share only small numbers, and their names have no word in common, or else each names
 // something that the other doesn't.
 spec fn overlap_by_chance(a: Column, b: Column) -> Bool {
-  (first, second) = (words_of(a.name), words_of(b.name))
+  (first, second) = (words_of(a.given_name), words_of(b.given_name))
   are_unrelated = (every word in first { not second.has(word) })
     or (has_own_subject(first, second) and has_own_subject(second, first))
   are_unrelated and every code in a.loose_codes {
@@ -189,7 +189,7 @@ fn is_likely(a: Column, b: Column, shared: [Text]) -> Bool {
 
 // "stop_id" agrees with "nearest_stop", but not with "school_id".
 fn names_agree(a: Column, b: Column) -> Bool {
-  (first, second) = (words_of(a.name), words_of(b.name))
+  (first, second) = (words_of(a.given_name), words_of(b.given_name))
   first.any(word => second.has(word)) and (is_within(first, second) or is_within(second, first))
 }
 
@@ -201,8 +201,8 @@ fn is_within(name: [Text], other: [Text]) -> Bool {
 }
 
 fn shared_word_count(a: Column, b: Column) -> Int {
-  words = words_of(b.name)
-  words_of(a.name).count(word => words.has(word))
+  words = words_of(b.given_name)
+  words_of(a.given_name).count(word => words.has(word))
 }
 
 const stock_answers: List<Text> = [

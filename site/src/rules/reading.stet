@@ -51,7 +51,10 @@ pub fn read_grid(text: Str) -> Grid {
     rows.push(cells.first_items(names.size).list())
   }
 
-  Grid { header: distinct_names(names), rows }
+  Grid {
+    header: names.map(name => Text(if is_blank(name) { "" } else { unicode.trim(name) })),
+    rows,
+  }
 }
 
 pub fn read_dataset(id: Str, name: Str, about: Str, text: Str) -> Shared {
@@ -111,27 +114,3 @@ fn unquoted_header(text: Str) -> List<u8> {
 fn is_separator(byte: u8) -> Bool { separators.any(separator => separator == byte) }
 
 fn are_blank(cells: [Text]) -> Bool { cells.all(cell => is_blank(cell)) }
-
-fn distinct_names(names: [Text]) -> List<Text> {
-  var distinct = List<Text>()
-  for at, name in names {
-    distinct.push(
-      unused_name(if is_blank(name) { "column {at + 1}" } else { unicode.trim(name) }, distinct)
-    )
-  }
-
-  distinct
-}
-
-// Adds a number to a name that's taken.
-pub fn unused_name(name: Str, taken: [Text]) -> Text {
-  claim not taken.has(result)
-
-  var candidate: Text = name, number = 1
-  while taken.has(candidate) {
-    number += 1
-    candidate = "{name} ({number})"
-  }
-
-  candidate
-}

@@ -45,7 +45,8 @@ test "a blank line above the column names doesn't decide the separator" {
 }
 
 test "every column gets a name of its own" {
-  expect read_grid("\u{feff}id, id,,id\n1,2,3,4").header == ["id", "id (2)", "column 3", "id (3)"]
+  pasted = read_dataset("t", "T", "", "\u{feff}id, id,,id\n1,2,3,4")
+  expect pasted.columns.map(column => column.name) == ["id", "id (2)", "column 3", "id (3)"]
 }
 
 test "text that isn't a table is refused, with the line at fault" {

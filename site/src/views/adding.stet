@@ -4,6 +4,7 @@ import uploads
 import widgets/toasts
 import ../journey
 import ../library
+import ../rules/dataset { distinct_names }
 import ../rules/reading { Problem, read_grid }
 import ./modal { Modal }
 
@@ -94,7 +95,7 @@ fn check_draft(draft: Str) -> Check {
 
   Check {
     is_table: true,
-    message: "{grid.rows.size.with_noun("row", "rows")}, under {grid.header.join(" · ")}",
+    message: "{grid.rows.size.with_noun("row", "rows")}, under {distinct_names(grid.header).join(" · ")}",
   }
 }
 
