@@ -83,3 +83,12 @@ test "two files that number their rows in a column with no name aren't joined by
   expect tab.texts(css(".choice .via")) == ["school = school"]
   expect tab.texts(css(".outcome")) == ["4 → 3 rows"]
 }
+
+test "small numbers with decimal commas make no card" {
+  tab = open_tab("/")
+  paste_table(tab, "Rain", "school;inches\nOak;1,5\nElm;2,5")
+  paste_table(tab, "Fares", "stop;fare\nMill;1,5\nQuay;2,5")
+  tab.click("Include the portal")
+  expect tab.is_visible("Fares matches 0 tables")
+  expect tab.texts(css(".coincidences button")) == ["Rain"]
+}
