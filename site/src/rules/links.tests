@@ -79,6 +79,10 @@ test is_likely_by_codes {
   "1000 / 1001"        => true
   "0998 / 0999"        => false
   "1000.5 / 1001.5"    => false
+  "1-2 / 1-3"          => true
+  "08:30 / 08:45"      => true
+  "A1 / A2"            => true
+  "#1000 / #1001"      => true
   "£1 / £2"            => false
   "€1 / €2"            => false
 }
@@ -118,4 +122,19 @@ test "the portal's likely links are just the ones that were meant" {
     "neighborhoods.neighborhood libraries.neighborhood",
     "neighborhoods.area_code street_trees.area_code",
   ]
+}
+
+type Small = Int where 0 <= it <= 998
+
+const signs: List<Text> = ["", "-", "+", "−", "$", "-£", "$-", "¥", "€ ", "(", "<", "~", "#"]
+const fractions: List<Text> = ["", ".5", ",5", ".25", ",25", ".125", ",0625"]
+const units: List<Text> = ["", "%", " %", "\u{a0}%", " €", ")", "°", "+", "*"]
+
+test "small numbers aren't distinctive, however they're written" (
+  number: Small,
+  style: (u8, u8, u8),
+) {
+  sign = signs[Int(style.0) % signs.size]
+  rest = fractions[Int(style.1) % fractions.size] + units[Int(style.2) % units.size]
+  expect not is_likely_by_codes("\"{sign}{number}{rest}\" / \"{sign}{number + 1}{rest}\"")
 }
