@@ -2,7 +2,7 @@
 // still found when one side has lost its zeros. Whether to hop that loosely is the reader's choice.
 import ./codes { Leniency, are_same_code }
 import ./dataset { Column, Dataset, words_of }
-import ./numbers { read_number }
+import ./numbers { read_roughly }
 
 // `shared` counts the different codes that both columns have.
 pub data Link { from_column: Int, to_column: Int, shared: Int, is_likely: Bool }
@@ -163,7 +163,7 @@ spec fn has_own_subject(name: [Text], other: [Text]) -> Bool {
 }
 
 spec fn is_small_number(code: Str) -> Bool {
-  read_number(code) is some(number) and number.value < 1000.0
+  read_roughly(code) is some(number) and number.value < 1000.0
 }
 
 fn shared_codes(a: Column, b: Column) -> List<Text> {
@@ -211,6 +211,6 @@ const stock_answers: List<Text> = [
 
 // A whole number as long as a postal code seldom turns up twice by chance.
 fn is_distinctive(code: Str) -> Bool {
-  number = read_number(code) else return not stock_answers.has(code)
+  number = read_roughly(code) else return not stock_answers.has(code)
   number.places == 0 and number.value >= 1000.0
 }

@@ -1,4 +1,5 @@
 // Numbers as they're written in a table, and as the page shows them.
+import unicode
 
 // A float holds this many digits exactly. A longer number is nearly always a code.
 const max_digits = 15
@@ -21,6 +22,13 @@ pub fn read_number(cell: Str) -> Number? {
     value: if written.starts_with("-") { -size } else { size },
     places: min(fraction.size, max_places),
   }
+}
+
+// Also reads such cells as "1,5", "+1" and "81 %". That's enough to tell a number from a code, but
+// the value may have lost its sign, so it mustn't be added up.
+pub fn read_roughly(cell: Str) -> Number? {
+  bare = unicode.trim_where(cell, letter => not unicode.is_word_char(letter) and letter != '.')
+  read_number(cell) else read_number(bare) else read_number(bare.replace(",", "."))
 }
 
 // A comma has to set off thousands, since "1,5" may mean one and a half.
