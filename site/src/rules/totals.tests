@@ -47,3 +47,9 @@ test "the totals agree with sums in whole numbers" (a: Entries, b: Entries, keep
   expect totals_of(joined).map(total => summary(total))
     == [model_summary(a, b, keeps_unmatched), model_summary(b, a, false)]
 }
+
+test "an eighth that's written with a decimal comma isn't added up as 125" {
+  [total] = totals_of(Trail(sample("flour", "kilos;bag / 2;a / 3;b / 0,125;c")))
+    else panic("one column has amounts")
+  expect (total.added_up, total.unreadable) == (5.0, 1)
+}
