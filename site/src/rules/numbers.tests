@@ -23,4 +23,11 @@ test "anything that could be misread isn't a number" {
   ) is none
 }
 
+test "a comma is only read past where it would be written in that number" {
+  cell = "{each("", "0", "00", "01", "1", "10", "100", "1000")},{each("5", "50", "000", "025", "125", "1250", "125,000")}"
+  value = cell.replace(",", "").to_int() else panic("the rest is digits")
+  expect read_number(cell)?.value
+    == if value.with_commas() == cell { some(F64(value)) } else { none }
+}
+
 expect show_number(-1234.5, 2) == "-1,234.50"
