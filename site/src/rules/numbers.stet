@@ -31,10 +31,11 @@ pub fn read_roughly(cell: Str) -> Number? {
   read_number(cell) else read_number(bare) else read_number(bare.replace(",", "."))
 }
 
-// A comma has to set off thousands, since "1,5" may mean one and a half.
+// A comma has to set off thousands, since "1,5" and "0,125" may have a decimal comma.
 fn without_commas(whole: Str) -> Text? {
   digits = whole.replace(",", "")
-  if digits == whole or digits.with_commas() == whole { digits } else { none }
+  is_grouped = digits.with_commas() == whole and not whole.starts_with("0")
+  if digits == whole or is_grouped { digits } else { none }
 }
 
 fn is_digits(text: Str) -> Bool {
