@@ -31,3 +31,5 @@ test "a comma is only read past where it would be written in that number" {
 }
 
 expect show_number(-1234.5, 2) == "-1,234.50"
+
+expect show_number(0.3 - 0.1 - 0.2, 2) == "0.00"

@@ -1,4 +1,5 @@
 import test_tabs { css, open_tab }
+import ./pasting { paste_table }
 
 with test_tabs
 
@@ -36,4 +37,15 @@ test "one column of numbers isn't enough" {
   tab.click("Start from here")
   tab.click("Compare")
   expect tab.is_visible("A comparison needs two columns of numbers. Hop to a table that has more.")
+}
+
+test "a fare that never varies has no correlation, however it's averaged" {
+  tab = open_tab("/")
+  paste_table(tab, "Fares", "site,fare\nA,0.1\nB,0.1\nB,0.1\nC,0.1\nC,0.1\nC,0.1")
+  paste_table(tab, "Sites", "site,people\nA,1\nB,2\nC,9")
+  tab.click("Hop to Fares")
+  tab.click("Compare")
+  tab.type("Along the bottom", "average fare (Fares)")
+  expect tab.texts(css(".finding"))
+    == ["3 of the 3 rows could be plotted, and no dot counts a row twice."]
 }
