@@ -22,3 +22,17 @@ test "a correlation needs three dots that vary" {
   expect correlation_of([1.0, 3.0, 2.0]) == 0.5
   expect correlation_of([1.0, 3.0]) is none and correlation_of([0.1, 0.1, 0.1]) is none
 }
+
+type Copies = List<u8> where 3 <= it.size <= 6
+
+test "no sum or average of the same amount makes it vary" (cents: i32, copies: Copies) {
+  amount = F64(cents) / 100.0
+  averages = copies.map(count => mean(List.filled(Int(count) + 1, amount)))
+  refunds = copies.map(count => F64(count) / 100.0 + 0.1 - F64(count) / 100.0 - 0.1)
+  expect correlation_of(averages) is none and correlation_of(refunds) is none
+}
+
+test "a measure that varies by a cent has a correlation" (cents: i32) {
+  values = [0, 1, 2].map(more => F64(Int(cents) + more) / 100.0)
+  expect correlation_of(values) is some(r) and r > 0.999
+}

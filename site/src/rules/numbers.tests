@@ -33,3 +33,8 @@ test "a comma is only read past where it would be written in that number" {
 expect show_number(-1234.5, 2) == "-1,234.50"
 
 expect show_number(0.3 - 0.1 - 0.2, 2) == "0.00"
+
+test "a number is shown with a minus just when it's below zero as shown" (millionths: i16) {
+  shown = show_number(F64(millionths) / 1_000_000.0, each(0..=4))
+  expect shown.starts_with("-") == (millionths < 0 and shown.bytes.any(byte => byte is '1'..='9'))
+}
