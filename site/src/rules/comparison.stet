@@ -70,15 +70,18 @@ fn first_cell(trail: Trail, place: Place, rows: [Int]) -> Text {
 
 // Pearson's r, or none if there are too few dots or either measure never varies.
 pub fn correlation(found: [Dot]) -> F64? {
-  if found.size < 3
-      or found.all(dot => dot.x == found[0].x)
-      or found.all(dot => dot.y == found[0].y) {
+  if found.size < 3 or not varies(found.map(dot => dot.x)) or not varies(found.map(dot => dot.y)) {
     return none
   }
 
   (x, y) = (mean(found.map(dot => dot.x)), mean(found.map(dot => dot.y)))
   spread = found.sum(dot => (dot.x - x) * (dot.x - x)) * found.sum(dot => (dot.y - y) * (dot.y - y))
   found.sum(dot => (dot.x - x) * (dot.y - y)) / spread.sqrt()
+}
+
+// Sums and averages that ought to be equal can differ in their last digits.
+fn varies(values: [F64]) -> Bool {
+  values.any(value => (value - values[0]).abs() > max(value.abs() * 1e-11, 1e-9))
 }
 
 fn mean(values: [F64]) -> F64 { values.sum() / F64(values.size) }

@@ -42,4 +42,8 @@ fn is_digits(text: Str) -> Bool {
   not text.is_empty() and text.bytes.all(byte => byte.is_digit())
 }
 
-pub fn show_number(value: F64, places: Int) -> Text { value.to_fixed(places).with_commas() }
+// A value that rounds to zero has no sign.
+pub fn show_number(value: F64, places: Int) -> Text {
+  size = value.abs().to_fixed(places).with_commas()
+  if value < 0.0 and size.bytes.any(byte => byte is '1'..='9') { "-{size}" } else { size }
+}

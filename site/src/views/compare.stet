@@ -49,7 +49,7 @@ view Chooser(walked: Trail, measures: [Measure]) {
     <p class="muted finding">
       "{@found.size.with_commas()} of the {walked.tables[@unit].row_count.with_noun("row", "rows")} could be plotted, and no dot counts a row twice."
       if correlation(@found) is some(r) {
-        " The correlation is {r.to_fixed(2)}, which doesn't show that one causes the other."
+        " The correlation is {show_number(r, 2)}, which doesn't show that one causes the other."
       }
     </p>
   }
