@@ -1,4 +1,5 @@
-import test_tabs { css, open_tab }
+import json
+import test_tabs { BrowserTab, css, open_tab }
 import ./pasting { paste_table }
 
 with test_tabs
@@ -192,4 +193,22 @@ test "an offer to match more rows names just what it would ignore" {
   tab.click("Match them")
   expect (tab.is_checked("Ignore leading zeros"), tab.is_checked("Ignore capitals")) == ignored
   expect tab.texts(css(".rows td")) == [code, "7a"]
+}
+
+fn open_with_saved(text: Str) -> BrowserTab {
+  tab = open_tab("/")
+  tab.store(
+    :local,
+    "tables",
+    `{"tables":[{"id":"old","name":"Survey","text":` + json.encode(Text(text)) + "}]}",
+  )
+  tab.reload()
+  tab
+}
+
+// An earlier version of the page split this at its commas, and saved it.
+test "a saved table that can no longer be read doesn't just vanish" {
+  tab = open_with_saved("site,note\t2026\nOak,wet\tcold\twindy")
+  expect tab.texts(css(".catalog .lost"))
+    == ["Survey can no longer be read. Line 2 has more cells than the first line has column names."]
 }
