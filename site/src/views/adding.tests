@@ -195,12 +195,12 @@ test "an offer to match more rows names just what it would ignore" {
   expect tab.texts(css(".rows td")) == [code, "7a"]
 }
 
-fn open_with_saved(text: Str) -> BrowserTab {
+fn open_with_saved(saved: Str) -> BrowserTab {
   tab = open_tab("/")
   tab.store(
     :local,
     "tables",
-    `{"tables":[{"id":"old","name":"Survey","text":` + json.encode(Text(text)) + "}]}",
+    `{"tables":[{"id":"old","name":"Survey","text":` + json.encode(Text(saved)) + "}]}",
   )
   tab.reload()
   tab
@@ -211,4 +211,22 @@ test "a saved table that can no longer be read doesn't just vanish" {
   tab = open_with_saved("site,note\t2026\nOak,wet\tcold\twindy")
   expect tab.texts(css(".catalog .lost"))
     == ["Survey can no longer be read. Line 2 has more cells than the first line has column names."]
+}
+
+test "whatever is wrong with a saved table, she can have its text or remove it" {
+  saved = each(
+    "",
+    "a,b",
+    "a,b\n1,2,3",
+    "a,b\n1,\"2",
+    "a" + ",a".repeat(60) + "\n1",
+    "a" + "\n1".repeat(10_001),
+  )
+  tab = open_with_saved(saved)
+  paste_table(tab, "Next", "a\n1")
+  tab.click("Download the text of Survey")
+  expect tab.downloads().map(file => file.text()) == [saved]
+  tab.click("Remove Survey")
+  tab.reload()
+  expect tab.count(css(".catalog .lost")) == 0 and tab.texts(css(".catalog strong"))[0] == "Next"
 }
