@@ -8,7 +8,7 @@ import ./portal
 import ./rules/atlas { Atlas }
 import ./rules/codes { is_blank }
 import ./rules/dataset { Shared, unused_name }
-import ./rules/reading { read_dataset, read_grid }
+import ./rules/reading { Problem, read_dataset, read_grid }
 
 const max_name_length = 60
 
@@ -20,15 +20,31 @@ Shelf is Json
 
 live shelf = storage.slot("tables", Shelf {})
 
-pub live own_tables = @shelf.value.tables.filter_map(pasted => load(pasted))
+// A table is read again at each visit, so a later version of the page may refuse one that's saved.
+pub data Unreadable { key id: Text, name: Text, text: Text, problem: Problem }
+type Loaded = usable(Shared) | unreadable(Unreadable)
+
+live loaded = @shelf.value.tables.map(pasted => load(pasted))
+
+pub live own_tables: List<Shared> =
+  @loaded.filter_map(it => if it is :usable(found) { some(found) } else { none })
+
+pub live unreadable: List<Unreadable> =
+  @loaded.filter_map(it => if it is :unreadable(found) { some(found) } else { none })
+
 pub live portal_tables = portal.datasets()
 
 // The portal can't be hidden while it's all that there is.
 pub live shows_portal = not @shelf.value.hides_portal or @own_tables.is_empty()
 pub live all = Atlas(if @shows_portal { @own_tables + @portal_tables } else { @own_tables })
 
-fn load(pasted: Pasted) -> Shared? {
-  read_dataset(pasted.id, pasted.name, "One of your own tables.", pasted.text) catch _ { none }
+fn load(pasted: Pasted) -> Loaded {
+  Pasted { id, name, text } = pasted
+  found = read_dataset(id, name, "One of your own tables.", text) catch problem {
+    return :unreadable(Unreadable { id, name, text, problem })
+  }
+
+  :usable(found)
 }
 
 // Returns the new table's id, or fails if the text isn't a table.

@@ -17,6 +17,7 @@ pub view Catalog(center_id: Str, on.pick: Text) {
       placeholder="Find a table, column or code"
       value={edit @search}
     />
+    for saved in library.unreadable { <Salvage saved={saved}/> }
     if not library.own_tables.is_empty() {
       <h2>"Your tables"</h2>
       <Shelf tables={@own} center_id={center_id} is_own={true} on.pick={on.pick(value)}/>
@@ -66,6 +67,28 @@ view Shelf(tables: [Shared], center_id: Str, is_own: Bool = false, on.pick: Text
       </li>
     }
   </ul>
+}
+
+view Salvage(saved: library.Unreadable) {
+  <p class="lost">"{saved.name} can no longer be read. {saved.problem.message()}"</p>
+  <p class="row">
+    <button
+      class="small"
+      aria-label="Download the text of {saved.name}"
+      on.click={Files.download(
+        Files.from_bytes("{saved.name}.txt", "text/plain", saved.text.bytes)
+      )}
+    >
+      "Download"
+    </button>
+    <button
+      class="ghost small"
+      aria-label="Remove {saved.name}"
+      on.click={library.remove(saved.id)}
+    >
+      "Remove"
+    </button>
+  </p>
 }
 
 fn is_found(listed: Shared, search: Str) -> Bool {
