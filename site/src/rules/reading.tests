@@ -21,6 +21,11 @@ test "a spreadsheet's cells aren't split at their commas" {
   expect read_grid("Pipe, 5\", steel\tb\n1, 2, 3\t4").rows == [["1, 2, 3", "4"]]
 }
 
+test "ditto marks in a spreadsheet's cells don't swallow a row" {
+  expect read_grid("id\tward\n1\tNorth\n2\t\"\n3\t\"\n4\tSouth").rows
+    == [["1", "North"], ["2", "\""], ["3", "\""], ["4", "South"]]
+}
+
 test "tabs that only pad a file's column names don't separate its cells" {
   expect read_grid(each("a,\tb\n1,2", "a,b\t\n1,2", "\t\na,b\n1,2", "a;\tb\n1;2"))
     == Grid { header: ["a", "b"], rows: [["1", "2"]] }
