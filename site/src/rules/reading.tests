@@ -69,6 +69,24 @@ test "a table may be just as large as the limits" {
   expect read_grid("a\n" + "1".repeat(999_999)) fails Problem.too_large
 }
 
+const bare_cells: List<Text> = ["Oak", "", "\"", "5\"", "\"The Elms", "\"Big\" Ash", "a, b"]
+
+test "a spreadsheet that leaves its quotation marks bare has a row for each line" (
+  picks: List<(u8, u8)>,
+) {
+  if picks.is_empty() { return }
+  (first, line_end) = (each(0..3), each("\n", "\r\n"))
+  var rows = List<List<Text>>()
+  for at, (a, b) in picks {
+    var row = [a, b].map(n => bare_cells[Int(n) % bare_cells.size])
+    row.insert(first, "{at}")
+    rows.push(row)
+  }
+
+  pasted = "a\tb\tc{line_end}" + rows.map(row => row.join("\t") + line_end).join("")
+  expect read_grid(pasted).rows == rows
+}
+
 const unseen: List<Text> = [" ", "\u{a0}", "\u{3000}", "\u{feff}", "\u{200b}", "\u{200e}", "\u{ad}"]
 
 test "a line that looks blank changes nothing" (sheet: Sheet, style: Style, picks: List<u8>) {
