@@ -65,14 +65,36 @@ pub fn read_dataset(id: Str, name: Str, about: Str, text: Str) -> Shared {
 // The rows that have anything in them, each with its line number.
 fn filled_lines(text: Str) -> List<(Int, List<Text>)> {
   separator = separator_of(text)
+  if separator == '\t' and has_bare_quotes(text) { return split(text, separator, :off) }
+  split(text, separator, :allow_stray)
+}
+
+fn split(text: Str, separator: csv.Separator, quotes: csv.QuoteMode) -> List<(Int, List<Text>)> {
   repaired =
-    csv.repair(text, separator, csv.Leniency { quotes: :allow_stray, trim_around_quotes: true })
+    csv.repair(text, separator, csv.Leniency { quotes, trim_around_quotes: quotes != :off })
   var reader = csv.reader(repaired, separator), lines = List<(Int, List<Text>)>()
   while reader.next() {
     if not are_blank(reader.row) { lines.push((reader.line, reader.row)) }
   }
 
   lines
+}
+
+// A spreadsheet may leave a cell's quotation marks bare, as with a ditto mark. It has done so if
+// each line is a whole row, and pairing the marks up would fail or would run cells together.
+fn has_bare_quotes(text: Str) -> Bool {
+  widths = text.lines()
+    .filter(line => not is_blank(line))
+    .map(line => line.bytes.count(byte => byte == '\t') + 1)
+  if not text.has('"') or widths.any(width => width != widths[0]) { return false }
+  paired = split(text, '\t', :allow_stray) catch _ { return true }
+  (_, names) = paired.first() else return false
+  names.size == widths[0]
+    and paired.any(((_, cells)) => cells.size > names.size or cells.any(is_run_together))
+}
+
+fn is_run_together(cell: Text) -> Bool {
+  cell.has('\t') and (cell.has('\n') or cell.starts_with("\t") or cell.ends_with("\t"))
 }
 
 const separators: List<csv.Separator> = [',', ';', '|', '\t']
