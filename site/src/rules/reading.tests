@@ -44,6 +44,11 @@ test "decimal commas stay in the cells of a file with semicolons" {
   expect read_grid("name;cost, net\nOak;1,5\nElm;2,5").rows == [["Oak", "1,5"], ["Elm", "2,5"]]
 }
 
+test "a file with semicolons isn't split at the commas of a column's name" {
+  expect read_grid("School;Street, town, zip\n007;1 High St, Ayr, 4")
+    == Grid { header: ["School", "Street, town, zip"], rows: [["007", "1 High St, Ayr, 4"]] }
+}
+
 test "empty lines and trailing separators are left out" {
   expect read_grid("\na,b\n\n1,2,,\n,\n3\n").rows == [["1", "2"], ["3"]]
 }
