@@ -99,6 +99,18 @@ test "a spreadsheet that leaves its quotation marks bare has a row for each line
   expect read_grid(pasted).rows == rows
 }
 
+test "punctuation in a file's names and cells doesn't outvote its separator" (
+  picks: (u8, u8, u8, u8),
+) {
+  separator = each(",", ";", "|")
+  phrases = ["id", "Net, gross", "Street, town, zip", "in; out; both", "a | b | c"].filter(
+    phrase => not phrase.contains(separator)
+  )
+  cells = [picks.0, picks.1, picks.2, picks.3].map(n => Text(phrases[Int(n) % phrases.size]))
+  expect read_grid("{cells[..2].join(separator)}\n{cells[2..].join(separator)}")
+    == Grid { header: cells[..2], rows: [cells[2..]] }
+}
+
 const unseen: List<Text> = [" ", "\u{a0}", "\u{3000}", "\u{feff}", "\u{200b}", "\u{200e}", "\u{ad}"]
 
 test "a line that looks blank changes nothing" (sheet: Sheet, style: Style, picks: List<u8>) {
