@@ -107,8 +107,18 @@ fn separator_of(text: Str) -> csv.Separator {
   // A spreadsheet puts tabs between cells, and leaves their commas bare. But a tab after a comma or
   // at the end of the line may just be padding.
   if names.trim_end().replace(",\t", ",").replace(";\t", ";").has('\t') { return '\t' }
+  tight = used.filter(separator => is_tight(separator, names, text))
+  likely = if tight.is_empty() { used } else { tight }
   guess = csv.guess_separator(text)
-  if used.has(guess) { guess } else { used.first() else guess }
+  if likely.has(guess) { guess } else { likely.first() else guess }
+}
+
+// It's in the rows as well as the names, and doesn't always have a space after it, as punctuation
+// does.
+fn is_tight(separator: u8, names: [u8], text: Str) -> Bool {
+  followers = names.split(separator).list()[1..]
+  text.bytes.count(byte => byte == separator) > followers.size
+    and followers.any(rest => rest is [next, ..] and next != ' ')
 }
 
 // The first line that has anything in it, without what's between its quotation marks.

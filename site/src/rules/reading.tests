@@ -49,6 +49,10 @@ test "a file with semicolons isn't split at the commas of a column's name" {
     == Grid { header: ["School", "Street, town, zip"], rows: [["007", "1 High St, Ayr, 4"]] }
 }
 
+test "commas with spaces after them still separate cells, if nothing else does" {
+  expect read_grid("id, in|out\n1, 2") == Grid { header: ["id", "in|out"], rows: [["1", " 2"]] }
+}
+
 test "empty lines and trailing separators are left out" {
   expect read_grid("\na,b\n\n1,2,,\n,\n3\n").rows == [["1", "2"], ["3"]]
 }
