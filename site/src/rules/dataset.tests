@@ -4,6 +4,7 @@ test "numbers are amounts, unless they look like codes or rates" {
   expect kind_of("pupils", ["120", "", "1,300", "n/a"]) == :amount
   expect kind_of("number of pupils", ["120"]) == :amount
   expect kind_of("area", ["120", "012"]) == :label
+  expect kind_of("area", ["120", "130", "\u{a0}012"]) == :label
   expect kind_of("schoolID", ["120"]) == :label
   expect kind_of("passed", ["61%"]) == :rate
   expect kind_of("Median income", ["31000"]) == :rate

@@ -18,6 +18,14 @@ test "a spreadsheet can't drop zeros or run formulas" {
     == [["'007", "1,200", "'007", "'=SUM(A1)"], ["12", "5", "", ""]]
 }
 
+test "a spreadsheet can't round off a long code, whatever its column is called" {
+  parcels = sample("a", "parcel,card / 400638133393,4006381333931234567 / 12,5 / 13,6")
+  step = Step { from: 0, from_column: 0, to: "b", to_column: 0 }
+  joined = Trail(parcels).hop(step, sample("b", "parcel / 400638133393")) else panic("it's small")
+  expect csv.rows(spreadsheet_csv(joined), ',')[1..]
+    == [["'400638133393", "'4006381333931234567", "'400638133393"]]
+}
+
 fn pasted(sheet: Sheet, style: Style) -> Trail {
   Trail(read_dataset("t", "T", "", sheet.text(style)) catch _ { panic("it has a row") })
 }
