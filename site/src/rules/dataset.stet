@@ -29,8 +29,14 @@ pub type Column {
     any cell in @cells { is_code_of(code, cell, codes.loosest) }
   }
 
-  // A column with a leading zero is never taken for numbers, to be added up or left unprotected.
-  claim @kind == :label or every cell in @cells { not has_leading_zero(cell.trim()) }
+  // A column isn't taken for numbers, to be added up or left unprotected, if that would lose a
+  // digit.
+  claim @kind == :label or every cell in @cells { not would_lose_digits(unicode.trim(cell)) }
+
+// A spreadsheet drops the zeros before a number, and keeps only fifteen of its digits.
+spec fn would_lose_digits(code: Str) -> Bool {
+  has_leading_zero(code) or (code.size > 15 and every byte in code.bytes { byte.is_digit() })
+}
 
 pub type Dataset {
   pub readonly id: Text,

@@ -52,3 +52,16 @@ test "the spreadsheet download only adds apostrophes, and has one before each le
     }
   }
 }
+
+test "the codes that a hop matched by are protected, and the amounts beside them still add up" (
+  digits: u32,
+) {
+  code = each("{100_000_000_000 + Int(digits)}", "{digits}E5", "{digits}.10")
+  (a, b) = (
+    sample("a", "site,cost / {code},1.50 / 7,2 / 8,3"),
+    sample("b", "cost,site / \"1,200\",{code} / 2,7 / 3,8"),
+  )
+  joined = Trail(a).hop(Step { from: 0, from_column: 0, to: "b", to_column: 1 }, b)
+    else panic("it's small")
+  expect csv.rows(spreadsheet_csv(joined), ',')[1] == ["'{code}", "1.50", "1,200", "'{code}"]
+}
