@@ -103,9 +103,14 @@ fn guess_kind(name: Str, cells: [Text], parsed: [Number?]) -> Kind {
   filled_count = cells.count(cell => not is_blank(cell))
   words = words_of(name)
   if number_count * 2 <= filled_count { return :label }
-  if cells.any(cell => has_leading_zero(cell.trim())) { return :label }
+  if cells.any(cell => is_plainly_code(unicode.trim(cell))) { return :label }
   if words.any(word => rate_words.has(word)) or cells.any(cell => cell.has('%')) { return :rate }
   if label_words.has(words.last() else "") { :label } else { :amount }
+}
+
+fn is_plainly_code(written: Str) -> Bool {
+  has_leading_zero(written)
+    or (written.size > numbers.max_digits and written.bytes.all(byte => byte.is_digit()))
 }
 
 // Splits a name such as "schoolID" or "Bus_stop name" into its words, in lowercase.

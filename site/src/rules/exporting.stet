@@ -1,7 +1,6 @@
 // Writes a combined table as CSV.
 import csv
-import ./dataset { Column }
-import ./totals { Place, all_places }
+import ./totals { Place, all_places, number_places }
 import ./trail { Row, Trail, cell_in }
 
 // Every cell just as it was given.
@@ -11,19 +10,17 @@ pub fn exact_csv(trail: Trail) -> Text {
   write(trail, csv.Writer.for_programs(','))
 }
 
-// A spreadsheet would drop leading zeros and run formulas, so those cells are marked with an
-// apostrophe. Excel also needs a byte order mark to read accents.
+// A spreadsheet would drop leading zeros, round off long codes and run formulas, so those cells are
+// marked with an apostrophe. Excel also needs a byte order mark to read accents.
 pub fn spreadsheet_csv(trail: Trail) -> Text {
   claim result.starts_with("\u{feff}")
     and reads_back(result.bytes[3..], trail, all_places(trail), true)
   claim csv.is_formula_free(result.bytes[3..])
 
-  formats = all_places(trail).map(place => format_for(trail.column(place.stop, place.column)))
+  numbers = number_places(trail)
+  formats: List<csv.ColumnFormat> =
+    all_places(trail).map(place => if numbers.has(place) { :general } else { :words })
   "\u{feff}{write(trail, csv.Writer.for_people(',', formats))}"
-}
-
-fn format_for(column: Column) -> csv.ColumnFormat {
-  if column.kind == :label { :words } else { :general }
 }
 
 // A CSV reader finds a line of titles, and then just the combined table's rows, cell for cell. If

@@ -2,7 +2,7 @@
 import unicode
 
 // A float holds this many digits exactly. A longer number is nearly always a code.
-const max_digits = 15
+pub const max_digits = 15
 const max_places = 4
 const currency_signs: List<Text> = ["$", "£", "€"]
 
