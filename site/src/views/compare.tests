@@ -1,4 +1,4 @@
-import test_tabs { css, open_tab }
+import test_tabs { css, open_tab, role }
 import ./pasting { paste_table }
 
 with test_tabs
@@ -48,4 +48,13 @@ test "a fare that never varies has no correlation, however it's averaged" {
   tab.type("Along the bottom", "average fare (Fares)")
   expect tab.texts(css(".finding"))
     == ["3 of the 3 rows could be plotted, and no dot counts a row twice."]
+}
+
+test "the keyboard can find out which row a dot is" {
+  tab = open_tab("/")
+  tab.click("Compare")
+  tab.focus("A dot for each row of")
+  tab.press("tab")
+  expect tab.count(css(".dot:focus")) == 1
+  expect tab.texts(role(:tooltip)) == [tab.attribute(css(".dot:focus"), "aria-label") else ""]
 }
