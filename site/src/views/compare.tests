@@ -58,3 +58,21 @@ test "the keyboard can find out which row a dot is" {
   expect tab.count(css(".dot:focus")) == 1
   expect tab.texts(role(:tooltip)) == [tab.attribute(css(".dot:focus"), "aria-label") else ""]
 }
+
+test "the keyboard reaches every tooltip, and takes one Tab to pass them" {
+  tab = open_tab("/")
+  tab.click("Compare")
+  tab.type("A dot for each row of", each("School results", "School directory"))
+  tab.focus("A dot for each row of")
+  tab.press("tab")
+  count = tab.count(css("[data-tip]"))
+  var reached = List<Text>()
+  for step in 0..2 * count {
+    reached.push(tab.attribute(css("[data-tip]:focus"), "data-tip") else "")
+    tab.press(if step < count { "right" } else { "left" })
+  }
+
+  expect Set.of(reached).size == count > 1 and reached[count..] == reached[..count].reversed()
+  tab.press("tab")
+  expect tab.count(css("[data-tip]:focus")) == 0
+}
