@@ -22,4 +22,5 @@ figure { margin: 0 }
   translate: -50% 50%;
 }
 
-.dot:hover { background: var(--foreground) }
+.dot:hover, .dot:focus { z-index: 1; background: var(--foreground) }
+figure:not(:has(:focus-visible)) .keys { visibility: hidden }

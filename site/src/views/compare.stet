@@ -69,11 +69,27 @@ view MeasureField(label: Str, walked: Trail, measures: [Measure], edit chosen: I
 }
 
 view Scatter(found: [Dot], across: Str, up: Str) {
+  var visited = 0
+  live dots = left_to_right(found)
+
+  // The plot is one stop for Tab, and the arrow keys move within it.
+  live current = min(@visited, found.size - 1)
+
+  fn move_by(distance: Int) {
+    Window.focus("dot-{(@current + distance).clamp(0, found.size - 1)}")
+  }
+
   (x, y) = (axis_for(found.map(dot => dot.x)), axis_for(found.map(dot => dot.y)))
 
   <figure>
     <p class="title">"↑ {up}"</p>
-    <div class="plot">
+    <div
+      class="plot"
+      role="group"
+      aria-label="Dots"
+      on.keydown.left.prevent={move_by(-1)}
+      on.keydown.right.prevent={move_by(1)}
+    >
       for at in 0..=x.steps {
         <div class="tick across" style.left="{x.percent(x.tick(at))}%">
           <span>{show_number(x.tick(at), x.places)}</span>
@@ -84,11 +100,14 @@ view Scatter(found: [Dot], across: Str, up: Str) {
           <span>{show_number(y.tick(at), y.places)}</span>
         </div>
       }
-      for at, dot in found key at {
+      for at, dot in @dots key at {
         tip = "{dot.label}: {up} {brief(dot.y)}, {across} {brief(dot.x)}"
         <div
           class="dot"
+          id="dot-{at}"
           role="img"
+          tabindex={if at == @current { 0 } else { -1 }}
+          on.focus={@visited = at}
           aria-label={tip}
           data-tip={tip}
           style.left="{x.percent(dot.x)}%"
@@ -97,7 +116,13 @@ view Scatter(found: [Dot], across: Str, up: Str) {
       }
     </div>
     <p class="title across">"{across} →"</p>
+    <p class="muted keys">"The left and right arrow keys move between the dots."</p>
   </figure>
+}
+
+fn left_to_right(take dots: List<Dot>) -> List<Dot> {
+  dots.sort_with((a, b) => a.x < b.x)
+  dots
 }
 
 fn brief(value: F64) -> Text { show_number(value, 4).without_trailing_zeros() }
