@@ -138,3 +138,24 @@ test "small numbers aren't distinctive, however they're written" (
   rest = fractions[Int(style.1) % fractions.size] + units[Int(style.2) % units.size]
   expect not is_likely_by_codes("\"{sign}{number}{rest}\" / \"{sign}{number + 1}{rest}\"")
 }
+
+// Nearly 1 MB, in 60 columns of counts that all overlap.
+fn census(name: Str) -> Dataset {
+  Dataset(
+    name,
+    name,
+    "",
+    List.filled_by(60, column => "{name}{column}"),
+    List.filled_by(
+      3_300,
+      row => List.filled_by(60, column => "{(row * 7919 + column * 131) % 4001}"),
+    ),
+  )
+}
+
+// The page finds the links between each two tables whenever it opens, and five make ten pairs.
+test "the widest tables are linked in good time" {
+  set_time_limit(30s)
+  (a, b) = (census("a"), census("b"))
+  for _ in 0..10 { expect links_between(a, b).size == 60 * 60 }
+}
