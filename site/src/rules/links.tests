@@ -139,6 +139,38 @@ test "small numbers aren't distinctive, however they're written" (
   expect not is_likely_by_codes("\"{sign}{number}{rest}\" / \"{sign}{number + 1}{rest}\"")
 }
 
+type Code = oak | elm | ash | yew | one | two
+type Rows = List<(Code, Code, Code)> where 1 <= it.size <= 6
+
+fn column_of(rows: Rows, at: Int) -> List<Code> { rows.map(((a, b, c)) => [a, b, c][at]) }
+
+fn drawn(name: Str, rows: Rows) -> Dataset {
+  cells = rows.map(((a, b, c)) => [a, b, c].map(code => if code is :one | :two {
+    "{Int(code)}"
+  } else {
+    Text(code.name)
+  }))
+
+  Dataset(name, name, "", List.filled_by(3, at => "{name}{at}"), cells)
+}
+
+test "links agree with comparing each two columns by themselves" (a: Rows, b: Rows) {
+  var expected = Set<Link>()
+  for from_column in 0..3 {
+    for to_column in 0..3 {
+      (first, second) = (column_of(a, from_column), column_of(b, to_column))
+      shared = Code.all.filter(code => first.has(code) and second.has(code))
+      is_likely =
+        shared.size >= 2 and shared.count(code => code is not :one | :two) * 2 > shared.size
+      if not shared.is_empty() {
+        _ = expected.add(Link { from_column, to_column, shared: shared.size, is_likely })
+      }
+    }
+  }
+
+  expect Set.of(links_between(drawn("a", a), drawn("b", b))) == expected
+}
+
 // Nearly 1 MB, in 60 columns of counts that all overlap.
 fn census(name: Str) -> Dataset {
   Dataset(
