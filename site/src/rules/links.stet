@@ -18,6 +18,7 @@ pub fn links_between(from: Dataset, to: Dataset) -> List<Link> {
   // So a table's best link is a likely one, if it has any.
   claim likely_come_first(result)
 
+  holders = holders_of_codes(to.columns)
   var links = List<Link>()
   for from_column, a in from.columns {
     invariant every link in links { is_fair(link, from, to) }
@@ -25,6 +26,7 @@ pub fn links_between(from: Dataset, to: Dataset) -> List<Link> {
       offers_all(links, done, from.columns[done], to.columns)
     }
 
+    overlaps = overlaps_with(a, to.columns, holders)
     for to_column, b in to.columns {
       invariant every link in links { is_fair(link, from, to) }
       invariant every done in 0..from_column {
@@ -33,13 +35,13 @@ pub fn links_between(from: Dataset, to: Dataset) -> List<Link> {
 
       invariant offers_all(links, from_column, a, to.columns[..to_column])
 
-      shared = shared_codes(a, b)
-      if shared.is_empty() { continue }
+      overlap = overlaps[to_column]
+      if overlap.shared == 0 { continue }
       links.push(Link {
         from_column,
         to_column,
-        shared: shared.size,
-        is_likely: is_likely(a, b, shared),
+        shared: overlap.shared,
+        is_likely: is_likely(a, b, overlap),
       })
     }
   }
@@ -166,25 +168,105 @@ spec fn is_small_number(code: Str) -> Bool {
   read_roughly(code) is some(number) and number.value < 1000.0
 }
 
-fn shared_codes(a: Column, b: Column) -> List<Text> {
-  claim every code: Text {
-    result.has(code) == (a.loose_codes.has(code) and b.loose_codes.has(code))
+// How many codes two columns share, and how many of those are distinctive.
+data Overlap { shared: Int = 0, distinctive: Int = 0 }
+
+// Two wide tables have thousands of pairs of columns, so each code is looked up once for them all.
+fn overlaps_with(a: Column, targets: [Column], holders: Map<Text, List<Int>>) -> List<Overlap> {
+  proved require lists_holders(holders, targets)
+  claim result.size == targets.size
+  claim every at, b in targets {
+    is_backed(result[at], a, b)
+      and if any code in a.loose_codes { b.loose_codes.has(code) } { result[at].shared > 0 }
   }
 
-  if a.loose_codes.size > b.loose_codes.size { return shared_codes(b, a) }
-  var shared = List<Text>()
+  var overlaps = List.filled(targets.size, Overlap {})
   for code in a.loose_codes {
-    if b.loose_codes.has(code) { shared.push(code) }
+    invariant overlaps.size == targets.size
+    invariant every at, b in targets {
+      is_backed(overlaps[at], a, b) and every done in a.loose_codes {
+        if not _rest.has(done) and b.loose_codes.has(done) { overlaps[at].shared > 0 }
+      }
+    }
+
+    if holders.get(code) is some(found) { count_in(edit overlaps, found, is_distinctive(code)) }
   }
 
-  shared
+  overlaps
+}
+
+fn count_in(edit overlaps: List<Overlap>, positions: [Int], is_distinctive: Bool) {
+  claim overlaps.size == (old overlaps).size
+  claim every at, before in old overlaps {
+    has_grown(before, overlaps[at], positions.has(at), is_distinctive)
+  }
+
+  spec start = overlaps
+  for done, position in positions {
+    invariant overlaps.size == start.size
+    invariant every at, before in start {
+      has_grown(before, overlaps[at], positions[..done].has(at), is_distinctive)
+    }
+
+    overlaps[position].shared += 1
+    if is_distinctive { overlaps[position].distinctive += 1 }
+  }
+}
+
+spec fn has_grown(before: Overlap, after: Overlap, is_shared: Bool, is_distinctive: Bool) -> Bool {
+  if not is_shared { return after == before }
+  after.shared > before.shared and (is_distinctive or after.distinctive == before.distinctive)
+}
+
+spec fn is_backed(overlap: Overlap, a: Column, b: Column) -> Bool {
+  overlap.shared >= 0
+    and if overlap.distinctive > 0 {
+      any code in a.loose_codes { b.loose_codes.has(code) and not is_small_number(code) }
+    }
+}
+
+// For each code, the columns that have it.
+fn holders_of_codes(columns: [Column]) -> Map<Text, List<Int>> {
+  claim lists_holders(result, columns)
+
+  var holders = Map<Text, List<Int>>()
+  for at, column in columns {
+    invariant lists_holders(holders, columns[..at])
+
+    spec earlier = holders
+    for code in column.loose_codes {
+      invariant every other: Text {
+        every position: Int {
+          is_holder(holders, other, position)
+            == (is_holder(earlier, other, position)
+              or (position == at and column.loose_codes.has(other) and not _rest.has(other)))
+        }
+      }
+
+      holders.get_or_insert(code, []).push(at)
+    }
+  }
+
+  holders
+}
+
+spec fn lists_holders(holders: Map<Text, List<Int>>, columns: [Column]) -> Bool {
+  every code: Text {
+    every at: Int {
+      is_holder(holders, code, at) == (0 <= at < columns.size and columns[at].loose_codes.has(code))
+    }
+  }
+}
+
+spec fn is_holder(holders: Map<Text, List<Int>>, code: Text, at: Int) -> Bool {
+  holders.get(code) is some(found) and found.has(at)
 }
 
 // Any two columns of numbers tend to overlap, so those also need names that agree.
-fn is_likely(a: Column, b: Column, shared: [Text]) -> Bool {
-  if shared.size * 3 < min(a.loose_codes.size, b.loose_codes.size) { return false }
+fn is_likely(a: Column, b: Column, overlap: Overlap) -> Bool {
+  if overlap.shared * 3 < min(a.loose_codes.size, b.loose_codes.size) { return false }
   if names_agree(a, b) { return true }
-  shared.size >= 2 and shared.count(code => is_distinctive(code)) * 2 > shared.size
+  overlap.shared >= 2 and overlap.distinctive * 2 > overlap.shared
 }
 
 // "stop_id" agrees with "nearest_stop", but not with "school_id".
@@ -211,6 +293,8 @@ const stock_answers: List<Text> = [
 
 // A whole number as long as a postal code seldom turns up twice by chance.
 fn is_distinctive(code: Str) -> Bool {
+  claim not (result and is_small_number(code))
+
   number = read_roughly(code) else return not stock_answers.has(code)
   number.places == 0 and number.value >= 1000.0
 }
