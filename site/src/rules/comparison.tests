@@ -36,3 +36,10 @@ test "a measure that varies by a cent has a correlation" (cents: i32) {
   values = [0, 1, 2].map(more => F64(Int(cents) + more) / 100.0)
   expect correlation_of(values) is some(r) and r > 0.999
 }
+
+test "a dot isn't labeled with the whole of a long cell" {
+  outline = "POLYGON ".repeat(10_000)
+  wards = Trail(sample("wards", "outline,people / A{outline},1 / B{outline},1"))
+  [people, _] = measures_of(wards) else panic("there's one amount")
+  expect dots(wards, 0, people, people).map(dot => dot.label.size) == [120, 120]
+}
