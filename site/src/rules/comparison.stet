@@ -2,6 +2,9 @@
 import ./totals { Place, all_places }
 import ./trail { Trail }
 
+// One long cell may be the label of thousands of dots.
+const max_label_bytes = 120
+
 // How the several rows that one dot stands for become one number.
 pub type Way = total | average
 
@@ -23,6 +26,8 @@ pub fn measures_of(trail: Trail) -> List<Measure> {
 
 // A dot for each row of the table at the stop `unit` that has a number for both measures.
 pub fn dots(trail: Trail, unit: Int, across: Measure, up: Measure) -> List<Dot> {
+  claim every dot in result { dot.label.size <= max_label_bytes }
+
   (xs, ys) = (measure_each(trail, unit, across), measure_each(trail, unit, up))
   var found = List<Dot>()
   for at, label in labels_for(trail, unit) {

@@ -3,8 +3,24 @@ import csv
 import ./totals { Place, all_places, number_places }
 import ./trail { Row, Trail, cell_in }
 
+// A browser can't hold much over 500 MB in one text, and quoting can double a cell.
+pub const max_bytes = 200_000_000
+
+// The size of all the combined table's cells. Repeats can make it far larger than its tables.
+pub fn cell_bytes(trail: Trail) -> Int {
+  var bytes = 0
+  for stop, visited in trail.tables {
+    for at, count in totals.copy_counts(trail, stop) {
+      bytes += count * visited.columns.sum(column => column.cells[at].size)
+    }
+  }
+
+  bytes
+}
+
 // Every cell just as it was given.
 pub fn exact_csv(trail: Trail) -> Text {
+  proved require cell_bytes(trail) <= max_bytes
   claim reads_back(result, trail, all_places(trail), false)
 
   write(trail, csv.Writer.for_programs(','))
@@ -13,6 +29,7 @@ pub fn exact_csv(trail: Trail) -> Text {
 // A spreadsheet would drop leading zeros, round off long codes and run formulas, so those cells are
 // marked with an apostrophe. Excel also needs a byte order mark to read accents.
 pub fn spreadsheet_csv(trail: Trail) -> Text {
+  proved require cell_bytes(trail) <= max_bytes
   claim result.starts_with("\u{feff}")
     and reads_back(result.bytes[3..], trail, all_places(trail), true)
   claim csv.is_formula_free(result.bytes[3..])

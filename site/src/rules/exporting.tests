@@ -13,6 +13,8 @@ fn agents() -> Trail {
 expect exact_csv(agents())
   == "a: id,a: pay,b: id,b: note\r\n007,\"1,200\",007,=SUM(A1)\r\n12,5,,\r\n"
 
+expect cell_bytes(agents()) == "0071,200007=SUM(A1)125".size
+
 test "a spreadsheet can't drop zeros or run formulas" {
   expect csv.rows(spreadsheet_csv(agents()), ',')[1..]
     == [["'007", "1,200", "'007", "'=SUM(A1)"], ["12", "5", "", ""]]
