@@ -61,16 +61,21 @@ fn related_rows(trail: Trail, unit: Int, other: Int) -> List<List<Int>> {
 
 // Takes the column that best tells the dots apart, and prefers names to codes.
 fn labels_for(trail: Trail, unit: Int) -> List<Text> {
+  claim every label in result { label.size <= max_label_bytes }
+
   related = List.filled_by(trail.tables.size, stop => related_rows(trail, unit, stop))
   places = all_places(trail).filter(place => related[place.stop].all(rows => rows.size <= 1))
-  choices = places.map(place => related[place.stop].map(rows => first_cell(trail, place, rows)))
+  choices = places.map(place => related[place.stop].map(rows => label_from(trail, place, rows)))
   choices.max_by(
     labels => (Set.of(labels).size, labels.sum(label => label.bytes.count(byte => byte >= 'A')))
   ) else panic("the unit's own columns are always a choice")
 }
 
-fn first_cell(trail: Trail, place: Place, rows: [Int]) -> Text {
+fn label_from(trail: Trail, place: Place, rows: [Int]) -> Text {
+  claim result.size <= max_label_bytes
+
   trail.column(place.stop, place.column).cells[rows.first() else return ""]
+    .first_bytes(max_label_bytes)
 }
 
 // Pearson's r, or none if there are too few dots or either measure never varies.

@@ -2,6 +2,7 @@
 import icons { Icon }
 import widgets/menus
 import widgets/tabs
+import widgets/toasts
 import ../rules/exporting
 import ../rules/trail { Trail }
 import ./compare { Compare }
@@ -30,10 +31,10 @@ pub view CombinedPanel(walked: Trail) {
       </hgroup>
       <menus.Menu>
         view label() { <Icon name={icons.download}/>"Download" }
-        <menus.MenuItem on.click={download(exporting.spreadsheet_csv(walked))}>
+        <menus.MenuItem on.click={download(walked, is_exact: false)}>
           "CSV for a spreadsheet, with zeros protected"
         </menus.MenuItem>
-        <menus.MenuItem on.click={download(exporting.exact_csv(walked))}>
+        <menus.MenuItem on.click={download(walked, is_exact: true)}>
           "CSV for a program, exactly as shown"
         </menus.MenuItem>
       </menus.Menu>
@@ -57,6 +58,16 @@ pub view CombinedPanel(walked: Trail) {
   </section>
 }
 
-fn download(text: Str) {
+fn download(walked: Trail, is_exact: Bool) {
+  if exporting.cell_bytes(walked) > exporting.max_bytes {
+    toasts.show(
+      "That would be over {exporting.max_bytes / 1_000_000} MB, because long cells are repeated. "
+        + "Try a shorter trail, or leave out the long column.",
+      kind: :warning,
+    )
+    return
+  }
+
+  text = if is_exact { exporting.exact_csv(walked) } else { exporting.spreadsheet_csv(walked) }
   Files.download(Files.from_bytes("combined.csv", "text/csv", text.bytes))
 }
