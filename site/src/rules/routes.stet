@@ -5,7 +5,7 @@ import ./plan { Plan }
 
 pub const max_routes = 3
 
-// The shortest few, shortest first.
+// The shortest, and then a few other short ones in order. Those may leave out a roundabout chain.
 pub fn routes_between(atlas: Atlas, from: Str, to: Str) -> List<Plan> {
   claim result.size <= max_routes
   claim every route in result {
