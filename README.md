@@ -4,10 +4,10 @@ An open data browser that hops between tables through the codes they share, and 
 
 ## Using it
 
-- **Ask.** Choose two tables at the top, and press *Find a way* for the shortest chains between them. In the made-up town of Alder Bay, school results reach bus service in three hops, and one of those has lost its zeros.
+- **Ask.** Choose two tables at the top, and press *Find a way* for the shortest chain between them, and up to two others. In the made-up town of Alder Bay, school results reach bus service in three hops, and one of those has lost its zeros.
 - **Browse.** Pick a table to center it among those that it matches. Each card forecasts a hop. *Preview* shows the codes to blame, and *Hop* adds it to your trail.
 - **Mend.** Each hop can match by other columns, ignore leading zeros or capitals, or keep its unmatched rows. The later hops follow.
-- **Use the result.** Search the combined table, see which of its totals can be trusted, plot one column against another, or download it as CSV.
+- **Use the result.** Search the combined table, see which of its totals can be trusted, plot one column against another (the arrow keys move between its dots), or download it as CSV.
 - **Bring your own.** Paste cells from a spreadsheet, or paste, open or drop CSV. Your tables stay in this browser, and each tab keeps its own trail.
 
 To run it you need Stet and Node 22.15 or later.
@@ -19,37 +19,49 @@ To run it you need Stet and Node 22.15 or later.
 
 In site/src, rules/ has the logic and its claims, with no state or views. library.stet and journey.stet have the state, views/ draws it, and portal/ has the made-up data.
 
+## Open questions for the owner
+
+The brief doesn't settle these. Each says what the page does today, and then what it could do.
+
+- **Should "Find a way" say yes to a route that keeps no rows?** Each of its hops shares codes, so it says "Yes", and then that it keeps 0 rows. It could say no, unless ignoring zeros or capitals would keep some.
+- **Should placeholders such as "N/A", "NULL" and "-" be blanks?** They match each other, though they may be missing codes. But "NA" is also Namibia.
+- **Should one pasted column be allowed to hold commas?** "Smith, J" and "1,200" are refused as having an extra cell, and "Oak," is read as "Oak". Accepting them would turn a CSV file with a title line into a table of one column.
+- **Should she be able to say what a column holds?** "Pupils this year" is taken for codes and gets no total. A column of 12-digit barcodes that no hop uses is taken for amounts, so a spreadsheet may round it, and will read a 1E5 among amounts as 100,000. And 1,250 is always over a thousand, even in a file with decimal commas.
+- **Should unfinished work be saved?** A reload loses text that's pasted but not added, and the steps of Undo. A removed table can only be put back while its notice shows.
+
 ## The rules that it keeps
 
 | Rule | Proved, for any tables | Only tested |
 |-|-|-|
-| Blank values never match. | In no row of a combined table did any hop match a cell that's empty or all whitespace, whatever its settings. | That pasted text is split into the right cells. |
-| Leading zeros are kept unless you choose otherwise. | With nothing ignored, a hop only matches cells that are written alike, apart from spaces around them. Ignoring zeros lets no other difference through, and nor does ignoring capitals.\* A card or a route proposes to ignore nothing, and each hop is taken with the settings in your plan. A column that has a cell such as 007 is never classed as numbers. | That the checkboxes set those settings, that zeros survive pasting and are drawn, and that the spreadsheet download protects them. |
+| Blank values never match. | In no row of a combined table did any hop match a cell that's empty, or all whitespace and invisible characters, whatever its settings. | That pasted text is split into the right cells. |
+| Leading zeros are kept unless you choose otherwise. | With nothing ignored, a hop only matches cells that are written alike, apart from spaces around them. Ignoring zeros lets no other difference through, and nor does ignoring capitals.\* A card or a route proposes to ignore nothing, and each hop is taken with the settings in your plan. A column that has a cell such as 007, or one of 16 digits or more, is never classed as numbers. | That the checkboxes set those settings, that zeros survive pasting and are drawn, and that the spreadsheet download protects them. |
 | Reported row counts equal those of the combined table. | A hop makes exactly as many rows as its forecast. Each is an earlier row with one more table, none is made twice, and no match is missed. Its counts of lost, repeated, extra and unused rows are what you'd find by counting the combined table, and so is the number that reach the end. A hop that's too large is still counted correctly. | That the page draws those counts, each in its own place. |
-| Your trail is the one that you asked for. | Each stage of a plan is one hop on from the last, and agrees with the whole trail. No table is on it twice. It only stops short at a hop that's too large, that names a stop, table or column that isn't there, or whose table is already on it. | That hopping, changing a hop, removing one, Undo and a reload leave the right plan. |
+| Your trail is the one that you asked for. | Each stage of a plan is one hop on from the last, and agrees with the whole trail. No table is on it twice. It only stops short at a hop that's too large, that names a stop, table or column that isn't there, or whose table is already on it. | That hopping, changing a hop, removing one, Undo and a reload leave the right plan, and that it outlasts a table being away. |
 | Any hop that repeats rows warns of double counting. | A hop is marked as repeating rows just when it puts a row of either side in the combined table twice. If none is marked, no row of any table is there twice, and no total is said to double count. | That the warning shows for each marked hop, on its card and on a route, and which sums it gives as examples. |
 | A total says whether it can be trusted. | It's marked as double counting just when a row with a number is there twice, and as missing rows just when one isn't there. Its three sums count each number for every copy, once if it's there, and once in any case. | Which columns get a total, reading cells as numbers, and how the totals are drawn. Nothing is proved about rounding. |
-| A download is the combined table. | After its line of titles, each download has just the combined table's rows, cell for cell. The one for a spreadsheet differs only by its apostrophes, and has no cell that starts a formula. | The titles, and that each menu item gives its own download. |
-| Columns that share only small numbers are never a likely link unless their names agree. | No link is marked likely, from either table, if the codes that its cells share are all numbers under 1,000 and its names don't agree. The links that are chosen for cards and routes are all likely ones, and any table with a likely link is chosen for a card. | Reading codes as numbers, splitting names into words, that real links are marked likely, that the shortest routes are found, and that the page draws the chosen links. |
+| A download is the combined table. | After its line of titles, each download has just the combined table's rows, cell for cell. The one for a spreadsheet differs only by its apostrophes, and has no cell that starts a formula. | The titles, which cells get an apostrophe, and that each menu item gives its own download. |
+| Columns that share only small numbers are never a likely link unless their names agree. | No link is marked likely, from either table, if the codes that its cells share are all numbers under 1,000 and the names that you gave don't agree. The links that are chosen for cards and routes are all likely ones, and any table with a likely link is chosen for a card. | Reading codes as numbers, splitting names into words, that real links are marked likely, that the shortest route is found, and that the page draws the chosen links. |
 | Any two columns that share a code can be chosen for a hop. | If a hop could match a cell of one column with a cell of another, under any settings,\* that pair is listed from both tables, likely or not. | That the page offers each listed pair. |
 
 \* Where capitals are ignored, these proofs rest on one fact about Unicode: changing case never makes or alters a digit. A test checks that for every character.
 
 The proofs are about calls that finish, so they don't rule out a panic or running out of memory. They rely on the claims of Stet's own libraries, such as csv and unicode. They start from a table's cells and a plan of hops, and stop before anything is drawn. Everything else is only tested: the order of links after the likely ones, the examples of failed codes, searching and sorting, the plot, the drawings and saving. The limits on a pasted table's size are checked each time that it's read.
 
-Tests on generated inputs reach past both ends of the proofs. Generated tables are pasted as spreadsheet cells and as CSV, and have to come back the same from both downloads. Generated trails and totals are compared with plain nested loops. And the page itself is compared with such loops, on eight random walks that hop, change and remove hops, undo and reload.
+Tests on generated inputs reach past both ends of the proofs. Generated tables are pasted as spreadsheet cells and as CSV, and have to come back the same from both downloads. Generated trails, totals, links and routes are compared with plain nested loops. And the page itself is compared with such loops, on eight random walks that hop, change and remove hops, undo and reload.
 
 ## What it decides where the brief is silent
 
 - **A lookup counts as repeating rows.** If three neighborhoods share a ward, the number of rows doesn't change, but the ward's budget is there three times. So that hop warns too.
 - **A hop matches one column with one column,** and a table can be on a trail once. There are no keys of several columns, such as school and year.
 - **Spaces around a code are always ignored.** "N/A" and "0" are values, and not blanks. With zeros ignored, "000" is "0", and "A007" stays as it is.
-- **Links are found with zeros and capitals ignored,** so that a damaged code is still noticed, but every hop starts out exact. A link is *likely* if a third of the codes of the column with fewer are shared, and either the columns' names agree or the codes aren't small numbers or stock answers such as "yes". A cell that the page can't read as a number, such as "1,5", "+1" or "81 %", counts as text and not as a small number. Other overlaps can be tried from under the map, but aren't used for routes.
-- **Two names agree** if they share a word and, leaving aside *id*, *code*, *key*, *ref*, *no* and *number*, every word of one is also in the other. Either may be the one, and capitals don't matter. So stop_id agrees with nearest_stop and with id, but not with school_id. No rule can always tell a link from a coincidence: unrelated columns whose names agree, such as two called Total or id, can still be taken for a link, so check the columns that a card names.
-- **Whether a column holds amounts, rates or codes is a guess** from its name and cells. It affects totals, sorting, the plot and the spreadsheet download, but never matching. Numbers need a decimal point and not a decimal comma, and sums are exact to about 15 digits.
-- **Pasted text** has its column names in the first line. Tabs between those names mean that it came from a spreadsheet, so its commas split nothing. Otherwise it's split at the commas, semicolons or bars that are between the names, and if there's more than one kind, that's a guess. Lines with nothing in them are dropped, short rows are filled with blanks, and a row with extra cells is refused. A single column has nothing to tell it from CSV, so a cell of one that holds a separator may need quotation marks.
-- **Limits.** A table may have 1 MB, 10,000 rows and 60 columns. A hop that would make over 50,000 rows is counted and explained, but can't be taken.
-- **The spreadsheet download** puts an apostrophe before cells such as 007 and =A1, which a spreadsheet would otherwise change or run. The other download is exact.
+- **Links are found with zeros and capitals ignored,** so that a damaged code is still noticed, but every hop starts out exact. A link is *likely* if a third of the codes of the column with fewer are shared, and either the columns' names agree or the codes aren't small numbers or stock answers such as "yes". A small number may have signs or a decimal comma, as in "+1", "81 %" and "1,5", but one with letters, such as "5 km", counts as text. Other overlaps can be tried from under the map, but aren't used for routes.
+- **Two names agree** if they share a word and, leaving aside *id*, *code*, *key*, *ref*, *no* and *number*, every word of one is also in the other. Either may be the one, and capitals don't matter. So stop_id agrees with nearest_stop and with id, but not with school_id. A name that the page made up, such as *column 1*, agrees with nothing. No rule can always tell a link from a coincidence: unrelated columns whose names agree, such as two called Total or id, can still be taken for a link, so check the columns that a card names.
+- **Whether a column holds amounts, rates or codes is a guess** from its name and cells. It affects totals, sorting, the plot and the spreadsheet download, but never matching. Numbers need a decimal point and not a decimal comma, and sums are exact to about 15 digits, and are shown to at most four decimal places.
+- **Pasted text** has its column names in the first line. Tabs between those names mean that it came from a spreadsheet, so its commas split nothing. Otherwise it's split at the commas, semicolons or bars that are between the names, and if there's more than one kind, that's a guess, which goes against any that always has a space after it. A spreadsheet's bare quotation marks, such as ditto marks, stay in their cells, unless a pair could be the quotes around one cell. Lines with nothing in them are dropped, short rows are filled with blanks, and a row with extra cells is refused. A single column has nothing to tell it from CSV, so a cell of one that holds a separator may need quotation marks.
+- **Limits.** A table may have 1 MB, 10,000 rows and 60 columns. A hop that would make over 50,000 rows is counted and explained, but can't be taken. A download may have 200 MB of cells. Matching thousands of rows by a very long cell, such as a ward's outline, is slow.
+- **A trail waits for a table that's away.** If you remove one, or hide the portal, the trail is cut short until it's back. If you change the trail meanwhile, Undo has the whole of it.
+- **A saved table that can no longer be read** is named in the catalog, where you can download its text or remove it.
+- **The spreadsheet download** puts an apostrophe before cells such as 007 and =A1, which a spreadsheet would otherwise change or run, and before the long codes that a hop matched by. It doesn't protect a code that looks like a date in words, such as MAR12. The other download is exact.
 
 ## Stet's parts
 
