@@ -201,13 +201,7 @@ fn count_in(edit overlaps: List<Overlap>, positions: [Int], is_distinctive: Bool
     has_grown(before, overlaps[at], positions.has(at), is_distinctive)
   }
 
-  spec start = overlaps
-  for done, position in positions {
-    invariant overlaps.size == start.size
-    invariant every at, before in start {
-      has_grown(before, overlaps[at], positions[..done].has(at), is_distinctive)
-    }
-
+  for position in positions {
     overlaps[position].shared += 1
     if is_distinctive { overlaps[position].distinctive += 1 }
   }

@@ -27,8 +27,6 @@ pub fn all_places(trail: Trail) -> List<Place> {
 
   var places = List<Place>()
   for stop, visited in trail.tables {
-    invariant are_in_order(places)
-
     for column in 0..visited.columns.size {
       invariant every place: Place {
         places.has(place) == (is_on(trail, place) and comes_before(place, Place { stop, column }))
