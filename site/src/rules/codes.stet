@@ -11,6 +11,8 @@ pub const loosest = Leniency { ignores_zeros: true, ignores_case: true }
 
 // Text that's copied from a web page can hold characters with no shape, such as a zero-width space.
 pub fn is_blank(cell: Str) -> Bool {
+  claim result == not can_be_seen(unicode.trim(cell))
+
   trimmed = unicode.trim(cell)
   trimmed.is_empty()
     or trimmed.chars.all(letter => letter.is_space() or unicode.is_default_ignorable(letter))
