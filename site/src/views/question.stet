@@ -3,9 +3,9 @@ import icons { Icon }
 import ../journey
 import ../library
 import ../rules/plan { Plan }
-import ../rules/routes { routes_between }
 import ../rules/totals
 import ../rules/trail { Trail }
+import ../rules/verdict { verdict_on }
 import ./crumbs { go_to }
 import ./modal { Modal }
 
@@ -41,10 +41,10 @@ view TableField(label: Str, id: Text, on.pick: Text) {
 }
 
 view Answer(from: Str, to: Str, on.follow) {
-  live found = routes_between(library.all, from, to)
+  live found = verdict_on(library.all, from, to)
 
-  <p class="answer">{verdict(@found)}</p>
-  for at, route in @found key at {
+  <p class="answer">{@found.headline}</p>
+  for at, route in @found.routes key at {
     if route.steps.is_empty() { continue }
     <Route
       number={at + 1}
@@ -103,15 +103,4 @@ action follow_and_show(route: Plan) {
 
 fn names_along(route: Plan) -> List<Text> {
   ([route.start] + route.steps.map(step => step.to)).filter_map(id => library.all.find(id)?.name)
-}
-
-fn verdict(found: [Plan]) -> Text {
-  shortest = found.first()
-    else return "Not with these tables. No chain of likely matches leads from one to the other."
-  match shortest.steps.size {
-    0 => "That's the same table twice. Choose two different ones."
-    1 => "Yes, they share a code."
-    else =>
-      "Yes, in {shortest.steps.size} hops. They share no code, but other tables bridge the gap."
-  }
 }
