@@ -4,7 +4,7 @@ An open data browser that hops between tables through the codes they share, and 
 
 ## Using it
 
-- **Ask.** Choose two tables at the top, and press *Find a way* for the shortest chain between them, and up to two others. In the made-up town of Alder Bay, school results reach bus service in three hops, and one of those has lost its zeros.
+- **Ask.** Choose two tables at the top, and press *Find a way* for the shortest chain between them and up to two others, with those that keep a row first. In the made-up town of Alder Bay, school results reach bus service in three hops, and one of those has lost its zeros.
 - **Browse.** Pick a table to center it among those that it matches. Each card forecasts a hop. *Preview* shows the codes to blame, and *Hop* adds it to your trail.
 - **Mend.** Each hop can match by other columns, ignore leading zeros or capitals, or keep its unmatched rows. The later hops follow.
 - **Use the result.** Search the combined table, see which of its totals can be trusted, plot one column against another (the arrow keys move between its dots), or download it as CSV.
@@ -23,7 +23,6 @@ In site/src, rules/ has the logic and its claims, with no state or views. librar
 
 The brief doesn't settle these. Each says what the page does today, and then what it could do.
 
-- **Should "Find a way" say yes to a route that keeps no rows?** Each of its hops shares codes, so it says "Yes", and then that it keeps 0 rows. It could say no, unless ignoring zeros or capitals would keep some.
 - **Should placeholders such as "N/A", "NULL" and "-" be blanks?** They match each other, though they may be missing codes. But "NA" is also Namibia.
 
 ## The rules that it keeps
@@ -52,6 +51,7 @@ Tests on generated inputs reach past both ends of the proofs. Generated tables a
 - **A hop matches one column with one column,** and a table can be on a trail once. There are no keys of several columns, such as school and year.
 - **Spaces around a code are always ignored.** "N/A" and "0" are values, and not blanks. With zeros ignored, "000" is "0", and "A007" stays as it is.
 - **Links are found with zeros and capitals ignored,** so that a damaged code is still noticed, but every hop starts out exact. A link is *likely* if a third of the codes of the column with fewer are shared, and either the columns' names agree or the codes aren't small numbers or stock answers such as "yes". A small number may have signs or a decimal comma, as in "+1", "81 %" and "1,5", but one with letters, such as "5 km", counts as text. Other overlaps can be tried from under the map, but aren't used for routes.
+- **"Find a way" lists its routes in three groups,** each with the shortest first, and the first route decides the headline. *Yes* is for those that keep a row with exact matching. *Only if* is for those that would if every hop ignored leading zeros, or else capitals, or else both, and each says which. *Not by these routes* is for the rest. A route that grows too large to finish counts as keeping a row. Its counts are always those of exact matching, and following it starts every hop exact. Only the listed routes are judged, so another chain, or other columns, may still get a row through.
 - **Two names agree** if they share a word and, leaving aside *id*, *code*, *key*, *ref*, *no* and *number*, every word of one is also in the other. Either may be the one, and capitals don't matter. So stop_id agrees with nearest_stop and with id, but not with school_id. A name that the page made up, such as *column 1*, agrees with nothing.
 - **Unrelated columns whose names agree can be a likely link,** such as two called Total or id, and can come ahead of the real one. No rule can always tell a link from a coincidence, so check the columns that a card names.
 - **Whether a column holds amounts, rates or codes is a guess** from its name and cells. It affects totals, sorting, the plot and the spreadsheet download, but never matching, and you can't overrule it. "Pupils this year" is taken for codes and gets no total. A column of 12-digit barcodes that no hop uses is taken for amounts, so a spreadsheet may round it, and will read a 1E5 among amounts as 100,000.

@@ -1,18 +1,46 @@
 // The answer to whether two tables can join, and the routes that it rests on.
 import ./atlas { Atlas }
+import ./codes { Leniency }
 import ./plan { Plan }
 import ./routes { routes_between }
-import ./trail
+import ./trail { Step, Trail }
 
-pub data Verdict { headline: Text, routes: List<Plan> }
+// What every hop of a route has to ignore for a row to get through. The first that's enough counts.
+pub type Prospect = exact | only_if(Difference) | hopeless
+
+pub table Difference | words: Str                   | leniency: Leniency {
+  zeros              | "leading zeros"              | Leniency { ignores_zeros: true }
+  capitals           | "capitals"                   | Leniency { ignores_case: true }
+  both               | "leading zeros and capitals" | codes.loosest
+}
+
+table group_of(prospect: Prospect) -> Int {
+  :exact      => 1
+  :only_if(_) => 2
+  :hopeless   => 3
+}
+
+// `walked` is the route's trail with exact matching, unless that's too large.
+pub data Judged { route: Plan, walked: Trail?, prospect: Prospect }
+
+pub data Verdict { headline: Text, routes: List<Judged> }
 
 pub fn verdict_on(atlas: Atlas, from: Str, to: Str) -> Verdict {
   // She's never told yes and then led to an empty table.
   claim if result.headline.starts_with("Yes") {
-    result.routes.first() is some(first) and keeps_a_row(first, atlas)
+    result.routes.first() is some(first) and keeps_a_row(first.route, atlas)
   }
 
+  // Nor is she told anything else of two tables if a listed route would do.
+  claim if from != to and any listed in result.routes { keeps_a_row(listed.route, atlas) } {
+    result.headline.starts_with("Yes")
+  }
+
+  claim every listed in result.routes { is_well_judged(listed, atlas) }
+
   routes = routes_between(atlas, from, to)
+    .map(route => judge(route, atlas))
+    .sorted_by(judged => group_of(judged.prospect))
   Verdict { headline: headline_for(routes), routes }
 }
 
@@ -24,13 +52,46 @@ spec fn keeps_a_row(route: Plan, atlas: Atlas) -> Bool {
   atlas.find(step.to) is some(target) and reached.forecast(step, target).after > trail.max_rows
 }
 
-fn headline_for(found: [Plan]) -> Text {
-  shortest = found.first()
+spec fn is_well_judged(judged: Judged, atlas: Atlas) -> Bool {
+  identical(judged.walked, judged.route.walk(atlas))
+    and (judged.prospect == :exact) == keeps_a_row(judged.route, atlas)
+}
+
+fn judge(route: Plan, atlas: Atlas) -> Judged {
+  walked = route.walk(atlas)
+  if gets_through(walked) { return Judged { route, walked, prospect: :exact } }
+  for difference in Difference.all {
+    if gets_through(ignoring(route, difference).walk(atlas)) {
+      return Judged { route, walked, prospect: :only_if(difference) }
+    }
+  }
+
+  Judged { route, walked, prospect: :hopeless }
+}
+
+// A route that's too large to finish counts as keeping a row.
+fn gets_through(walked: Trail?) -> Bool {
+  whole = walked else return true
+  not whole.rows.is_empty()
+}
+
+fn ignoring(route: Plan, difference: Difference) -> Plan {
+  Plan { ..route, steps: route.steps.map(step => Step { ..step, leniency: difference.leniency }) }
+}
+
+fn headline_for(routes: [Judged]) -> Text {
+  first = routes.first()
     else return "Not with these tables. No chain of likely matches leads from one to the other."
-  match shortest.steps.size {
-    0 => "That's the same table twice. Choose two different ones."
-    1 => "Yes, they share a code."
-    else =>
-      "Yes, in {shortest.steps.size} hops. They share no code, but other tables bridge the gap."
+  hops = first.route.steps.size
+  if hops == 0 {
+    return "That's the same table twice. Choose two different ones."
+  }
+
+  match first.prospect {
+    :exact if hops == 1 => "Yes, they share a code."
+    :exact if routes.any(other => other.route.steps.size == 1) => "Yes, in {hops} hops."
+    :exact => "Yes, in {hops} hops. They share no code, but other tables bridge the gap."
+    :only_if(difference) => "Only if you ignore {difference.words}."
+    :hopeless => "Not by these routes. No row gets all the way."
   }
 }

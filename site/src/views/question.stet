@@ -5,7 +5,7 @@ import ../library
 import ../rules/plan { Plan }
 import ../rules/totals
 import ../rules/trail { Trail }
-import ../rules/verdict { verdict_on }
+import ../rules/verdict { Judged, verdict_on }
 import ./crumbs { go_to }
 import ./modal { Modal }
 
@@ -44,37 +44,38 @@ view Answer(from: Str, to: Str, on.follow) {
   live found = verdict_on(library.all, from, to)
 
   <p class="answer">{@found.headline}</p>
-  for at, route in @found.routes key at {
-    if route.steps.is_empty() { continue }
+  for at, judged in @found.routes key at {
+    if judged.route.steps.is_empty() { continue }
     <Route
       number={at + 1}
-      route={route}
+      judged={judged}
       on.follow={
-        follow_and_show(route)
+        follow_and_show(judged.route)
         on.follow()
       }
     />
   }
 }
 
-view Route(number: Int, route: Plan, on.follow) {
-  live walked = route.walk(library.all)
-
+view Route(number: Int, judged: Judged, on.follow) {
   <article class="route">
     <div>
-      <h3>{names_along(route).join(" → ")}</h3>
-      if @walked is some(whole) {
+      <h3>{names_along(judged.route).join(" → ")}</h3>
+      if judged.walked is some(whole) {
         <Cost whole={whole}/>
       } else {
         <p class="repeated">
           "This would repeat rows until there were over {trail.max_rows.with_commas()}, so sums would double count."
         </p>
       }
+      if judged.prospect is :only_if(difference) {
+        <p>"It would keep rows if every hop ignored {difference.words}."</p>
+      }
     </div>
     <button
       class.primary={number == 1}
       aria-label="Follow route {number}"
-      disabled={@walked is none}
+      disabled={judged.walked is none}
       on.click={on.follow()}
     >
       "Follow"
