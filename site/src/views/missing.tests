@@ -1,0 +1,68 @@
+// What the page makes of cells such as N/A, which say that a code is missing.
+import test_tabs { BrowserTab, css, open_tab }
+import ./pasting { paste_table }
+
+with test_tabs
+
+// Centers A, with B as the only other table.
+fn open_with(a: Str, b: Str) -> BrowserTab {
+  tab = open_tab("/")
+  paste_table(tab, "A", a.replace(" / ", "\n"))
+  paste_table(tab, "B", b.replace(" / ", "\n"))
+  tab.click("Include the portal")
+  tab.click("Center A")
+  tab
+}
+
+const tested = "school_id,tested / S1,40 / S2,50 / N/A,7 / N/A,9"
+const budgets = "school_id,budget / S1,400 / S2,500 / N/A,70 / N/A,90 / N/A,5"
+
+test "schools with no known code aren't given each other's budgets" {
+  tab = open_with(tested, budgets)
+  expect tab.texts(css(".outcome")) == ["4 → 2 rows"]
+  expect tab.texts(css(".costs")) == ["2 lost · 0 repeated"] and tab.count(css(".caution")) == 0
+  tab.click("Hop to B")
+  expect tab.texts(css(".ledger dd")) == ["4", "−2", "+0", "2"]
+  expect tab.is_visible("3 rows of B went unused") and tab.count(css(".double-count")) == 0
+  tab.click("Keep unmatched rows")
+  expect tab.texts(css(".ledger dd")) == ["4", "−0", "+0", "4"]
+  tab.click("Download")
+  tab.click("CSV for a program, exactly as shown")
+  expect tab.downloads()[0].text().lines()[1..]
+    == ["S1,40,S1,400", "S2,50,S2,500", "N/A,7,,", "N/A,9,,"]
+}
+
+test "missing codes make no link, likely or not" {
+  tab = open_with("id,a / null,p / -,q / #N/A,r", "id,b / NULL,s / -,t / #n/a,u")
+  expect tab.is_visible("A matches 0 tables") and tab.count(css(".coincidences")) == 0
+  tab.click("Find a way")
+  expect tab.texts(css(".answer"))[0].starts_with("Not with these tables.")
+}
+
+test "NA, 0 and None are codes, and a missing code is counted with the blanks" {
+  tab = open_with("id,a / NA,p / 0,q / None,r / n/a,v / ,w", "id,b / NA,s / 0,t / None,u / n/a,x")
+  tab.click("Hop to B")
+  for setting in ["", "Ignore leading zeros", "Ignore capitals"] {
+    if setting != "" { tab.click(setting) }
+    expect tab.texts(css(".ledger dd")) == ["5", "−2", "+0", "3"]
+    expect tab.texts(css(".misses li")) == ["blank or missing code never matches (2 rows)"]
+  }
+}
+
+test "a missing code is still a cell to search for" {
+  tab = open_with("id,a / S1,p /  Null ,q", "id,b / S1,s / N/A,t / ,u")
+  for (search, found) in [("null", "A"), (" n/a", "B")] {
+    tab.type("Find a table", search)
+    expect tab.texts(css(".catalog strong")) == [found]
+  }
+
+  tab.type("Find a table", "#N/A")
+  expect tab.is_visible("No table here has that.")
+}
+
+test "a missing code is still a cell that a total skips" {
+  tab = open_with("id,cost / S1,1 / S2,2 / S3,N/A / S4,", budgets)
+  tab.click("Start from here")
+  tab.click("Totals")
+  expect tab.texts(css(".sums td"))[2..] == ["3", "3", "3", "skips 1 unreadable cell"]
+}
