@@ -75,14 +75,17 @@ spec fn unpadded(code: [u8]) -> [u8] {
   if is_padded(code) { unpadded(code[1..]) } else { code }
 }
 
-// Whatever the rule is, these are the matches that she could accept. Neither cell looks blank, and
-// overlooking one kind of difference doesn't let the other kind through.
+// Whatever the rule is, these are the matches that she could accept. Neither cell looks blank or
+// says that its code is missing, and overlooking one kind of difference doesn't let the other kind
+// through.
 pub spec fn is_acceptable(a: Str, b: Str, leniency: Leniency) -> Bool {
   (first, second) = (unicode.trim(a), unicode.trim(b))
   not first.is_empty()
     and not second.is_empty()
     and can_be_seen(first)
     and can_be_seen(second)
+    and not says_missing(first)
+    and not says_missing(second)
     and match (leniency.ignores_zeros, leniency.ignores_case) {
       (false, false) => first == second
       (true, false) => after_zeros(first) == after_zeros(second)
@@ -98,6 +101,13 @@ spec fn can_be_seen(written: Str) -> Bool {
   any letter in written.chars {
     not letter.is_space() and not unicode.is_default_ignorable(letter)
   }
+}
+
+spec fn says_missing(written: [u8]) -> Bool {
+  written is ['N' | 'n', '/', 'A' | 'a']
+    or written is ['#', 'N' | 'n', '/', 'A' | 'a']
+    or written is ['N' | 'n', 'U' | 'u', 'L' | 'l', 'L' | 'l']
+    or written is ['-']
 }
 
 spec fn zero_count(code: [u8]) -> Int {

@@ -8,6 +8,31 @@ test "a blank has no code, however lenient the matching is" (leniency: Leniency)
   ) is none
 }
 
+const spaces: List<Text> = ["", " ", "\t ", "\u{a0}", "\u{3000}"]
+
+test "a missing code has none, in any capitals and with any spaces around it" (
+  capitals: [Bool; 4],
+  around: (u8, u8),
+  leniency: Leniency,
+) {
+  for missing in ["n/a", "#n/a", "null", "-"] {
+    var cell = spaces[Int(around.0) % spaces.size]
+    for at, is_upper in capitals[..missing.size] {
+      letter = missing[at..at + 1]
+      cell.add(if is_upper { letter.upper_ascii() } else { Text(letter) })
+    }
+
+    expect code_of(cell + spaces[Int(around.1) % spaces.size], leniency) is none
+  }
+}
+
+test "a cell that's only like a missing code is a code" (leniency: Leniency) {
+  expect code_of(
+    each("NA", "None", "0", "--", "-1", "0-", "–", "N / A", "N/A 2", "#NULL", "nulls"),
+    leniency,
+  ) is not none
+}
+
 test "spaces around a code are dropped, and those inside it are kept" {
   expect code_of(" AB 12\u{a0}", strictest) == "AB 12"
 }

@@ -29,7 +29,7 @@ test "repeats leave out blanks, and codes that match once or never" {
   ) == [Repeat { code: "b", left: 1, right: 3 }, Repeat { code: "a", left: 2, right: 1 }]
 }
 
-const spellings: List<Text> = ["", " ", "7", "07", "a", "A", " a"]
+const spellings: List<Text> = ["", " ", "7", "07", "a", "A", " a", "N/A", "-"]
 
 test "the examples account for every row in the tally" (
   a: List<u8>,

@@ -139,7 +139,7 @@ test "small numbers aren't distinctive, however they're written" (
   expect not is_likely_by_codes("\"{sign}{number}{rest}\" / \"{sign}{number + 1}{rest}\"")
 }
 
-type Code = oak | elm | ash | yew | one | two
+type Code = oak | elm | ash | yew | one | two | null
 type Rows = List<(Code, Code, Code)> where 1 <= it.size <= 6
 
 fn column_of(rows: Rows, at: Int) -> List<Code> { rows.map(((a, b, c)) => [a, b, c][at]) }
@@ -159,7 +159,7 @@ test "links agree with comparing each two columns by themselves" (a: Rows, b: Ro
   for from_column in 0..3 {
     for to_column in 0..3 {
       (first, second) = (column_of(a, from_column), column_of(b, to_column))
-      shared = Code.all.filter(code => first.has(code) and second.has(code))
+      shared = Code.all.filter(code => code != :null and first.has(code) and second.has(code))
       is_likely =
         shared.size >= 2 and shared.count(code => code is not :one | :two) * 2 > shared.size
       if not shared.is_empty() {

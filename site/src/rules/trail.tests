@@ -31,6 +31,8 @@ test "a hop that's too large is counted, but not taken" {
 table Cell  | text: Str | word: Str | zeros: Int | is_upper: Bool {
   empty     | ""        | ""        | 0          | false
   space     | " "       | ""        | 0          | false
+  missing   | "N/A"     | ""        | 0          | false
+  null      | " Null "  | ""        | 0          | false
   zero      | "0"       | "0"       | 0          | false
   two_zeros | "00"      | "0"       | 1          | false
   plain     | "7a"      | "7a"      | 0          | false

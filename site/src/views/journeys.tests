@@ -9,6 +9,7 @@ with test_tabs
 
 table Cell | text: Str | word: Str | is_padded: Bool | is_upper: Bool {
   blank    | ""        | ""        | false           | false
+  missing  | "N/A"     | ""        | false           | false
   plain    | "7a"      | "7a"      | false           | false
   padded   | "007a"    | "7a"      | true            | false
   upper    | "7A"      | "7a"      | false           | true
@@ -37,7 +38,7 @@ const names: List<Text> = ["Ants", "Bees", "Cows"]
 type ModelRow = List<Int?>
 
 fn are_matched(a: Cell, b: Cell, settings: [Setting]) -> Bool {
-  a != :blank
+  a.word != ""
     and a.word == b.word
     and (settings.has(:zeros) or a.is_padded == b.is_padded)
     and (settings.has(:capitals) or a.is_upper == b.is_upper)
