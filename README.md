@@ -19,17 +19,11 @@ To run it you need Stet and Node 22.15 or later.
 
 In site/src, rules/ has the logic and its claims, with no state or views. library.stet and journey.stet have the state, views/ draws it, and portal/ has the made-up data.
 
-## Open questions for the owner
-
-The brief doesn't settle these. Each says what the page does today, and then what it could do.
-
-- **Should placeholders such as "N/A", "NULL" and "-" be blanks?** They match each other, though they may be missing codes. But "NA" is also Namibia.
-
 ## The rules that it keeps
 
 | Rule | Proved, for any tables | Only tested |
 |-|-|-|
-| Blank values never match. | In no row of a combined table did any hop match a cell that's empty, or all whitespace and invisible characters, whatever its settings. | That pasted text is split into the right cells. |
+| Blanks and missing codes never match. | In no row of a combined table did any hop match a cell that's empty, or all whitespace and invisible characters, or a missing code, whatever its settings. | That pasted text is split into the right cells, and that such cells make no link. |
 | Leading zeros are kept unless you choose otherwise. | With nothing ignored, a hop only matches cells that are written alike, apart from spaces around them. Ignoring zeros lets no other difference through, and nor does ignoring capitals.\* A card or a route proposes to ignore nothing, and each hop is taken with the settings in your plan. A column that has a cell such as 007, or one of 16 digits or more, is never classed as numbers. | That the checkboxes set those settings, that zeros survive pasting and are drawn, and that the spreadsheet download protects them. |
 | Reported row counts equal those of the combined table. | A hop makes exactly as many rows as its forecast. Each is an earlier row with one more table, none is made twice, and no match is missed. Its counts of lost, repeated, extra and unused rows are what you'd find by counting the combined table, and so is the number that reach the end. A hop that's too large is still counted correctly. | That the page draws those counts, each in its own place. |
 | Your trail is the one that you asked for. | Each stage of a plan is one hop on from the last, and agrees with the whole trail. No table is on it twice. It only stops short at a hop that's too large, that names a stop, table or column that isn't there, or whose table is already on it. | That hopping, changing a hop, removing one, Undo and a reload leave the right plan, and that it outlasts a table being away. |
@@ -49,7 +43,8 @@ Tests on generated inputs reach past both ends of the proofs. Generated tables a
 
 - **A lookup counts as repeating rows.** If three neighborhoods share a ward, the number of rows doesn't change, but the ward's budget is there three times. So that hop warns too.
 - **A hop matches one column with one column,** and a table can be on a trail once. There are no keys of several columns, such as school and year.
-- **Spaces around a code are always ignored.** "N/A" and "0" are values, and not blanks. With zeros ignored, "000" is "0", and "A007" stays as it is.
+- **A missing code** is a cell that's just `N/A`, `#N/A`, `NULL` or `-`, in any capitals and with any spaces around it. In matching and in finding links it's treated as a blank is, and among the codes that failed to match it's counted with the blanks. It's read, shown, searched, totalled and downloaded as any other text is. That's the whole list, and no list suits every table: `NA`, `None` and `0` are codes, even where they mean "unknown", and `NULL` never matches, even where it's a surname.
+- **Spaces around a code are always ignored.** With zeros ignored, "000" is "0", and "A007" stays as it is.
 - **Links are found with zeros and capitals ignored,** so that a damaged code is still noticed, but every hop starts out exact. A link is *likely* if a third of the codes of the column with fewer are shared, and either the columns' names agree or the codes aren't small numbers or stock answers such as "yes". A small number may have signs or a decimal comma, as in "+1", "81 %" and "1,5", but one with letters, such as "5 km", counts as text. Other overlaps can be tried from under the map, but aren't used for routes.
 - **"Find a way" lists its routes in three groups,** each with the shortest first, and the first route decides the headline. *Yes* is for those that keep a row with exact matching. *Only if* is for those that would if every hop ignored leading zeros, or else capitals, or else both, and each says which. *Not by these routes* is for the rest. A route that grows too large to finish counts as keeping a row. Its counts are always those of exact matching, and following it starts every hop exact. Only the listed routes are judged, so another chain, or other columns, may still get a row through.
 - **Two names agree** if they share a word and, leaving aside *id*, *code*, *key*, *ref*, *no* and *number*, every word of one is also in the other. Either may be the one, and capitals don't matter. So stop_id agrees with nearest_stop and with id, but not with school_id. A name that the page made up, such as *column 1*, agrees with nothing.

@@ -83,7 +83,7 @@ test "a preview names the codes that fail, and keeps zeros until it's told not t
     "027 differs from “27” by leading zeros (1 row)",
     "083 differs from “83” by leading zeros (1 row)",
     "190 isn't on the other side (1 row)",
-    "blank never matches (1 row)",
+    "blank or missing code never matches (1 row)",
   ]
   expect tab.texts(css("dialog .repeats li"))[0] == "104 3 × 4 = 12 rows"
   expect tab.is_visible("9 rows of Bus stops went unused")

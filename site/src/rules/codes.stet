@@ -18,17 +18,27 @@ pub fn is_blank(cell: Str) -> Bool {
     or trimmed.chars.all(letter => letter.is_space() or unicode.is_default_ignorable(letter))
 }
 
-// A blank cell has no code, which is how it's kept from matching another blank.
+const missing_codes: List<Text> = ["N/A", "#N/A", "NULL", "-"]
+
+// A missing code is only like a blank in matching. Anywhere else it's a cell like any other.
+pub fn has_code(cell: Str) -> Bool {
+  claim result == not (is_blank(cell) or says_missing(unicode.trim(cell)))
+
+  written = unicode.trim(cell)
+  not is_blank(cell) and not missing_codes.any(missing => written.equals_no_case_ascii(missing))
+}
+
+// This is none for a blank or a missing code, which is how it's kept from matching another.
 pub fn code_of(cell: Str, leniency: Leniency) -> Text? {
   spec written = unicode.trim(cell)
-  claim (result is none) == is_blank(cell)
+  claim (result is not none) == has_code(cell)
   claim if result is some(code) and not leniency.ignores_zeros {
     if leniency.ignores_case { code == unicode.fold_simple(written) } else { code == written }
   }
 
   claim if result is some(code) { code == as_compared(written, leniency) }
 
-  if is_blank(cell) { return none }
+  if not has_code(cell) { return none }
   trimmed = unicode.trim(cell)
   kept = if leniency.ignores_zeros { without_leading_zeros(trimmed) } else { trimmed }
   if leniency.ignores_case { unicode.fold_simple(kept) } else { kept }
@@ -55,13 +65,13 @@ fn without_leading_zeros(code: Str) -> Str {
 
 // The rule for when two cells match.
 pub spec fn are_same_code(a: Str, b: Str, leniency: Leniency) -> Bool {
-  not is_blank(a)
-    and not is_blank(b)
+  has_code(a)
+    and has_code(b)
     and as_compared(unicode.trim(a), leniency) == as_compared(unicode.trim(b), leniency)
 }
 
 pub spec fn is_code_of(code: Str, cell: Str, leniency: Leniency) -> Bool {
-  not is_blank(cell) and code == as_compared(unicode.trim(cell), leniency)
+  has_code(cell) and code == as_compared(unicode.trim(cell), leniency)
 }
 
 spec fn as_compared(written: [u8], leniency: Leniency) -> [u8] {

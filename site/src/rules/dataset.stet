@@ -1,6 +1,6 @@
 // A table. Its cells stay as the text that they were given in, so no zero is ever lost in reading.
 import unicode
-import ./codes { code_of, has_leading_zero, is_blank, is_code_of }
+import ./codes { code_of, has_code, has_leading_zero, is_blank, is_code_of }
 import ./numbers { Number, read_number }
 
 // Amounts can be added up. Rates, such as percentages and medians, can only be compared.
@@ -22,7 +22,7 @@ pub type Column {
   claim every at, cell in @cells { identical(@values[at], read_number(cell)?.value) }
   // No cell's code is left out, and none is made up.
   claim every cell in @cells {
-    is_blank(cell) or any code in @loose_codes { is_code_of(code, cell, codes.loosest) }
+    not has_code(cell) or any code in @loose_codes { is_code_of(code, cell, codes.loosest) }
   }
 
   claim every code in @loose_codes {

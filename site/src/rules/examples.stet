@@ -1,10 +1,10 @@
 // The codes that are to blame for a hop's lost and repeated rows.
 import unicode
-import ./codes { Leniency, code_of, is_blank }
+import ./codes { Leniency, code_of, has_code }
 
 // Why a code matched nothing. Each case but the first two has the code that it nearly matched.
 pub type Reason =
-  | blank
+  | no_code
   | absent
   | zeros(Text)
   | capitals(Text)
@@ -16,7 +16,8 @@ pub data Miss { code: Text, rows: Int, reason: Reason }
 // A code that's on `left` rows of the trail and `right` rows of the next table.
 pub data Repeat { code: Text, left: Int, right: Int }
 
-// The codes in `cells` that aren't in `others`, with the costliest first.
+// The codes in `cells` that aren't in `others`, with the costliest first. Blanks and missing codes
+// are counted together.
 pub fn misses(cells: [Text], others: [Text], leniency: Leniency) -> List<Miss> {
   present = count_codes(others, leniency)
   lookalikes = others.group_by(other => skeleton(other))
@@ -59,7 +60,7 @@ fn count_codes(cells: [Text], leniency: Leniency) -> Map<Text?, Seen> {
 }
 
 fn reason_for(written: Str, lookalikes: [Text], leniency: Leniency) -> Reason {
-  if is_blank(written) { return :blank }
+  if not has_code(written) { return :no_code }
   if match_for(written, lookalikes, Leniency { ..leniency, ignores_zeros: true }) is some(near) {
     return :zeros(near)
   }

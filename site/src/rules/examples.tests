@@ -2,19 +2,23 @@ import ./join
 
 test "each code that fails to match is given its reason, with the costliest first" {
   found = misses(
-    ["x", "007", " ", "OAK", "", "01A", "St. Ann's", "ok", "-"],
+    ["x", "007", " ", "OAK", "", "01A", "St. Ann's", "ok", "-", "--"],
     ["7", "Oak", "", "1a", "St Anns", "ok"],
     codes.strictest,
   )
   expect found == [
-    Miss { code: "", rows: 2, reason: :blank },
+    Miss { code: "", rows: 3, reason: :no_code },
     Miss { code: "x", rows: 1, reason: :absent },
     Miss { code: "007", rows: 1, reason: :zeros("7") },
     Miss { code: "OAK", rows: 1, reason: :capitals("Oak") },
     Miss { code: "01A", rows: 1, reason: :zeros_and_capitals("1a") },
     Miss { code: "St. Ann's", rows: 1, reason: :spelling("St Anns") },
-    Miss { code: "-", rows: 1, reason: :absent },
+    Miss { code: "--", rows: 1, reason: :absent },
   ]
+}
+
+test "a missing code isn't offered as what another code nearly matched" {
+  expect misses(["NA"], ["N/A"], codes.strictest)[0].reason == :absent
 }
 
 test "a difference that's already ignored isn't blamed" {

@@ -281,9 +281,7 @@ fn shared_word_count(a: Column, b: Column) -> Int {
   words_of(a.given_name).count(word => words.has(word))
 }
 
-const stock_answers: List<Text> = [
-  "yes", "no", "y", "n", "true", "false", "n/a", "na", "none", "null", "-",
-]
+const stock_answers: List<Text> = ["yes", "no", "y", "n", "true", "false", "na", "none"]
 
 // A whole number as long as a postal code seldom turns up twice by chance.
 fn is_distinctive(code: Str) -> Bool {

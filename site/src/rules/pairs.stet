@@ -1,4 +1,4 @@
-// Pairs up the equal codes in two lists, in which none stands for a blank.
+// Pairs up the equal codes in two lists, in which none stands for a blank or a missing code.
 
 // One joined row, as the positions that it came from. A left row that's kept without a match has
 // no right one.

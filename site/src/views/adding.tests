@@ -23,7 +23,7 @@ test "cells with nothing to see in them are blanks" {
   paste_table(tab, "Pets", "pet_id,pet\n\u{200b},Stray\n8,Tom")
   tab.click("Hop to Owners")
   expect tab.texts(css(".rows td")) == ["8", "Tom", "8", "Bo"]
-  expect tab.texts(css(".misses li")) == ["blank never matches (1 row)"]
+  expect tab.texts(css(".misses li")) == ["blank or missing code never matches (1 row)"]
 }
 
 test "a mistake is explained, and a draft outlasts the dialog" {

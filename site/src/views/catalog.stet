@@ -1,9 +1,10 @@
 // The list of tables, with a search of their names, columns and cells.
 import icons { Icon }
 import text_search
+import unicode
 import ../library
 import ../rules/codes
-import ../rules/dataset { Shared }
+import ../rules/dataset { Column, Shared }
 
 pub view Catalog(center_id: Str, on.pick: Text) {
   var search = ""
@@ -92,9 +93,16 @@ view Salvage(saved: library.Unreadable) {
 }
 
 fn is_found(listed: Shared, search: Str) -> Bool {
-  code = codes.code_of(search, codes.loosest) else return true
+  if codes.is_blank(search) { return true }
   text_search.contains("{listed.name} {listed.about}", search.trim())
     or listed.columns.any(
-      column => text_search.contains(column.name, search.trim()) or column.loose_codes.has(code)
+      column => text_search.contains(column.name, search.trim()) or has_cell(column, search)
     )
+}
+
+// A missing code such as N/A isn't among a column's codes, but she can still look for one.
+fn has_cell(column: Column, search: Str) -> Bool {
+  if codes.code_of(search, codes.loosest) is some(code) { return column.loose_codes.has(code) }
+  wanted = unicode.trim(search)
+  column.cells.any(cell => unicode.equals_no_case(unicode.trim(cell), wanted))
 }

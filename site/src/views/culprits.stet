@@ -45,8 +45,8 @@ view Misses(misses: [Miss]) {
   <ul>
     for miss in misses.first_items(@shown) key miss.code {
       <li>
-        if miss.reason == :blank {
-          <i class="blank">"blank"</i>
+        if miss.reason == :no_code {
+          <i class="blank">"blank or missing code"</i>
         } else {
           <code class="lost">{miss.code}</code>
         }
@@ -68,7 +68,7 @@ view More(count: Int, edit shown: Int) {
 
 fn explain(reason: Reason) -> Text {
   match reason {
-    :blank => "never matches"
+    :no_code => "never matches"
     :absent => "isn't on the other side"
     :zeros(near) => "differs from “{near}” by leading zeros"
     :capitals(near) => "differs from “{near}” by capitals"

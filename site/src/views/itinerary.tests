@@ -35,7 +35,7 @@ test "unmatched rows can be kept, and their blanks match nothing at the next hop
   expect tab.is_visible("Codes that failed to match, but were kept")
   expect tab.count(css(".rows td", text: "no match")) == 8
   tab.click("Hop to Bus stops")
-  expect tab.texts(css("#hop-2 .misses li"))[0] == "blank never matches (3 rows)"
+  expect tab.texts(css("#hop-2 .misses li"))[0] == "blank or missing code never matches (3 rows)"
 }
 
 test "a lookup warns about the rows that it looks up" {
@@ -54,8 +54,10 @@ test "capitals can be ignored, and then minded again" {
   tab.click("Hop to Neighborhoods")
   expect tab.texts(css(".crumbs b")) == ["8", "4"]
   tab.click("Ignore capitals")
-  expect tab.texts(css(".misses li"))
-    == ["Kilnfields may be a spelling of “Kiln Fields” (1 row)", "blank never matches (1 row)"]
+  expect tab.texts(css(".misses li")) == [
+    "Kilnfields may be a spelling of “Kiln Fields” (1 row)",
+    "blank or missing code never matches (1 row)",
+  ]
   tab.click("Ignore capitals")
   expect tab.texts(css(".crumbs b")) == ["8", "4"]
 }
@@ -81,7 +83,7 @@ test "a hop can branch off from an earlier stop" {
 test "each side of a hop lists its own failed codes" {
   tab = open_tab("/")
   expect tab.texts(css(".misses li"))
-    == ["0388 isn't on the other side (1 row)", "blank never matches (1 row)"]
+    == ["0388 isn't on the other side (1 row)", "blank or missing code never matches (1 row)"]
   tab.click("1 row of School directory went unused")
   expect tab.texts(css("details li")) == ["1954 isn't on the other side (1 row)"]
 }

@@ -66,3 +66,15 @@ test "a missing code is still a cell that a total skips" {
   tab.click("Totals")
   expect tab.texts(css(".sums td"))[2..] == ["3", "3", "3", "skips 1 unreadable cell"]
 }
+
+// An earlier version of the page offered this hop, and saved it.
+test "a saved hop between columns that only share missing codes still opens" {
+  tab = open_with("id,site / N/A,Oak", "id,site / N/A,Oak")
+  tab.click("Hop to B")
+  saved = tab.stored(:session, "trail") else panic("the hop was saved")
+  tab.store(:session, "trail", saved.replace(`_column":1`, `_column":0`))
+  tab.reload()
+  expect tab.texts(css(".ledger dd")) == ["1", "−1", "+0", "0"]
+  tab.type("Columns to match B by", "site = site")
+  expect tab.texts(css(".ledger dd")) == ["1", "−0", "+0", "1"]
+}
