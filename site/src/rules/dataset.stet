@@ -59,8 +59,19 @@ pub fn Dataset.new(id: Str, name: Str, about: Str, header: [Text], rows: [List<T
     column.given_name == header[at] and holds_cells(column, rows, at)
   }
 
+  // A column is shown under the name that she gave it, unless that's blank or an earlier column is
+  // already shown under it.
+  claim every at, column in result.columns {
+    column.name == header[at]
+      or header[at].is_empty()
+      or any earlier in 0..at { result.columns[earlier].name == header[at] }
+  }
+
+  titles = distinct_names(header)
   var columns = List<Column>()
-  for at, title in distinct_names(header) {
+  for at, title in titles {
+    invariant columns.size == at and every done, column in columns { column.name == titles[done] }
+
     columns.push(Column(title, header[at], rows.map(row => row.get(at) else "")))
   }
 
@@ -73,7 +84,7 @@ spec fn holds_cells(column: Column, rows: [List<Text>], at: Int) -> Bool {
 }
 
 fn Column.new(name: Str, given_name: Str, take cells: List<Text>) -> Column {
-  claim result.given_name == given_name and result.cells == cells
+  claim result.name == name and result.given_name == given_name and result.cells == cells
 
   parsed = cells.map(cell => read_number(cell))
   Column {
@@ -128,6 +139,9 @@ pub fn words_of(name: Str) -> List<Text> {
 // A column that has no name, or has another's, is shown under one that's made up.
 pub fn distinct_names(names: [Text]) -> List<Text> {
   claim result.size == names.size
+  claim every at, name in names {
+    result[at] == name or name.is_empty() or result[..at].has(name)
+  }
 
   var distinct = List<Text>()
   for at, name in names {
@@ -140,6 +154,7 @@ pub fn distinct_names(names: [Text]) -> List<Text> {
 // Adds a number to a name that's taken.
 pub fn unused_name(name: Str, taken: [Text]) -> Text {
   claim not taken.has(result)
+  claim result == name or taken.has(name)
 
   var candidate: Text = name, number = 1
   while taken.has(candidate) {

@@ -26,6 +26,14 @@ test "cells with nothing to see in them are blanks" {
   expect tab.texts(css(".misses li")) == ["blank or missing code never matches (1 row)"]
 }
 
+test "a column is shown under the name that she gave it" {
+  tab = open_tab("/")
+  paste_table(tab, "Classes", "id,# of pupils\nA,3")
+  expect tab.texts(css(".center li")) == ["id", "# of pupils"]
+  tab.click("See its rows")
+  expect tab.texts(css("dialog th button")) == ["id", "# of pupils"]
+}
+
 test "a mistake is explained, and a draft outlasts the dialog" {
   tab = open_tab("/")
   tab.click("Add your own tables")
