@@ -23,6 +23,7 @@ In site/src, rules/ has the logic and its claims, with no state or views. librar
 
 | Rule | Proved, for any tables | Only tested |
 |-|-|-|
+| "Yes" means that a row gets through. | The headline only begins with Yes if the first route listed keeps a row with exact matching, or stops at a hop that would make over 50,000. For two different tables, it does so whenever any listed route is like that. The routes listed are just those that were found. | Finding the routes, the order of the rest, what they'd need to ignore, the headline's other words, and that the page draws it. |
 | Blanks and missing codes never match. | In no row of a combined table did any hop match a cell that's empty, or all whitespace and invisible characters, or a missing code, whatever its settings. | That pasted text is split into the right cells, and that such cells make no link. |
 | Leading zeros are kept unless you choose otherwise. | With nothing ignored, a hop only matches cells that are written alike, apart from spaces around them. Ignoring zeros lets no other difference through, and nor does ignoring capitals.\* A card or a route proposes to ignore nothing, and each hop is taken with the settings in your plan. A column that has a cell such as 007, or one of 16 digits or more, is never classed as numbers. | That the checkboxes set those settings, that zeros survive pasting and are drawn, and that the spreadsheet download protects them. |
 | Reported row counts equal those of the combined table. | A hop makes exactly as many rows as its forecast. Each is an earlier row with one more table, none is made twice, and no match is missed. Its counts of lost, repeated, extra and unused rows are what you'd find by counting the combined table, and so is the number that reach the end. A hop that's too large is still counted correctly. | That the page draws those counts, each in its own place. |

@@ -12,10 +12,13 @@ pub fn routes_between(atlas: Atlas, from: Str, to: Str) -> List<Plan> {
     is_route(atlas, route, from) and stop_on(route, route.steps.size) == to
   }
 
+  claim every route in result { is_chain(atlas, route) }
+
+  if atlas.find(from) is none { return [] }
   var waiting = Deque<Plan>(), found = List<Plan>(), visits = Map<Text, Int>()
   waiting.push_back(Plan { start: from })
   while found.size < max_routes and waiting.pop_front() is some(route) {
-    invariant every open in waiting { is_route(atlas, open, from) }
+    invariant every open in waiting { is_route(atlas, open, from) and is_chain(atlas, open) }
 
     end = route.steps.last()?.to else route.start
     if end == to {
@@ -46,6 +49,18 @@ spec fn is_route(atlas: Atlas, route: Plan, from: Str) -> Bool {
       and atlas.listed(stop_on(route, at), step.to).first() is some(link)
       and link.is_likely
       and (link.from_column, link.to_column) == (step.from_column, step.to_column)
+  }
+}
+
+// Its tables and columns are all there, and no table is on it twice.
+pub spec fn is_chain(atlas: Atlas, route: Plan) -> Bool {
+  atlas.find(route.start) is not none and every at, step in route.steps {
+    step.from == at
+      and atlas.find(stop_on(route, at)) is some(source)
+      and atlas.find(step.to) is some(target)
+      and 0 <= step.from_column < source.columns.size
+      and 0 <= step.to_column < target.columns.size
+      and every earlier in 0..=at { stop_on(route, earlier) != step.to }
   }
 }
 

@@ -2,7 +2,7 @@
 import ./atlas { Atlas }
 import ./codes { Leniency }
 import ./plan { Plan }
-import ./routes { routes_between }
+import ./routes { is_chain, routes_between }
 import ./trail { Step, Trail }
 
 // What every hop of a route has to ignore for a row to get through. The first that's enough counts.
@@ -36,16 +36,23 @@ pub fn verdict_on(atlas: Atlas, from: Str, to: Str) -> Verdict {
     result.headline.starts_with("Yes")
   }
 
+  // No route that was found is left out, and none is changed, so each still starts out exact.
+  claim is_permutation(result.routes.map(listed => listed.route), routes_between(atlas, from, to))
   claim every listed in result.routes { is_well_judged(listed, atlas) }
 
-  routes = routes_between(atlas, from, to)
-    .map(route => judge(route, atlas))
-    .sorted_by(judged => group_of(judged.prospect))
+  found = routes_between(atlas, from, to)
+  var routes = found.map(route => judge(route, atlas))
+  spec unsorted = routes
+  prove unsorted.map(listed => listed.route) == found
+  prove every listed in unsorted { is_well_judged(listed, atlas) }
+  routes.sort_by(listed => group_of(listed.prospect))
+  proof permutation_map(routes, unsorted, listed => listed.route)
   Verdict { headline: headline_for(routes), routes }
 }
 
 // A row gets all the way, or else the route stops at a hop that would make too many.
 spec fn keeps_a_row(route: Plan, atlas: Atlas) -> Bool {
+  opaque
   if route.walk(atlas) is some(whole) { return not whole.rows.is_empty() }
   reached = route.stages(atlas).last() else return false
   step = route.steps.get(reached.hops.size) else return false
@@ -58,6 +65,9 @@ spec fn is_well_judged(judged: Judged, atlas: Atlas) -> Bool {
 }
 
 fn judge(route: Plan, atlas: Atlas) -> Judged {
+  proved require is_chain(atlas, route)
+  claim result.route == route and is_well_judged(result, atlas)
+
   walked = route.walk(atlas)
   if gets_through(walked) { return Judged { route, walked, prospect: :exact } }
   for difference in Difference.all {
@@ -80,6 +90,11 @@ fn ignoring(route: Plan, difference: Difference) -> Plan {
 }
 
 fn headline_for(routes: [Judged]) -> Text {
+  claim result.starts_with("Yes")
+    == (routes.first() is some(best)
+      and best.prospect == :exact
+      and not best.route.steps.is_empty())
+
   first = routes.first()
     else return "Not with these tables. No chain of likely matches leads from one to the other."
   hops = first.route.steps.size
