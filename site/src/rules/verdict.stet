@@ -46,7 +46,6 @@ pub fn verdict_on(atlas: Atlas, from: Str, to: Str) -> Verdict {
   prove unsorted.map(listed => listed.route) == found
   prove every listed in unsorted { is_well_judged(listed, atlas) }
   routes.sort_by(listed => group_of(listed.prospect))
-  proof permutation_map(routes, unsorted, listed => listed.route)
   Verdict { headline: headline_for(routes), routes }
 }
 
