@@ -6,7 +6,7 @@ An open data browser that hops between tables through the codes they share, and 
 
 - **Ask.** Choose two tables at the top, and press *Find a way* for the shortest chain between them and up to two others, with those that keep a row first. In the made-up town of Alder Bay, school results reach bus service in three hops, and one of those has lost its zeros.
 - **Browse.** Pick a table to center it among those that it matches. Each card forecasts a hop. *Preview* shows the codes to blame, and *Hop* adds it to your trail.
-- **Mend.** Each hop can match by other columns, ignore leading zeros or capitals, or keep its unmatched rows. The later hops follow.
+- **Mend.** Each hop can match by other columns, ignore leading zeros or capitals, or keep its unmatched rows. *Add a pair* matches by several columns at once, such as school and year, and a hop that makes extra copies offers a pair that would cut them. The later hops follow.
 - **Use the result.** Search the combined table, see which of its totals can be trusted, plot one column against another (the arrow keys move between its dots), or download it as CSV.
 - **Bring your own.** Paste cells from a spreadsheet, or paste, open or drop CSV. Your tables stay in this browser, and each tab keeps its own trail.
 
@@ -44,7 +44,10 @@ Tests on generated inputs reach past both ends of the proofs. Generated tables a
 ## What it decides where the brief is silent
 
 - **A lookup counts as repeating rows.** If three neighborhoods share a ward, the number of rows doesn't change, but the ward's budget is there three times. So that hop warns too.
-- **A hop matches one column with one column,** and a table can be on a trail once. There are no keys of several columns, such as school and year.
+- **A table can be on a trail once.**
+- **A hop matches by up to four pairs of columns,** and two rows match only if every pair does, each by itself and with the hop's settings. Cards and routes propose one pair. A further pair takes its column from any table that's on the trail before the hop. Those are listed with the likely ones first, then by how many codes they share, and then in the trail's order. No column can be in two pairs, so a choice of first pair that needs a further pair's column is grayed out until that pair is removed.
+- **A code of several parts** is shown whole, as in `S2 · 2024`, and one with a blank or missing part is counted with the blanks. It's a near miss only if one row on the other side is near it in every part. Failing that, its parts are "there, but never together" if each is in its column on the other side, with the hop's settings. On the trail's side, only rows that reached the hop count.
+- **A further pair is offered** when a hop makes extra copies of the trail's rows and has room for one. The first 20 likely pairs are tried, with the hop's settings. Of those that cut the extra copies and leave a row matched, the offer is the one that leaves the most rows matched, then the fewest extra copies, then the first listed. It's never added until you accept it, and a hop may still be too large with it.
 - **A missing code** is a cell that's just `N/A`, `#N/A`, `NULL` or `-`, in any capitals and with any spaces around it. In matching and in finding links it's treated as a blank is, and among the codes that failed to match it's counted with the blanks. It's read, shown, searched, totalled and downloaded as any other text is. That's the whole list, and no list suits every table: `NA`, `None` and `0` are codes, even where they mean "unknown", and `NULL` never matches, even where it's a surname.
 - **Spaces around a code are always ignored.** With zeros ignored, "000" is "0", and "A007" stays as it is.
 - **Links are found with zeros and capitals ignored,** so that a damaged code is still noticed, but every hop starts out exact. A link is *likely* if a third of the codes of the column with fewer are shared, and either the columns' names agree or the codes aren't small numbers or stock answers such as "yes". A small number may have signs or a decimal comma, as in "+1", "81 %" and "1,5", but one with letters, such as "5 km", counts as text. Other overlaps can be tried from under the map, but aren't used for routes.
