@@ -1,4 +1,5 @@
 import ./join
+import ./numbering { numbered }
 
 test "each code that fails to match is given its reason, with the costliest first" {
   found = misses(
@@ -42,11 +43,9 @@ test "the examples account for every row in the tally" (
 ) {
   left = a.map(n => spellings[Int(n) % spellings.size])
   right = b.map(n => spellings[Int(n) % spellings.size])
-  tally = join.forecast(
-    left.map(cell => code_of(cell, leniency)),
-    right.map(cell => code_of(cell, leniency)),
-    false,
-  )
+  numbers =
+    numbered(left.map(cell => code_of(cell, leniency)), right.map(cell => code_of(cell, leniency)))
+  tally = join.forecast(numbers.left, numbers.right, false)
   expect misses(left, right, leniency).sum(miss => miss.rows) == tally.unmatched
   expect misses(right, left, leniency).sum(miss => miss.rows) == tally.unused
   expect repeats(left, right, leniency).is_empty() != tally.repeats_rows()

@@ -22,7 +22,7 @@ pub data Tally {
 // Rows can be repeated even when their number doesn't grow, as when two schools share one ward.
 pub fn Tally.repeats_rows(self) -> Bool { @repeated > 0 or @reused > 0 }
 
-pub fn forecast(left: [Text?], right: [Text?], keeps_unmatched: Bool) -> Tally {
+pub fn forecast(left: [Int?], right: [Int?], keeps_unmatched: Bool) -> Tally {
   claim foretells(result, left, right, keeps_unmatched)
   claim result.after == result.before - result.lost + result.extra_copies
 
@@ -42,7 +42,7 @@ pub fn forecast(left: [Text?], right: [Text?], keeps_unmatched: Bool) -> Tally {
 }
 
 // What a tally says about the codes.
-pub spec fn foretells(tally: Tally, left: [Text?], right: [Text?], keeps_unmatched: Bool) -> Bool {
+pub spec fn foretells(tally: Tally, left: [Int?], right: [Int?], keeps_unmatched: Bool) -> Bool {
   tally.before == left.size
     and tally.after == left.sum(code => max(partners(code, right), Int(keeps_unmatched)))
     and tally.unmatched == left.count(code => partners(code, right) == 0)
@@ -74,7 +74,7 @@ pub spec fn has_no_row_twice(pairs: [Pair]) -> Bool {
 }
 
 // Makes the pairs that `tally` forecast.
-pub fn join(left: [Text?], right: [Text?], keeps_unmatched: Bool, tally: Tally) -> List<Pair> {
+pub fn join(left: [Int?], right: [Int?], keeps_unmatched: Bool, tally: Tally) -> List<Pair> {
   proved require foretells(tally, left, right, keeps_unmatched)
   claim every pair in result { is_sound(pair, left, right) }
   claim has_every_match(result, left, right, left.size) and are_in_order(result)

@@ -1,6 +1,6 @@
 test "a tally counts the rows that are lost and repeated on each side" {
-  left: List<Text?> = ["a", "a", "b", none, "z", "c"]
-  right: List<Text?> = ["a", "b", "b", "b", none, "y", "c", "c", "x"]
+  left: List<Int?> = [1, 1, 2, none, 9, 3]
+  right: List<Int?> = [1, 2, 2, 2, none, 8, 3, 3, 7]
   expect forecast(left, right, false) == Tally {
     before: 6,
     after: 7,
@@ -16,16 +16,15 @@ test "a tally counts the rows that are lost and repeated on each side" {
 }
 
 test "a lookup repeats rows, although their number stays the same" {
-  tally = forecast(["a", "a"], ["a"], false)
+  tally = forecast([1, 1], [1], false)
   expect tally.after == tally.before and tally.repeats_rows()
 }
 
 test "a lost row can hide a repeated one" {
-  tally = forecast(["a", "b"], ["a", "a"], false)
+  tally = forecast([1, 2], [1, 1], false)
   expect tally.after == tally.before and tally.repeats_rows()
 }
 
 test "blanks and unmatched duplicates repeat nothing" (keeps_unmatched: Bool) {
-  expect not forecast([none, none, "a", "a"], [none, none, "b", "b"], keeps_unmatched)
-    .repeats_rows()
+  expect not forecast([none, none, 1, 1], [none, none, 2, 2], keeps_unmatched).repeats_rows()
 }

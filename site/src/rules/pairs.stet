@@ -1,19 +1,19 @@
-// Pairs up the equal codes in two lists, in which none stands for a blank or a missing code.
+// Pairs up the equal codes in two lists. Each code is a number, or none if it can't match anything.
 
 // One joined row, as the positions that it came from. A left row that's kept without a match has
 // no right one.
 pub data Pair { left: Int, right: Int? }
 
-pub spec fn is_match(a: Text?, b: Text?) -> Bool { a is not none and a == b }
+pub spec fn is_match(a: Int?, b: Int?) -> Bool { a is not none and a == b }
 
-pub spec fn partners(code: Text?, others: [Text?]) -> Int {
+pub spec fn partners(code: Int?, others: [Int?]) -> Int {
   others.count(other => is_match(code, other))
 }
 
 pub spec fn left_copies(pairs: [Pair], at: Int) -> Int { pairs.count(pair => pair.left == at) }
 pub spec fn right_copies(pairs: [Pair], at: Int) -> Int { pairs.count(pair => pair.right == at) }
 
-pub spec fn is_sound(pair: Pair, left: [Text?], right: [Text?]) -> Bool {
+pub spec fn is_sound(pair: Pair, left: [Int?], right: [Int?]) -> Bool {
   0 <= pair.left < left.size and match pair.right {
     some(at) => 0 <= at < right.size and is_match(left[pair.left], right[at])
     none => partners(left[pair.left], right) == 0
@@ -21,7 +21,7 @@ pub spec fn is_sound(pair: Pair, left: [Text?], right: [Text?]) -> Bool {
 }
 
 // How many of `others` each code matches.
-pub fn partner_counts(codes: [Text?], others: [Text?]) -> List<Int> {
+pub fn partner_counts(codes: [Int?], others: [Int?]) -> List<Int> {
   claim result.size == codes.size
   claim every at, code in codes { result[at] == partners(code, others) }
 
@@ -29,7 +29,7 @@ pub fn partner_counts(codes: [Text?], others: [Text?]) -> List<Int> {
   codes.map(code => positions.get(code)?.size else 0)
 }
 
-pub fn pair_up(left: [Text?], right: [Text?], keeps_unmatched: Bool) -> List<Pair> {
+pub fn pair_up(left: [Int?], right: [Int?], keeps_unmatched: Bool) -> List<Pair> {
   // Only equal codes are paired, blanks never are, and no match is missed.
   claim every pair in result { is_sound(pair, left, right) }
   claim has_every_match(result, left, right, left.size)
@@ -73,7 +73,7 @@ pub fn pair_up(left: [Text?], right: [Text?], keeps_unmatched: Bool) -> List<Pai
   pairs
 }
 
-pub spec fn has_every_match(pairs: [Pair], left: [Text?], right: [Text?], end: Int) -> Bool {
+pub spec fn has_every_match(pairs: [Pair], left: [Int?], right: [Int?], end: Int) -> Bool {
   every a in 0..end {
     every b in 0..right.size {
       if is_match(left[a], right[b]) { pairs.has(Pair { left: a, right: b }) }
@@ -115,24 +115,24 @@ fn pairs_for(left: Int, rights: [Int], keeps_unmatched: Bool) -> List<Pair> {
   rights.map(right => Pair { left, right })
 }
 
-spec fn positions_of(code: Text?, codes: [Text?], end: Int) -> [Int] {
+spec fn positions_of(code: Int?, codes: [Int?], end: Int) -> [Int] {
   range_list(0, end).filter(at => is_match(code, codes[at]))
 }
 
 // Blanks are left out, so looking one up finds nothing.
-fn positions_by_code(codes: [Text?]) -> Map<Text?, List<Int>> {
-  claim every code: Text? { (result.get(code)?.size else 0) == partners(code, codes) }
-  claim every code: Text? {
+fn positions_by_code(codes: [Int?]) -> Map<Int?, List<Int>> {
+  claim every code: Int? { (result.get(code)?.size else 0) == partners(code, codes) }
+  claim every code: Int? {
     (result.get(code) else []) == positions_of(code, codes, codes.size)
   }
 
-  var positions = Map<Text?, List<Int>>()
+  var positions = Map<Int?, List<Int>>()
   for at, code in codes {
-    invariant every other: Text? {
+    invariant every other: Int? {
       (positions.get(other)?.size else 0) == partners(other, codes[..at])
     }
 
-    invariant every other: Text? {
+    invariant every other: Int? {
       (positions.get(other) else []) == positions_of(other, codes, at)
     }
 
@@ -142,7 +142,7 @@ fn positions_by_code(codes: [Text?]) -> Map<Text?, List<Int>> {
   positions
 }
 
-proof fn position_is_listed_once(code: Text?, codes: [Text?], end: Int, at: Int) {
+proof fn position_is_listed_once(code: Int?, codes: [Int?], end: Int, at: Int) {
   require 0 <= end <= codes.size, 0 <= at < codes.size
   claim positions_of(code, codes, end).count(listed => listed == at)
     == Int(at < end and is_match(code, codes[at]))
@@ -150,7 +150,7 @@ proof fn position_is_listed_once(code: Text?, codes: [Text?], end: Int, at: Int)
   if end > 0 { position_is_listed_once(code, codes, end - 1, at) }
 }
 
-proof fn positions_ascend(code: Text?, codes: [Text?], end: Int) {
+proof fn positions_ascend(code: Int?, codes: [Int?], end: Int) {
   require 0 <= end <= codes.size
   claim ascend(positions_of(code, codes, end))
 

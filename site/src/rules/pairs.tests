@@ -1,5 +1,5 @@
-const schools: List<Text?> = ["north", none, "south", "east"]
-const stops: List<Text?> = ["south", "north", none, "south"]
+const schools: List<Int?> = [10, none, 20, 30]
+const stops: List<Int?> = [20, 10, none, 20]
 
 fn positions(pairs: [Pair]) -> List<(Int, Int?)> { pairs.map(pair => (pair.left, pair.right)) }
 

@@ -1,5 +1,5 @@
 test "ribbons are as thick as the rows that they carry" {
-  tally = join.forecast(["a", "b", "x", none], ["a", "b", "b", "b"], false)
+  tally = join.forecast([1, 2, 7, none], [1, 2, 2, 2], false)
   made = ribbons_for(
     tally,
     Edge { x: 0.0, top: 0.0, height: 40.0 },
@@ -14,5 +14,5 @@ test "ribbons are as thick as the rows that they carry" {
 
 test "a hop from no rows has no ribbons" {
   edge = Edge { x: 0.0, top: 0.0, height: 40.0 }
-  expect ribbons_for(join.forecast([], ["a"], false), edge, edge, 7.0).is_empty()
+  expect ribbons_for(join.forecast([], [1], false), edge, edge, 7.0).is_empty()
 }

@@ -3,6 +3,7 @@ import json { Json }
 import ./codes { Leniency, are_same_code, code_of, is_acceptable }
 import ./dataset { Column, Shared }
 import ./join { Tally, foretells }
+import ./numbering { numbered }
 import ./pairs { Pair, is_match, partners }
 
 part proofs/trail
@@ -122,7 +123,7 @@ spec fn Trail.matches(self, row: Row, step: Step, cell: Str) -> Bool {
 }
 
 // The code that each row of the combined table would hop by, and that of each row of the next.
-fn Trail.codes(self, step: Step, target: Shared) -> (List<Text?>, List<Text?>) {
+fn Trail.codes(self, step: Step, target: Shared) -> (List<Int?>, List<Int?>) {
   spec cells = target.columns[step.to_column].cells
   claim result.0.size == @rows.size and result.1.size == cells.size
   claim every a, row in @rows {
@@ -131,10 +132,11 @@ fn Trail.codes(self, step: Step, target: Shared) -> (List<Text?>, List<Text?>) {
     }
   }
 
-  (
-    @rows.map(row => code_of(@cell(row, step.from, step.from_column), step.leniency)),
+  numbers = numbered(
+    @column(step.from, step.from_column).cells.map(cell => code_of(cell, step.leniency)),
     target.columns[step.to_column].cells.map(cell => code_of(cell, step.leniency)),
   )
+  (@rows.map(row => numbers.left[try row[step.from]]), numbers.right)
 }
 
 // What a hop would do, without taking it.

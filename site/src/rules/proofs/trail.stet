@@ -25,8 +25,8 @@ proof fn matches_carry_over(
   before: Trail,
   step: Step,
   cells: [Text],
-  left: [Text?],
-  right: [Text?],
+  left: [Int?],
+  right: [Int?],
   joined: [Pair],
   rows: [Row],
 ) {
