@@ -23,10 +23,10 @@ spec fn are_listed(links: Map<(Text, Text), List<Link>>, a: Shared, b: Shared) -
 // A table that another overlaps, with the most promising link to it.
 pub data Neighbor { target: Shared, link: Link }
 
-// The page only ever proposes exact matching.
+// A card or a route only ever proposes exact matching, by one pair of columns.
 pub fn Neighbor.step_from(self, stop: Int) -> Step {
   claim not result.leniency.ignores_zeros and not result.leniency.ignores_case
-  claim result.from == stop and result.to == @target.id
+  claim result.from == stop and result.to == @target.id and result.further.is_empty()
   claim result.from_column == @link.from_column and result.to_column == @link.to_column
 
   Step { from: stop, from_column: @link.from_column, to: @target.id, to_column: @link.to_column }

@@ -21,3 +21,18 @@ pub fn numbered<Code: Key + Copy>(left: [Code?], right: [Code?]) -> Numbered {
 }
 
 pub spec fn Numbered.joins(self, a: Int, b: Int) -> Bool { pairs.is_match(@left[a], @right[b]) }
+
+// The same rows, which now match only if they do in both numberings.
+pub fn Numbered.together_with(self, other: Numbered) -> Numbered {
+  require other.left.size == @left.size and other.right.size == @right.size
+  claim result.left.size == @left.size and result.right.size == @right.size
+  claim every a in 0..@left.size {
+    every b in 0..@right.size { result.joins(a, b) == (@joins(a, b) and other.joins(a, b)) }
+  }
+
+  numbered(side_by_side(@left, other.left), side_by_side(@right, other.right))
+}
+
+fn side_by_side(firsts: [Int?], seconds: [Int?]) -> List<(Int, Int)?> {
+  List.filled_by(firsts.size, at => (try firsts[at], try seconds[at]))
+}

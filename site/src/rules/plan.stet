@@ -1,6 +1,7 @@
 // A trail as the reader asked for it, which is small enough to save and to undo.
 import json { Json }
 import ./atlas { Atlas }
+import ./dataset { Shared }
 import ./trail { Step, Trail }
 
 pub data Plan { start: Text, steps: List<Step> = [] }
@@ -60,7 +61,7 @@ pub spec fn has_taken(stage: Trail, start: Str, steps: [Step]) -> Bool {
 
 spec fn leads_to(before: Trail, step: Step, atlas: Atlas, after: Trail) -> Bool {
   target = atlas.find(step.to) else return false
-  0 <= step.from < before.tables.size and identical(before.hop(step, target), some(after))
+  has_sound_pairs(before, step, target) and identical(before.hop(step, target), some(after))
 }
 
 // The whole trail begins with this stage's tables and hops, and reports its number of rows.
@@ -74,11 +75,23 @@ spec fn is_part_of(stage: Trail, whole: Trail) -> Bool {
 
 spec fn can_take(before: Trail, step: Step, atlas: Atlas) -> Bool {
   target = atlas.find(step.to) else return false
-  0 <= step.from < before.tables.size
-    and 0 <= step.from_column < before.tables[step.from].columns.size
-    and 0 <= step.to_column < target.columns.size
+  has_sound_pairs(before, step, target)
     and (every visited in before.tables { visited.id != step.to })
     and before.forecast(step, target).after <= trail.max_rows
+}
+
+// There are at most four, their columns are all there, and no column is in two of them.
+pub spec fn has_sound_pairs(before: Trail, step: Step, target: Shared) -> Bool {
+  listed = step.pairs()
+  listed.size <= 4 and every at, pair in listed {
+    0 <= pair.from < before.tables.size
+      and 0 <= pair.from_column < before.tables[pair.from].columns.size
+      and 0 <= pair.to_column < target.columns.size
+      and every earlier in 0..at {
+        (listed[earlier].from, listed[earlier].from_column) != (pair.from, pair.from_column)
+          and listed[earlier].to_column != pair.to_column
+      }
+  }
 }
 
 // The whole trail, if every hop can be taken.
@@ -96,9 +109,21 @@ fn take_step(trail: Trail, step: Step, atlas: Atlas) -> Trail? {
   claim if result is some(next) { leads_to(trail, step, atlas, next) }
 
   target = try atlas.find(step.to)
-  source = try trail.tables.get(step.from)
-  has_columns =
-    0 <= step.from_column < source.columns.size and 0 <= step.to_column < target.columns.size
-  if not has_columns or trail.stop_of(step.to) is not none { return none }
+  if not can_match_by(trail, step, target) or trail.stop_of(step.to) is not none { return none }
   trail.hop(step, target)
+}
+
+fn can_match_by(before: Trail, step: Step, target: Shared) -> Bool {
+  claim result == has_sound_pairs(before, step, target)
+
+  listed = step.pairs()
+  if listed.size > trail.max_pairs { return false }
+  for at, pair in listed {
+    source = before.tables.get(pair.from) else return false
+    has_columns =
+      0 <= pair.from_column < source.columns.size and 0 <= pair.to_column < target.columns.size
+    if not has_columns or listed[..at].any(earlier => earlier.shares_column(pair)) { return false }
+  }
+
+  true
 }

@@ -41,10 +41,11 @@ pub fn routes_between(atlas: Atlas, from: Str, to: Str) -> List<Plan> {
   found
 }
 
-// Each hop goes on from the last, and matches exactly, by a likely link.
+// Each hop goes on from the last, and matches exactly, by just one likely link.
 spec fn is_route(atlas: Atlas, route: Plan, from: Str) -> Bool {
   route.start == from and every at, step in route.steps {
     step.from == at
+      and step.further.is_empty()
       and step.leniency == codes.strictest
       and atlas.listed(stop_on(route, at), step.to).first() is some(link)
       and link.is_likely
@@ -56,6 +57,7 @@ spec fn is_route(atlas: Atlas, route: Plan, from: Str) -> Bool {
 pub spec fn is_chain(atlas: Atlas, route: Plan) -> Bool {
   atlas.find(route.start) is not none and every at, step in route.steps {
     step.from == at
+      and step.further.is_empty()
       and atlas.find(stop_on(route, at)) is some(source)
       and atlas.find(step.to) is some(target)
       and 0 <= step.from_column < source.columns.size

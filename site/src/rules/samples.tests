@@ -2,6 +2,7 @@
 import ../portal
 import ./dataset { Shared }
 import ./reading { read_dataset }
+import ./trail { ColumnPair, Step }
 
 // A table whose rows are written on one line, with " / " between them.
 pub fn sample(name: Str, rows: Str) -> Shared {
@@ -11,4 +12,11 @@ pub fn sample(name: Str, rows: Str) -> Shared {
 pub fn from_portal(id: Str) -> Shared {
   all = portal.datasets()
   all.first_where(found => found.id == id) else panic("the portal has that table")
+}
+
+// A hop from the first stop to `to`, by the first `count` columns of each table.
+pub fn by_columns(count: Int, to: Str) -> Step {
+  further =
+    List.filled_by(count - 1, at => ColumnPair { from: 0, from_column: at + 1, to_column: at + 1 })
+  Step { from: 0, from_column: 0, to, to_column: 0, further }
 }

@@ -60,8 +60,14 @@ pub fn number_places(trail: Trail) -> List<Place> {
 }
 
 fn is_matched_by(trail: Trail, place: Place) -> Bool {
-  place.stop > 0 and trail.hops[place.stop - 1].step.to_column == place.column
-    or trail.hops.any(hop => hop.step.from == place.stop and hop.step.from_column == place.column)
+  for at, hop in trail.hops {
+    for pair in hop.step.pairs() {
+      if place == Place { stop: pair.from, column: pair.from_column } { return true }
+      if place == Place { stop: at + 1, column: pair.to_column } { return true }
+    }
+  }
+
+  false
 }
 
 pub fn totals_of(trail: Trail) -> List<Total> {

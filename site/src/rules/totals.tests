@@ -1,6 +1,6 @@
 import ./dataset { Shared }
 import ./samples { sample }
-import ./trail { Step }
+import ./trail { ColumnPair, Step }
 
 fn summary(total: Total) -> (F64, F64, F64, Bool, Bool) {
   (total.added_up, total.counted_once, total.original, total.double_counts, total.leaves_out)
@@ -52,4 +52,18 @@ test "an eighth that's written with a decimal comma isn't added up as 125" {
   [total] = totals_of(Trail(sample("flour", "kilos;bag / 2;a / 3;b / 0,125;c")))
     else panic("one column has amounts")
   expect (total.added_up, total.unreadable) == (5.0, 1)
+}
+
+test "a column in a further pair gets no total, whichever table it's from" {
+  step = Step { from: 0, from_column: 0, to: "b", to_column: 0 }
+  first = Trail(sample("a", "site,lot,cats / x,7,1")).hop(step, sample("b", "site,dogs / x,2"))
+    else panic("it's small")
+  by_lot = Step { ..step, from: 1, to: "c" }.with_pair(ColumnPair {
+    from: 0,
+    from_column: 1,
+    to_column: 2,
+  })
+
+  second = first.hop(by_lot, sample("c", "site,eels,lot / x,3,7")) else panic("it's small")
+  expect totals_of(second).map(total => total.added_up) == [1.0, 2.0, 3.0]
 }

@@ -3,7 +3,7 @@ import json { Json }
 import ./codes { Leniency, are_same_code, code_of, is_acceptable }
 import ./dataset { Column, Shared }
 import ./join { Tally, foretells }
-import ./numbering { numbered }
+import ./numbering { Numbered, numbered }
 import ./pairs { Pair, is_match, partners }
 
 part proofs/trail
@@ -11,8 +11,18 @@ part proofs/trail
 // Two small tables can multiply into millions of rows, which would freeze the page.
 pub const max_rows = 50_000
 
+pub const max_pairs = 4
+
+// A column of the table at the stop `from`, and the column of the next table that it has to match.
+pub data ColumnPair { from: Int, from_column: Int, to_column: Int }
+pub ColumnPair is Json
+
+pub fn ColumnPair.shares_column(self, other: ColumnPair) -> Bool {
+  (@from == other.from and @from_column == other.from_column) or @to_column == other.to_column
+}
+
 // A hop that the reader has asked for. `from` is a stop, which is a table's position on the trail,
-// and `to` is the id of the table to add.
+// and `to` is the id of the table to add. The two columns are its first pair.
 pub data Step {
   from: Int,
   from_column: Int,
@@ -20,9 +30,20 @@ pub data Step {
   to_column: Int,
   leniency: Leniency = Leniency {},
   keeps_unmatched: Bool = false,
+  further: List<ColumnPair> = [],
 }
 
 pub Step is Json
+
+pub fn Step.first_pair(self) -> ColumnPair {
+  ColumnPair { from: @from, from_column: @from_column, to_column: @to_column }
+}
+
+pub fn Step.pairs(self) -> List<ColumnPair> { [@first_pair()] + @further }
+
+pub fn Step.with_pair(self, pair: ColumnPair) -> Step {
+  Step { ..self, further: @further + [pair] }
+}
 
 pub data Hop { step: Step, tally: Tally }
 
@@ -41,7 +62,7 @@ pub type Trail {
   claim are_distinct(@rows)
   // However codes are defined, she's never given a match that she wouldn't accept.
   claim every at, hop in @hops {
-    0 <= hop.step.from <= at
+    (every pair in hop.step.pairs() { 0 <= pair.from <= at })
       and every row in @rows { is_fairly_joined(row, @tables, hop.step, at + 1) }
   }
 
@@ -73,11 +94,13 @@ pub spec fn cell_in(row: Row, tables: [Shared], stop: Int, column: Int) -> Str {
 // What the hop to `stop` put in this row is a match that she could accept, or a gap that she chose.
 spec fn is_fairly_joined(row: Row, tables: [Shared], step: Step, stop: Int) -> Bool {
   if row.get(stop) is some(none) { return step.keeps_unmatched }
-  is_acceptable(
-    cell_in(row, tables, step.from, step.from_column),
-    cell_in(row, tables, stop, step.to_column),
-    step.leniency,
-  )
+  every pair in step.pairs() {
+    is_acceptable(
+      cell_in(row, tables, pair.from, pair.from_column),
+      cell_in(row, tables, stop, pair.to_column),
+      step.leniency,
+    )
+  }
 }
 
 spec fn are_distinct(rows: [Row]) -> Bool {
@@ -116,35 +139,64 @@ pub fn Trail.cell(self, row: Row, stop: Int, column: Int) -> Str {
   @tables[stop].columns[column].cells[at]
 }
 
-// Whether a row of the trail has the same code as this cell of the next table.
-spec fn Trail.matches(self, row: Row, step: Step, cell: Str) -> Bool {
+// Whether a row of the trail has the same codes as the next table's row `at`, in every pair.
+spec fn Trail.matches(self, row: Row, step: Step, target: Shared, at: Int) -> Bool {
   opaque
-  are_same_code(cell_in(row, @tables, step.from, step.from_column), cell, step.leniency)
+  every pair in step.pairs() { @matches_by(row, pair, step.leniency, target, at) }
+}
+
+spec fn Trail.matches_by(
+  self,
+  row: Row,
+  pair: ColumnPair,
+  leniency: Leniency,
+  target: Shared,
+  at: Int,
+) -> Bool {
+  opaque
+  are_same_code(
+    cell_in(row, @tables, pair.from, pair.from_column),
+    target.columns[pair.to_column].cells[at],
+    leniency,
+  )
 }
 
 // The code that each row of the combined table would hop by, and that of each row of the next.
-fn Trail.codes(self, step: Step, target: Shared) -> (List<Int?>, List<Int?>) {
-  spec cells = target.columns[step.to_column].cells
-  claim result.0.size == @rows.size and result.1.size == cells.size
+fn Trail.codes(self, step: Step, target: Shared) -> Numbered {
+  claim result.left.size == @rows.size and result.right.size == target.row_count
   claim every a, row in @rows {
-    every b, cell in cells {
-      is_match(result.0[a], result.1[b]) == @matches(row, step, cell)
+    every b in 0..target.row_count { result.joins(a, b) == @matches(row, step, target, b) }
+  }
+
+  var whole = @codes_by(step.first_pair(), step.leniency, target)
+  for pair in step.further {
+    whole = whole.together_with(@codes_by(pair, step.leniency, target))
+  }
+
+  whole
+}
+
+fn Trail.codes_by(self, pair: ColumnPair, leniency: Leniency, target: Shared) -> Numbered {
+  claim result.left.size == @rows.size and result.right.size == target.row_count
+  claim every a, row in @rows {
+    every b in 0..target.row_count {
+      result.joins(a, b) == @matches_by(row, pair, leniency, target, b)
     }
   }
 
   numbers = numbered(
-    @column(step.from, step.from_column).cells.map(cell => code_of(cell, step.leniency)),
-    target.columns[step.to_column].cells.map(cell => code_of(cell, step.leniency)),
+    @column(pair.from, pair.from_column).cells.map(cell => code_of(cell, leniency)),
+    target.columns[pair.to_column].cells.map(cell => code_of(cell, leniency)),
   )
-  (@rows.map(row => numbers.left[try row[step.from]]), numbers.right)
+  Numbered { left: @rows.map(row => numbers.left[try row[pair.from]]), right: numbers.right }
 }
 
 // What a hop would do, without taking it.
 pub fn Trail.forecast(self, step: Step, target: Shared) -> Tally {
   // These hold even of a hop that's too large to take.
-  spec cells = target.columns[step.to_column].cells
-  spec found = @rows.map(row => cells.count(cell => @matches(row, step, cell)))
-  spec uses = cells.map(cell => @rows.count(row => @matches(row, step, cell)))
+  spec others = range_list(0, target.row_count)
+  spec found = @rows.map(row => others.count(at => @matches(row, step, target, at)))
+  spec uses = others.map(at => @rows.count(row => @matches(row, step, target, at)))
   claim result.before == @rows.size and result.unmatched == found.count(n => n == 0)
   claim result.after == found.sum(n => max(n, Int(step.keeps_unmatched)))
   claim result.lost == if step.keeps_unmatched { 0 } else { result.unmatched }
@@ -152,13 +204,13 @@ pub fn Trail.forecast(self, step: Step, target: Shared) -> Tally {
   claim result.repeated == found.count(n => n > 1) and result.reused == uses.count(n => n > 1)
   claim result.unused == uses.count(n => n == 0)
 
-  (left, right) = @codes(step, target)
+  Numbered { left, right } = @codes(step, target)
   prove every a, row in @rows {
-    partners(left[a], right) == cells.count(cell => @matches(row, step, cell))
+    partners(left[a], right) == others.count(at => @matches(row, step, target, at))
   }
 
-  prove every b, cell in cells {
-    partners(right[b], left) == @rows.count(row => @matches(row, step, cell))
+  prove every b in 0..target.row_count {
+    partners(right[b], left) == @rows.count(row => @matches(row, step, target, b))
   }
 
   join.forecast(left, right, step.keeps_unmatched)
@@ -166,11 +218,10 @@ pub fn Trail.forecast(self, step: Step, target: Shared) -> Tally {
 
 // The trail after one more hop, or none if that would make too many rows.
 pub fn Trail.hop(self, step: Step, target: Shared) -> Trail? {
-  require 0 <= step.from < @tables.size
+  require step.pairs().all(pair => 0 <= pair.from < @tables.size)
 
   spec expected = @forecast(step, target)
   spec stop = @tables.size
-  spec cells = target.columns[step.to_column].cells
   claim (result is none) == (expected.after > max_rows)
   claim if result is some(next) {
     next.rows.size == expected.after
@@ -200,13 +251,13 @@ pub fn Trail.hop(self, step: Step, target: Shared) -> Trail? {
         or any at in 0..target.row_count { copies(next.rows, stop, at) > 1 })
   }
 
-  // Two cells are only put side by side if they have the same code, and a gap is only left beside
-  // one that matches nothing.
+  // Two rows are only put side by side if every pair matches, and a gap is only left beside one
+  // that matches nothing.
   claim if result is some(next) {
     every row in next.rows {
       match row[stop] {
-        some(at) => @matches(row, step, cells[at])
-        none => every cell in cells { not @matches(row, step, cell) }
+        some(at) => @matches(row, step, target, at)
+        none => every at in 0..target.row_count { not @matches(row, step, target, at) }
       }
     }
   }
@@ -214,22 +265,22 @@ pub fn Trail.hop(self, step: Step, target: Shared) -> Trail? {
   // No match is missed, and no row is lost if she asked to keep them.
   claim if result is some(next) {
     every row in @rows {
-      every at, cell in cells {
-        if @matches(row, step, cell) { next.rows.has(row + [some(at)]) }
+      every at in 0..target.row_count {
+        if @matches(row, step, target, at) { next.rows.has(row + [some(at)]) }
       }
     }
   }
 
   claim if step.keeps_unmatched { expected.lost == 0 }
 
-  (left, right) = @codes(step, target)
+  Numbered { left, right } = @codes(step, target)
   tally = join.forecast(left, right, step.keeps_unmatched)
   prove tally == expected
   if tally.after > max_rows { return none }
   joined = join.join(left, right, step.keeps_unmatched, tally)
   rows = extended(@rows, joined, @tables.size)
   proof counts_carry_over(tally, @rows, joined, rows, stop, target.row_count)
-  proof matches_carry_over(self, step, cells, left, right, joined, rows)
+  proof matches_carry_over(self, step, target, left, right, joined, rows)
   Trail { tables: @tables + [target], hops: @hops + [Hop { step, tally }], rows }
 }
 

@@ -1,5 +1,5 @@
 import ./dataset { Dataset }
-import ./samples { sample }
+import ./samples { by_columns, sample }
 
 fn names(trail: Trail) -> List<Text> {
   trail.rows.map(
@@ -27,6 +27,29 @@ test "a hop that's too large is counted, but not taken" {
   expect start.forecast(step, larger).after == 50_250 and start.hop(step, larger) is none
 }
 
+test "the parts of a code don't run together" {
+  glue = each("", " · ", ":", "\u{1f}")
+  start = Trail(sample("a", "p,q / 1,1{glue}2 / 1{glue}1,3 / 5,2"))
+  target = sample("b", "p,q / 1{glue}1,2 / 1,3 / 5,1{glue}2")
+  expect start.hop(by_columns(2, "b"), target)?.rows.size == 0
+}
+
+test "a blank or a missing code in any pair matches nothing" (leniency: Leniency) {
+  start = Trail(sample("a", "school,year / S1,2025 / S1, / S1,N/A / ,2025"))
+  target = sample("b", "school,year,n / S1,2025,1 / S1,,2 / S1,N/A,3 / ,2025,4")
+  step = Step { ..by_columns(2, "b"), leniency }
+  expect start.hop(step, target)?.rows.size == 1
+  expect start.hop(Step { ..step, keeps_unmatched: true }, target)?.rows.size == 4
+}
+
+test "each of four pairs has to match" {
+  start = Trail(sample("a", "p,q,r,s / 1,2,3,4"))
+  target = sample("b", "p,q,r,s / 0,2,3,4 / 1,0,3,4 / 1,2,0,4 / 1,2,3,0 / 1,2,3,4")
+  for count in 1..=4 {
+    expect start.hop(by_columns(count, "b"), target)?.rows.size == 5 - count
+  }
+}
+
 // The model knows each cell's parts, so it needs none of the code that reads them.
 table Cell  | text: Str | word: Str | zeros: Int | is_upper: Bool {
   empty     | ""        | ""        | 0          | false
@@ -41,14 +64,25 @@ table Cell  | text: Str | word: Str | zeros: Int | is_upper: Bool {
   upper     | "7A"      | "7a"      | 0          | true
 }
 
-type Cells = List<(Cell, Cell)> where it.size <= 6
-data Choice { cells: Cells, from: u8, leniency: Leniency, keeps_unmatched: Bool }
+// Lines are mostly alike, or hardly any two would match in several columns.
+data Line { usual: Cell, odd: Cell, odd_column: u8 }
+type Lines = List<Line> where it.size <= 6
+
+const width = 4
+
+fn Line.cell(self, column: Int) -> Cell {
+  if column == Int(@odd_column) % width { @odd } else { @usual }
+}
+
+// The stop and the column that a column of the next table is matched with.
+data Source { stop: u8, column: u8 }
+type Sources = List<Source> where 1 <= it.size <= 4
+data Choice { lines: Lines, sources: Sources, leniency: Leniency, keeps_unmatched: Bool }
 type Choices = List<Choice> where it.size <= 3
 
-fn table_of(cells: Cells) -> Shared {
-  var rows = List<List<Text>>()
-  for (inward, outward) in cells { rows.push([inward.text, outward.text]) }
-  Frozen.of(Dataset("t", "T", "", ["inward", "outward"], rows))
+fn table_of(lines: Lines) -> Shared {
+  rows = lines.map(line => List.filled_by(width, column => Text(line.cell(column).text)))
+  Frozen.of(Dataset("t", "T", "", ["p", "q", "r", "s"], rows))
 }
 
 fn model_matches(a: Cell, b: Cell, leniency: Leniency) -> Bool {
@@ -58,16 +92,38 @@ fn model_matches(a: Cell, b: Cell, leniency: Leniency) -> Bool {
     and (leniency.ignores_case or a.is_upper == b.is_upper)
 }
 
-test "a trail agrees with nested loops" (start: Cells, choices: Choices) {
-  var trail = Trail(table_of(start)), visited: List<Cells> = [start]
+fn step_by(listed: [ColumnPair], choice: Choice) -> Step {
+  Step {
+    from: listed[0].from,
+    from_column: listed[0].from_column,
+    to: "t",
+    to_column: listed[0].to_column,
+    leniency: choice.leniency,
+    keeps_unmatched: choice.keeps_unmatched,
+    further: listed[1..],
+  }
+}
+
+test "a trail agrees with nested loops" (start: Lines, choices: Choices) {
+  var trail = Trail(table_of(start)), visited: List<Lines> = [start]
   for choice in choices {
-    from = Int(choice.from) % visited.size
-    var rows = List<Row>(), lost = 0, repeated = 0, uses = List.filled(choice.cells.size, 0)
+    listed = List.filled_by(choice.sources.size, at => ColumnPair {
+      from: Int(choice.sources[at].stop) % visited.size,
+      from_column: Int(choice.sources[at].column) % width,
+      to_column: at,
+    })
+
+    var rows = List<Row>(), lost = 0, repeated = 0, uses = List.filled(choice.lines.size, 0)
     for row in trail.rows {
-      cell = if row[from] is some(at) { visited[from][at].1 } else { Cell.empty }
       size_before = rows.size
-      for at, other in choice.cells {
-        if not model_matches(cell, other.0, choice.leniency) { continue }
+      for at, other in choice.lines {
+        is_joined = listed.all(pair => {
+          source = row[pair.from] else return false
+          cell = visited[pair.from][source].cell(pair.from_column)
+          model_matches(cell, other.cell(pair.to_column), choice.leniency)
+        })
+
+        if not is_joined { continue }
         rows.push(row + [some(at)])
         uses[at] += 1
       }
@@ -77,17 +133,12 @@ test "a trail agrees with nested loops" (start: Cells, choices: Choices) {
       if rows.size > size_before + 1 { repeated += 1 }
     }
 
-    step = Step {
-      from,
-      from_column: 1,
-      to: "t",
-      to_column: 0,
-      leniency: choice.leniency,
-      keeps_unmatched: choice.keeps_unmatched,
-    }
+    target = table_of(choice.lines)
+    expect trail.hop(step_by(listed.reversed(), choice), target)?.rows == rows
+    expect trail.forecast(step_by(listed[..1], choice), target).after >= rows.size
 
-    trail = trail.hop(step, table_of(choice.cells)) else panic("it's small")
-    visited.push(choice.cells)
+    trail = trail.hop(step_by(listed, choice), target) else panic("it's small")
+    visited.push(choice.lines)
     tally = trail.hops[trail.hops.size - 1].tally
     expect trail.rows == rows
     expect (tally.after, tally.lost, tally.repeated) == (rows.size, lost, repeated)

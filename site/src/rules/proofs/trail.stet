@@ -24,18 +24,17 @@ proof fn counts_carry_over(
 proof fn matches_carry_over(
   before: Trail,
   step: Step,
-  cells: [Text],
+  target: Shared,
   left: [Int?],
   right: [Int?],
   joined: [Pair],
   rows: [Row],
 ) {
-  require 0 <= step.from < before.tables.size,
-    left.size == before.rows.size,
-    right.size == cells.size
+  require every pair in step.pairs() { 0 <= pair.from < before.tables.size }
+  require left.size == before.rows.size, right.size == target.row_count
   require every a, row in before.rows {
-    every b, cell in cells {
-      is_match(left[a], right[b]) == before.matches(row, step, cell)
+    every b in 0..target.row_count {
+      is_match(left[a], right[b]) == before.matches(row, step, target, b)
     }
   }
 
@@ -44,14 +43,14 @@ proof fn matches_carry_over(
   require every at, pair in joined { rows[at] == before.rows[pair.left] + [pair.right] }
   claim every row in rows {
     match row[before.tables.size] {
-      some(at) => before.matches(row, step, cells[at])
-      none => every cell in cells { not before.matches(row, step, cell) }
+      some(at) => before.matches(row, step, target, at)
+      none => every at in 0..target.row_count { not before.matches(row, step, target, at) }
     }
   }
 
   claim every row in before.rows {
-    every at, cell in cells {
-      if before.matches(row, step, cell) { rows.has(row + [some(at)]) }
+    every at in 0..target.row_count {
+      if before.matches(row, step, target, at) { rows.has(row + [some(at)]) }
     }
   }
 }
