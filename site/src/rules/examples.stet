@@ -1,11 +1,15 @@
 // The codes that are to blame for a hop's lost and repeated rows.
 import unicode
-import ./codes { Leniency, code_of, has_code }
+import ./codes { Leniency, code_of }
 
-// Why a code matched nothing. Each case but the first two has the code that it nearly matched.
+// A row's cell for each of the hop's pairs of columns, in their order.
+pub type Parts = List<Text>
+
+// Why a code matched nothing. Each case but the first three has the code that it nearly matched.
 pub type Reason =
   | no_code
   | absent
+  | never_together
   | zeros(Text)
   | capitals(Text)
   | zeros_and_capitals(Text)
@@ -16,51 +20,83 @@ pub data Miss { code: Text, rows: Int, reason: Reason }
 // A code that's on `left` rows of the trail and `right` rows of the next table.
 pub data Repeat { code: Text, left: Int, right: Int }
 
-// The codes in `cells` that aren't in `others`, with the costliest first. Blanks and missing codes
-// are counted together.
-pub fn misses(cells: [Text], others: [Text], leniency: Leniency) -> List<Miss> {
+// The codes in `rows` that aren't in `others`, with the costliest first. Those that have a blank or
+// a missing code in any part are counted together.
+pub fn misses(rows: [Parts], others: [Parts], leniency: Leniency) -> List<Miss> {
   present = count_codes(others, leniency)
-  lookalikes = others.group_by(other => skeleton(other))
+  lookalikes = others.group_by(other => skeletons(other))
+  known = known_parts(others, leniency)
   var found = List<Miss>()
-  for code, seen in count_codes(cells, leniency) {
+  for code, seen in count_codes(rows, leniency) {
     if code is not none and present.has(code) { continue }
-    reason = reason_for(seen.written, lookalikes.get(skeleton(seen.written)) else [], leniency)
-    found.push(Miss { code: seen.written, rows: seen.rows, reason })
+    reason = if code is some(parts) {
+      near_miss(seen.written, lookalikes.get(skeletons(seen.written)) else [], leniency)
+        else if has_each(known, parts) { :never_together } else { :absent }
+    } else {
+      :no_code
+    }
+
+    found.push(Miss { code: shown(seen.written), rows: seen.rows, reason })
   }
 
   found.sorted_by(miss => -miss.rows)
 }
 
 // The matching codes that are on several rows of either side, with those that make most rows first.
-pub fn repeats(left: [Text], right: [Text], leniency: Leniency) -> List<Repeat> {
+pub fn repeats(left: [Parts], right: [Parts], leniency: Leniency) -> List<Repeat> {
   on_right = count_codes(right, leniency)
   var found = List<Repeat>()
   for code, seen in count_codes(left, leniency) {
     other = on_right.get(code) else continue
     if code is none or seen.rows * other.rows == 1 { continue }
-    found.push(Repeat { code: seen.written, left: seen.rows, right: other.rows })
+    found.push(Repeat { code: shown(seen.written), left: seen.rows, right: other.rows })
   }
 
   found.sorted_by(repeat => -repeat.left * repeat.right)
 }
 
-// A code as it was first written, and the number of rows that have it.
-data Seen { written: Text, rows: Int }
+// Two codes may be shown alike, so this is never what they're compared by.
+fn shown(written: Parts) -> Text { written.map(cell => Text(unicode.trim(cell))).join(" · ") }
 
-fn count_codes(cells: [Text], leniency: Leniency) -> Map<Text?, Seen> {
-  var counts = Map<Text?, Seen>()
-  for cell in cells {
-    counts.get_or_insert(code_of(cell, leniency), Seen {
-      written: unicode.trim(cell),
-      rows: 0,
-    }).rows += 1
+fn whole_code(written: Parts, leniency: Leniency) -> List<Text>? {
+  var code = List<Text>()
+  for cell in written { code.push(try code_of(cell, leniency)) }
+  code
+}
+
+// A code as it was first written, and the number of rows that have it.
+data Seen { written: Parts, rows: Int }
+
+fn count_codes(rows: [Parts], leniency: Leniency) -> Map<List<Text>?, Seen> {
+  var counts = Map<List<Text>?, Seen>()
+  for written in rows {
+    counts.get_or_insert(whole_code(written, leniency), Seen { written, rows: 0 }).rows += 1
   }
 
   counts
 }
 
-fn reason_for(written: Str, lookalikes: [Text], leniency: Leniency) -> Reason {
-  if not has_code(written) { return :no_code }
+// Each code that's in a column, with that column's position. The rest of its row may be blank.
+fn known_parts(rows: [Parts], leniency: Leniency) -> Set<(Int, Text)> {
+  var known = Set<(Int, Text)>()
+  for written in rows {
+    for at, cell in written {
+      if code_of(cell, leniency) is some(code) { _ = known.add((at, code)) }
+    }
+  }
+
+  known
+}
+
+fn has_each(known: Set<(Int, Text)>, code: [Text]) -> Bool {
+  for at, piece in code {
+    if not known.has((at, piece)) { return false }
+  }
+
+  true
+}
+
+fn near_miss(written: Parts, lookalikes: [Parts], leniency: Leniency) -> Reason? {
   if match_for(written, lookalikes, Leniency { ..leniency, ignores_zeros: true }) is some(near) {
     return :zeros(near)
   }
@@ -73,16 +109,18 @@ fn reason_for(written: Str, lookalikes: [Text], leniency: Leniency) -> Reason {
     return :zeros_and_capitals(near)
   }
 
-  if skeleton(written).is_empty() { return :absent }
-  :spelling(unicode.trim(lookalikes.first() else return :absent))
+  :spelling(shown(try lookalikes.first()))
 }
 
-fn match_for(written: Str, others: [Text], leniency: Leniency) -> Text? {
-  code = code_of(written, leniency)
-  unicode.trim(try others.first_where(other => code_of(other, leniency) == code))
+fn match_for(written: Parts, others: [Parts], leniency: Leniency) -> Text? {
+  code = whole_code(written, leniency)
+  shown(try others.first_where(other => whole_code(other, leniency) == code))
 }
 
-// What's left of a code without its spaces and punctuation. This only ever suggests a match.
+fn skeletons(written: Parts) -> List<Text> { written.map(cell => skeleton(cell)) }
+
+// What's left of a code without its spaces and punctuation, unless that's all that it has. This
+// only ever suggests a match.
 fn skeleton(cell: Str) -> Text {
   loose = code_of(cell, codes.loosest) else ""
   var kept = ""
@@ -90,5 +128,5 @@ fn skeleton(cell: Str) -> Text {
     if letter is not ' ' | '.' | ',' | '-' | '_' | '/' | '\'' | '’' { kept.push_char(letter) }
   }
 
-  kept
+  if kept.is_empty() { loose } else { kept }
 }

@@ -1,10 +1,12 @@
-import ./join
-import ./numbering { numbered }
+// A code's parts are written with a bar between them.
+fn split(rows: [Str]) -> List<Parts> {
+  rows.map(row => row.split('|').list().map(cell => Text(cell)))
+}
 
 test "each code that fails to match is given its reason, with the costliest first" {
   found = misses(
-    ["x", "007", " ", "OAK", "", "01A", "St. Ann's", "ok", "-", "--"],
-    ["7", "Oak", "", "1a", "St Anns", "ok"],
+    split(["x", "007", " ", "OAK", "", "01A", "St. Ann's", "ok", "-", "--"]),
+    split(["7", "Oak", "", "1a", "St Anns", "ok"]),
     codes.strictest,
   )
   expect found == [
@@ -19,34 +21,58 @@ test "each code that fails to match is given its reason, with the costliest firs
 }
 
 test "a missing code isn't offered as what another code nearly matched" {
-  expect misses(["NA"], ["N/A"], codes.strictest)[0].reason == :absent
+  expect misses(split(["NA"]), split(["N/A"]), codes.strictest)[0].reason == :absent
 }
 
 test "a difference that's already ignored isn't blamed" {
-  expect misses(["01A"], ["1a"], Leniency { ignores_zeros: true })[0].reason == :capitals("1a")
+  expect misses(split(["01A"]), split(["1a"]), Leniency { ignores_zeros: true })[0].reason
+    == :capitals("1a")
 }
 
 test "repeats leave out blanks, and codes that match once or never" {
   expect repeats(
-    ["a", "a", "b", "c", "", "z", "z"],
-    ["a", "b", "b", "b", "c", "", ""],
+    split(["a", "a", "b", "c", "", "z", "z"]),
+    split(["a", "b", "b", "b", "c", "", ""]),
     codes.strictest,
   ) == [Repeat { code: "b", left: 1, right: 3 }, Repeat { code: "a", left: 2, right: 1 }]
 }
 
-const spellings: List<Text> = ["", " ", "7", "07", "a", "A", " a", "N/A", "-"]
+test "a code of several parts is only a near miss if one row is near it in every part" {
+  found = misses(
+    split(["a|01", "B|2", "A|01", "c.|3", "--|4.", "--|5", "a|02", "z|1", "1|a"]),
+    split(["a|1", "b|2", "c|3", "--|4", "..|5"]),
+    codes.strictest,
+  )
+  expect found.map(miss => (miss.code, miss.reason)) == [
+    ("a · 01", :zeros("a · 1")),
+    ("B · 2", :capitals("b · 2")),
+    ("A · 01", :zeros_and_capitals("a · 1")),
+    ("c. · 3", :spelling("c · 3")),
+    ("-- · 4.", :spelling("-- · 4")),
+    ("-- · 5", :never_together),
+    ("a · 02", :absent),
+    ("z · 1", :absent),
+    ("1 · a", :absent),
+  ]
+}
 
-test "the examples account for every row in the tally" (
-  a: List<u8>,
-  b: List<u8>,
-  leniency: Leniency,
-) {
-  left = a.map(n => spellings[Int(n) % spellings.size])
-  right = b.map(n => spellings[Int(n) % spellings.size])
-  numbers =
-    numbered(left.map(cell => code_of(cell, leniency)), right.map(cell => code_of(cell, leniency)))
-  tally = join.forecast(numbers.left, numbers.right, false)
-  expect misses(left, right, leniency).sum(miss => miss.rows) == tally.unmatched
-  expect misses(right, left, leniency).sum(miss => miss.rows) == tally.unused
-  expect repeats(left, right, leniency).is_empty() != tally.repeats_rows()
+test "a near miss is named even if its parts are also there apart" {
+  expect misses(split(["a|01"]), split(["a|1", "b|01"]), codes.strictest)[0].reason
+    == :zeros("a · 1")
+}
+
+test "parts are looked for with the hop's settings, and in rows that have a blank" {
+  expect misses(split(["a|02"]), split(["a|N/A", "|2"]), Leniency { ignores_zeros: true })
+    == [Miss { code: "a · 02", rows: 1, reason: :never_together }]
+}
+
+test "a blank or a missing code in any part is counted on one line" {
+  rows = split(["a|", "|1", "a|N/A", "-|-"])
+  expect misses(rows, rows, codes.loosest).map(miss => (miss.rows, miss.reason)) == [(4, :no_code)]
+}
+
+test "codes that repeat are shown whole, and those that only look alike are kept apart" {
+  left = split(["a · b|c", "a| b · c "])
+  expect repeats(left, left + left, codes.strictest)
+    == List.filled(2, Repeat { code: "a · b · c", left: 1, right: 2 })
 }

@@ -24,8 +24,13 @@ pub data Report {
 pub fn report_on(before: Trail, step: Step, target: Shared) -> Report {
   claim result.tally == before.forecast(step, target)
 
-  left = before.rows.map(row => Text(before.cell(row, step.from, step.from_column)))
-  right = target.columns[step.to_column].cells
+  listed = step.pairs()
+  left =
+    before.rows.map(row => listed.map(pair => Text(before.cell(row, pair.from, pair.from_column))))
+  right = List.filled_by(
+    target.row_count,
+    at => listed.map(pair => target.columns[pair.to_column].cells[at]),
+  )
   tally = before.forecast(step, target)
   misses = examples.misses(left, right, step.leniency)
   Report {

@@ -1,4 +1,5 @@
-import ./samples { sample }
+import ./dataset { Dataset }
+import ./samples { by_columns, sample }
 
 const step = Step { from: 0, from_column: 0, to: "b", to_column: 0 }
 
@@ -40,4 +41,35 @@ test "the examples follow the hop's settings" {
   expect found.misses.map(miss => miss.code) == ["y"]
   expect found.unused.map(miss => miss.code) == ["z"]
   expect found.repeats == [Repeat { code: "01", left: 1, right: 2 }]
+}
+
+test "a rescue only counts the rows that would then match in every pair" {
+  before = Trail(sample("a", "school,month / S1,01 / S1,02 / S2,01 / s1,02"))
+  found = report_on(before, by_columns(2, "b"), sample("b", "school,month / S1,1 / S1,2 / S2,2"))
+  expect found.rescue == Rescue { leniency: Leniency { ignores_zeros: true }, rows: 2 }
+}
+
+const spellings: List<Text> = ["", " ", "7", "07", "a", "A", " a", "N/A", "-"]
+
+fn spelled(rows: [(u8, u8)]) -> Shared {
+  cells: List<List<Text>> =
+    rows.map(((p, q)) => [spellings[Int(p) % spellings.size], spellings[Int(q) % spellings.size]])
+  Frozen.of(Dataset("t", "T", "", ["p", "q"], cells))
+}
+
+test "the examples account for every row in the tally" (
+  a: List<(u8, u8)>,
+  b: List<(u8, u8)>,
+  leniency: Leniency,
+) {
+  (before, target) = (Trail(spelled(a)), spelled(b))
+  asked = Step { ..by_columns(each(1, 2), "t"), leniency }
+  found = report_on(before, asked, target)
+  expect found.misses.sum(miss => miss.rows) == found.tally.unmatched
+  expect found.unused.sum(miss => miss.rows) == found.tally.unused
+  expect found.repeats.is_empty() != found.tally.repeats_rows()
+
+  rescued = Step { ..asked, leniency: found.rescue?.leniency else codes.loosest }
+  expect found.tally.unmatched - before.forecast(rescued, target).unmatched
+    == (found.rescue?.rows else 0)
 }

@@ -26,7 +26,7 @@ pub view Culprits(found: Report, target_name: Str) {
   <div class="culprits repeats">
     <h4>"Codes that repeat rows"</h4>
     <ul>
-      for repeat in found.repeats.first_items(@shown) key repeat.code {
+      for at, repeat in found.repeats.first_items(@shown) key at {
         <li>
           <code class="repeated">{repeat.code}</code>
           <span>
@@ -43,7 +43,7 @@ view Misses(misses: [Miss]) {
   var shown = first_examples
 
   <ul>
-    for miss in misses.first_items(@shown) key miss.code {
+    for at, miss in misses.first_items(@shown) key at {
       <li>
         if miss.reason == :no_code {
           <i class="blank">"blank or missing code"</i>
@@ -70,6 +70,7 @@ fn explain(reason: Reason) -> Text {
   match reason {
     :no_code => "never matches"
     :absent => "isn't on the other side"
+    :never_together => "has parts that are there but never together on the other side"
     :zeros(near) => "differs from “{near}” by leading zeros"
     :capitals(near) => "differs from “{near}” by capitals"
     :zeros_and_capitals(near) => "differs from “{near}” by leading zeros and capitals"
