@@ -1,7 +1,6 @@
 .hop { display: grid; grid-template-columns: 13rem minmax(0, 1.5fr) minmax(0, 1fr); gap: 0.875rem 2rem; align-items: start }
 .settings, .notice { grid-column: 1 / -1 }
 .settings { display: flex; flex-wrap: wrap; gap: 0.5rem 1.25rem; align-items: center }
-.settings select { width: auto; max-width: 100%; font-family: ui-monospace, monospace; font-size: 0.8rem }
 
 .ledger { display: grid; gap: 0.25rem; margin: 0; font-variant-numeric: tabular-nums }
 .ledger div { display: flex; gap: 0.5rem; justify-content: space-between }

@@ -3,22 +3,22 @@ import icons { Icon }
 import ../library
 import ../rules/codes
 import ../rules/dataset { Shared }
+import ../rules/further
 import ../rules/join { Tally }
 import ../rules/numbers { show_number }
 import ../rules/report { Report, Rescue, report_on }
 import ../rules/trail { Step, Trail }
 import ./culprits { Culprits }
+import ./pairing { Pairing }
 
 pub view HopDetails(before: Trail, step: Step, target: Shared, on.revise: Step) {
   live found = report_on(before, step, target)
+  live candidates = further.candidates(before, step, library.all)
 
   <div class="hop">
-    <Settings
-      source={before.tables[step.from]}
-      step={step}
-      target={target}
-      on.revise={on.revise(value)}
-    />
+    <Settings step={step} on.revise={on.revise(value)}>
+      <Pairing before={before} step={step} target={target} candidates={@candidates} on.revise={on.revise(value)}/>
+    </Settings>
     <Ledger tally={@found.tally}/>
     <Culprits found={@found} target_name={target.name}/>
     if @found.rescue is some(rescue) {
@@ -32,34 +32,13 @@ pub view HopDetails(before: Trail, step: Step, target: Shared, on.revise: Step) 
   </div>
 }
 
-view Settings(source: Shared, step: Step, target: Shared, on.revise: Step) {
-  live links = library.all.between(source.id, target.id)
-  live chosen = @links.find_where(
-    link => link.from_column == step.from_column and link.to_column == step.to_column
-  ) else -1
-
-  fn match_by(at: Int) {
-    link = @links[at]
-    on.revise(Step { ..step, from_column: link.from_column, to_column: link.to_column })
-  }
-
+view Settings(step: Step, children: view(), on.revise: Step) {
   fn overlook(ignores_zeros: Bool, ignores_case: Bool) {
     on.revise(Step { ..step, leniency: codes.Leniency { ignores_zeros, ignores_case } })
   }
 
   <div class="settings">
-    <select
-      aria-label="Columns to match {target.name} by"
-      value={@chosen}
-      on.change={match_by(value)}
-    >
-      for at, link in @links key at {
-        doubt = if link.is_likely { "" } else { " (coincidence?)" }
-        <option value="{at}">
-          "{source.columns[link.from_column].name} = {target.columns[link.to_column].name}{doubt}"
-        </option>
-      }
-    </select>
+    children()
     <label>
       <input
         type="checkbox"

@@ -55,8 +55,9 @@ pub view MapPanel() {
       on.preview={@previewed_id = value}
     />
     if @overlapping.first_where(next => next.target.id == @previewed_id) is some(neighbor) {
+      // Its pairs may name any stop, and another tab may take a stop's table away.
       <Preview
-        key="{journey.center.id} {journey.center_stop}"
+        key={(journey.center.id, journey.base.tables.map(visited => visited.id))}
         neighbor={neighbor}
         on.close={@previewed_id = none}
       />
