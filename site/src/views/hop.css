@@ -9,11 +9,11 @@
 
 .notice { display: flex; gap: 0.625rem; align-items: center; padding: 0.625rem 0.875rem; border-radius: 8px; overflow-wrap: anywhere }
 .notice > p { flex: 1 }
-.rescue { background: color-mix(in srgb, var(--kept) 14%, transparent) }
-.rescue button { flex: none; background: var(--sheet); box-shadow: 0 0 0 1px var(--kept) }
+.rescue, .mend { background: color-mix(in srgb, var(--kept) 14%, transparent) }
+:is(.rescue, .mend) button { flex: none; background: var(--sheet); box-shadow: 0 0 0 1px var(--kept) }
 .double-count { align-items: baseline; background: var(--repeated-wash); color: var(--repeated-text) }
 .example { margin-top: 0.15rem }
-.example code { padding: 0; background: none; color: inherit }
+:is(.example, .mend) code { padding: 0; background: none; color: inherit }
 
 @media (max-width: 54rem) {
   .hop { grid-template-columns: minmax(0, 1fr) }

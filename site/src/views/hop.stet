@@ -9,15 +9,23 @@ import ../rules/numbers { show_number }
 import ../rules/report { Report, Rescue, report_on }
 import ../rules/trail { Step, Trail }
 import ./culprits { Culprits }
-import ./pairing { Pairing }
+import ./pairing { Pairing, name_of }
 
 pub view HopDetails(before: Trail, step: Step, target: Shared, on.revise: Step) {
   live found = report_on(before, step, target)
   live candidates = further.candidates(before, step, library.all)
+  live mend = further.mend_for(before, step, target, @candidates)
 
-  <div class="hop">
+  // This takes the focus from an offer that's accepted.
+  <div class="hop" tabindex="-1">
     <Settings step={step} on.revise={on.revise(value)}>
-      <Pairing before={before} step={step} target={target} candidates={@candidates} on.revise={on.revise(value)}/>
+      <Pairing
+        before={before}
+        step={step}
+        target={target}
+        candidates={@candidates}
+        on.revise={on.revise(value)}
+      />
     </Settings>
     <Ledger tally={@found.tally}/>
     <Culprits found={@found} target_name={target.name}/>
@@ -29,6 +37,13 @@ pub view HopDetails(before: Trail, step: Step, target: Shared, on.revise: Step) 
       />
     }
     if @found.tally.repeats_rows() { <Warning found={@found} target_name={target.name}/> }
+    if @mend is some(mend) {
+      <MendOffer
+        name={name_of(mend.pair, before, target)}
+        tally={mend.tally}
+        on.accept={on.revise(step.with_pair(mend.pair))}
+      />
+    }
   </div>
 }
 
@@ -95,6 +110,17 @@ view RescueOffer(rescue: Rescue, step: Step, on.accept) {
       "{rescue.rows.with_noun("more row", "more rows")} would match if {difference} were ignored."
     </p>
     <button class="small" on.click={on.accept()}>"Match them"</button>
+  </div>
+}
+
+view MendOffer(name: Str, tally: Tally, on.accept) {
+  <div class="notice mend">
+    <Icon name={icons.lightbulb}/>
+    <p>
+      "Also matching by " <code>{name}</code>
+      " would make {tally.after.with_noun("row", "rows")}, with {tally.unmatched.with_commas()} unmatched."
+    </p>
+    <button class="small" on.click={on.accept()}>"Add this pair"</button>
   </div>
 }
 

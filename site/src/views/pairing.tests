@@ -42,6 +42,74 @@ fn download(tab: BrowserTab, item: Str) -> List<Text> {
   csv.rows(file.text(), ',')[1..].map(cells => cells.join(","))
 }
 
+test "the page offers the year, and only adds it when she accepts" {
+  tab = open_with([results, budgets])
+  expect tab.texts(css(".via")) == ["school = school"]
+  expect tab.texts(css(".outcome")) == ["5 → 7 rows"]
+  tab.click("Hop to Budgets")
+  expect row_counts(tab) == ["5", "7"]
+  expect tab.texts(css(".mend p"))
+    == ["Also matching by Results: year = year would make 3 rows, with 2 unmatched."]
+  tab.press_in("Add this pair", "enter")
+  expect tab.texts(css(".ledger dd")) == ["5", "−2", "+0", "3"] and tab.is_focused(css(".hop"))
+  expect tab.count(css(".double-count")) == 0 and tab.count(css(".mend")) == 0
+  expect download(tab, "CSV for a program, exactly as shown")
+    == ["S1,2024,40,S1,2024,400", "S1,2025,42,S1,2025,420", "S2,2025,55,S2,2025,550"]
+}
+
+test "codes that are never together say so, and a pair outlasts a reload" {
+  tab = open_with([results, budgets])
+  tab.click("Hop to Budgets")
+  tab.click("Add this pair")
+  apart = "has parts that are there but never together on the other side (1 row)"
+  expect tab.texts(css(".misses li")) == ["S2 · 2024 {apart}", "S3 · 2025 {apart}"]
+  tab.click("2 rows of Budgets went unused")
+  expect tab.texts(css("details li"))
+    == ["S3 · 2024 {apart}", "S4 · 2025 isn't on the other side (1 row)"]
+  tab.click("Undo")
+  expect row_counts(tab) == ["5", "7"]
+  tab.click("Add this pair")
+  tab.reload()
+  expect row_counts(tab) == ["5", "3"]
+  tab.click("Remove the pair Results: year = year")
+  expect row_counts(tab) == ["5", "7"]
+}
+
+test "the year can come from an earlier table, and a lookup still warns" {
+  tab = open_with([results, directory, grants])
+  tab.click("Hop to Directory")
+  tab.click("Hop to Grants")
+  expect row_counts(tab) == ["5", "5", "10"]
+  expect tab.texts(css("#hop-2 .mend p"))
+    == ["Also matching by Results: year = year would make 5 rows, with 0 unmatched."]
+  tab.click("Add this pair")
+  expect row_counts(tab) == ["5", "5", "5"]
+  expect tab.texts(css("#hop-2 .repeats li"))
+    == ["D1 · 2024 2 × 1 = 2 rows", "D1 · 2025 2 × 1 = 2 rows"]
+  expect tab.texts(css("#hop-2 .double-count p")) == [
+    "This hop repeats 2 rows of Grants. Adding up their numbers would double count.",
+    "grant would add up to 4,900 in place of 2,800.",
+  ]
+}
+
+test "a hop that's too large can be taken with the offered pair, which then can't be removed" {
+  set_time_limit(2m)
+  rows = "school,week" + List.filled_by(1_600, at => " / S{at / 40 + 1},{at % 40 + 1}").join("")
+  tab = open_with([("A", rows), ("B", rows)])
+  tab.click("Preview B")
+  expect tab.texts(css("dialog .ledger dd"))[3] == "64,000" and tab.is_disabled("Take this hop")
+  expect tab.texts(css("dialog .mend p"))
+    == ["Also matching by A: week = week would make 1,600 rows, with 0 unmatched."]
+  tab.click("Add this pair")
+  tab.click("Take this hop")
+  tab.click("Remove the pair A: week = week")
+  expect tab.is_visible("That would make over 50,000 rows, so your trail is unchanged.")
+  expect row_counts(tab) == ["1,600", "1,600"]
+  expect tab.texts(css(".further code")) == ["A: week = week"]
+  tab.click("Undo")
+  expect row_counts(tab) == ["1,600"]
+}
+
 test "the parts of a code are matched each by itself" {
   tab = open_with([("A", "p,q / 1,12 / 11,3 / 5,2"), ("B", "p,q / 11,2 / 1,3 / 5,12")])
   tab.click("Preview B")
@@ -78,7 +146,7 @@ test "the settings for zeros and capitals apply to every pair" {
   ])
   tab.click("Hop to B")
   tab.type("Columns to match B by", "school = school")
-  expect row_counts(tab) == ["3", "4"]
+  expect row_counts(tab) == ["3", "4"] and tab.count(css(".mend")) == 0
   add_pair(tab, "B", "A: month = month")
   expect row_counts(tab) == ["3", "0"]
   expect tab.texts(css(".misses li")) == [
