@@ -24,8 +24,10 @@ pub data Repeat { code: Text, left: Int, right: Int }
 // a missing code in any part are counted together.
 pub fn misses(rows: [Parts], others: [Parts], leniency: Leniency) -> List<Miss> {
   present = count_codes(others, leniency)
-  lookalikes = others.group_by(other => skeletons(other))
-  known = known_parts(others, leniency)
+  lookalikes = present.values().map(seen => seen.written).group_by(other => skeletons(other))
+
+  // A code of one part that's missed can't be there at all, so there's no need to look.
+  known = if rows.first()?.size == 1 { [] } else { known_parts(others, leniency) }
   var found = List<Miss>()
   for code, seen in count_codes(rows, leniency) {
     if code is not none and present.has(code) { continue }
@@ -76,21 +78,17 @@ fn count_codes(rows: [Parts], leniency: Leniency) -> Map<List<Text>?, Seen> {
   counts
 }
 
-// Each code that's in a column, with that column's position. The rest of its row may be blank.
-fn known_parts(rows: [Parts], leniency: Leniency) -> Set<(Int, Text)> {
-  var known = Set<(Int, Text)>()
-  for written in rows {
-    for at, cell in written {
-      if code_of(cell, leniency) is some(code) { _ = known.add((at, code)) }
-    }
-  }
-
-  known
+// The codes in each column, including those on a row whose other parts are blank.
+fn known_parts(rows: [Parts], leniency: Leniency) -> List<Set<Text>> {
+  List.filled_by(rows.first()?.size else 0, at => {
+    Set.of(rows.filter_map(written => code_of(written[at], leniency)))
+  })
 }
 
-fn has_each(known: Set<(Int, Text)>, code: [Text]) -> Bool {
+fn has_each(known: [Set<Text>], code: [Text]) -> Bool {
   for at, piece in code {
-    if not known.has((at, piece)) { return false }
+    column = known.get(at) else return false
+    if not column.has(piece) { return false }
   }
 
   true
