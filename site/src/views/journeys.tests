@@ -3,7 +3,7 @@
 import csv
 import random
 import test_tabs { BrowserTab, css, open_tab }
-import ./pasting { paste_table }
+import ./pasting { add_pair, paste_table }
 
 with test_tabs
 
@@ -22,13 +22,18 @@ table Setting | label: Str {
   unmatched   | "Keep unmatched rows"
 }
 
-data ModelHop { from: Int, settings: List<Setting> }
+// A term is written with 5 in place of 7, so that it's never linked with a code.
+data Line { code: Cell, term: Cell }
 
-type Move = hop | toggle | remove | undo | reload
+// Every hop matches by code. It may also match by the term of the stop `term_from`.
+data ModelHop { from: Int, settings: List<Setting>, term_from: Int? = none }
+
+type Move = hop | toggle | pair | remove | undo | reload
 
 // Every walk makes these moves. Its tables, stops and settings are drawn at random.
 const moves: List<Move> = [
-  :hop, :hop, :toggle, :toggle, :remove, :undo, :undo, :toggle, :reload, :remove, :hop,
+  :hop, :hop, :toggle, :toggle, :pair, :remove, :undo, :undo, :toggle, :pair, :reload, :remove,
+  :hop,
 ]
 
 // The tables are hopped to in this order.
@@ -47,24 +52,36 @@ fn are_matched(a: Cell, b: Cell, settings: [Setting]) -> Bool {
 data Outcome {
   rows: List<ModelRow>,
   before: Int = 0,
+  unmatched: Int = 0,
   lost: Int = 0,
   extra: Int = 0,
   // The rows that are there more than once, from the trail and from the next table.
   repeated: Int = 0,
   reused: Int = 0,
+  offer: Text? = none,
 }
 
 fn Outcome.repeats(self) -> Bool { @repeated + @reused > 0 }
 
-fn outcome_of(rows: [ModelRow], tables: [List<Cell>], hop: ModelHop, to: Int) -> Outcome {
+fn line_in(row: ModelRow, tables: [List<Line>], stop: Int) -> Line {
+  tables[stop][row[stop] else return Line { code: :blank, term: :blank }]
+}
+
+fn outcome_of(rows: [ModelRow], tables: [List<Line>], hop: ModelHop, to: Int) -> Outcome {
   var made = Outcome { rows: [], before: rows.size }
   for row in rows {
-    cell = if row[hop.from] is some(at) { tables[hop.from][at] } else { Cell.blank }
     var found = List<Int?>()
     for at, other in tables[to] {
-      if are_matched(cell, other, hop.settings) { found.push(at) }
+      if not are_matched(line_in(row, tables, hop.from).code, other.code, hop.settings) { continue }
+      if hop.term_from is some(stop)
+          and not are_matched(line_in(row, tables, stop).term, other.term, hop.settings) {
+        continue
+      }
+
+      found.push(at)
     }
 
+    if found.is_empty() { made.unmatched += 1 }
     if found.is_empty() and hop.settings.has(:unmatched) { found.push(none) }
     if found.is_empty() { made.lost += 1 } else { made.extra += found.size - 1 }
     if found.size > 1 { made.repeated += 1 }
@@ -78,32 +95,51 @@ fn outcome_of(rows: [ModelRow], tables: [List<Cell>], hop: ModelHop, to: Int) ->
   made
 }
 
+fn term_pair(stop: Int) -> Text { "{names[stop]}: term = term" }
+
+fn offer_for(rows: [ModelRow], tables: [List<Line>], hop: ModelHop, to: Int) -> Text? {
+  if hop.term_from is not none { return none }
+  extra = outcome_of(rows, tables, hop, to).extra
+  var offer: Text? = none, best = (rows.size, 0)
+  for stop in 0..to {
+    tried = outcome_of(rows, tables, ModelHop { ..hop, term_from: stop }, to)
+    if tried.extra >= extra or (tried.unmatched, tried.extra) >= best { continue }
+    best = (tried.unmatched, tried.extra)
+    offer = "Also matching by {term_pair(stop)} would make "
+      + "{tried.rows.size.with_noun("row", "rows")}, with {tried.unmatched} unmatched."
+  }
+
+  offer
+}
+
 // The first is the first table by itself, and each of the others is a hop's.
-fn outcomes_of(tables: [List<Cell>], hops: [ModelHop]) -> List<Outcome> {
+fn outcomes_of(tables: [List<Line>], hops: [ModelHop]) -> List<Outcome> {
   first: List<ModelRow> = List.filled_by(tables[0].size, at => [some(at)])
   var outcomes: List<Outcome> = [Outcome { rows: first }]
   for at, hop in hops {
-    outcomes.push(outcome_of(outcomes[at].rows, tables, hop, at + 1))
+    offer = offer_for(outcomes[at].rows, tables, hop, at + 1)
+    outcomes.push(Outcome { ..outcome_of(outcomes[at].rows, tables, hop, at + 1), offer })
   }
 
   outcomes
 }
 
 // Each row has a tag of its own, so that one can't pass for another.
-fn line_for(tables: [List<Cell>], stop: Int, source: Int?) -> List<Text> {
-  at = source else return ["", ""]
-  [tables[stop][at].text, "{names[stop]} {at}"]
+fn line_for(tables: [List<Line>], stop: Int, source: Int?) -> List<Text> {
+  at = source else return ["", "", ""]
+  line = tables[stop][at]
+  [line.code.text, line.term.text.replace("7", "5"), "{names[stop]} {at}"]
 }
 
-fn cells_for(tables: [List<Cell>], row: ModelRow) -> List<Text> {
+fn cells_for(tables: [List<Line>], row: ModelRow) -> List<Text> {
   List.filled_by(row.size, stop => line_for(tables, stop, row[stop])).flat_map(cells => cells)
 }
 
-fn open_with(tables: [List<Cell>]) -> BrowserTab {
+fn open_with(tables: [List<Line>]) -> BrowserTab {
   tab = open_tab("/")
   for stop, cells in tables {
     lines = List.filled_by(cells.size, at => line_for(tables, stop, at).join("\t"))
-    paste_table(tab, names[stop], "code\ttag\n{lines.join("\n")}")
+    paste_table(tab, names[stop], "code\tterm\ttag\n{lines.join("\n")}")
   }
 
   tab.click("Include the portal")
@@ -111,11 +147,12 @@ fn open_with(tables: [List<Cell>]) -> BrowserTab {
   tab
 }
 
-// Checks the ledger and the warning that are inside the element `within`.
+// Checks the ledger, the warning and the offer that are inside the element `within`.
 fn expect_hop(tab: BrowserTab, within: Str, outcome: Outcome, name: Str) {
   expect tab.texts(css("{within} .ledger dd"))
     == ["{outcome.before}", "−{outcome.lost}", "+{outcome.extra}", "{outcome.rows.size}"]
   expect tab.count(css("{within} .double-count")) == Int(outcome.repeats())
+  expect tab.texts(css("{within} .mend p")).join("") == (outcome.offer else "")
   if outcome.repeated > 0 {
     repeated = outcome.repeated.with_noun("row", "rows")
     expect tab.texts(css("{within} .ledger .repeated dt")) == ["Extra copies of {repeated}"]
@@ -129,10 +166,10 @@ fn expect_hop(tab: BrowserTab, within: Str, outcome: Outcome, name: Str) {
 }
 
 // Takes a hop by way of its preview, and checks its forecasts on the way.
-fn take_hop(tab: BrowserTab, tables: [List<Cell>], hops: [ModelHop], hop: ModelHop) {
+fn take_hop(tab: BrowserTab, tables: [List<Line>], hops: [ModelHop], hop: ModelHop) {
   name = names[hops.size + 1]
   tab.click("Center {names[hop.from]}")
-  exact = outcomes_of(tables, hops + [ModelHop { ..hop, settings: [] }])[hops.size + 1]
+  exact = outcomes_of(tables, hops + [ModelHop { from: hop.from, settings: [] }])[hops.size + 1]
   card = `.choice:has([aria-label="Hop to ` + name + `"])`
   expect tab.texts(css("{card} .outcome"))
     == ["{exact.before} → {exact.rows.size.with_noun("row", "rows")}"]
@@ -140,12 +177,13 @@ fn take_hop(tab: BrowserTab, tables: [List<Cell>], hops: [ModelHop], hop: ModelH
 
   tab.click("Preview {name}")
   for setting in hop.settings { tab.click(css("dialog label", text: setting.label)) }
+  if hop.term_from is some(stop) { add_pair(tab, name, term_pair(stop)) }
   expected = outcomes_of(tables, hops + [hop])[hops.size + 1]
   expect_hop(tab, "dialog", expected, name)
   tab.click("Take this hop")
 }
 
-fn expect_trail(tab: BrowserTab, tables: [List<Cell>], hops: [ModelHop]) {
+fn expect_trail(tab: BrowserTab, tables: [List<Line>], hops: [ModelHop]) {
   outcomes = outcomes_of(tables, hops)
   expect tab.texts(css(".crumbs b")) == outcomes.map(outcome => "{outcome.rows.size}")
   for at in 1..outcomes.size {
@@ -177,17 +215,26 @@ test "the page agrees with nested loops, whatever she does to her trail" {
   set_time_limit(5m)
   var rng = random.new(each(0..8))
 
-  // Any two tables share a code, so that each hop is on offer.
-  var tables: List<List<Cell>> = [[:padded], [:plain], [:upper]]
-  for edit cells in tables {
-    for _ in 0..rng.below(5) { cells.push(Cell.all[rng.below(Cell.all.size)]) }
-    rng.shuffle(edit cells)
+  // Any two tables share a code and one term, so that each hop is on offer, and its card goes by
+  // code.
+  var tables: List<List<Line>> =
+    [Cell.padded, :plain, :upper].map(code => [Line { code, term: :plain }])
+  terms: List<Cell> = [:plain, :plain, :padded, :upper, :blank, :missing]
+  for edit lines in tables {
+    for _ in 0..rng.below(5) {
+      lines.push(Line {
+        code: Cell.all[rng.below(Cell.all.size)],
+        term: terms[rng.below(terms.size)],
+      })
+    }
+
+    rng.shuffle(edit lines)
   }
 
   tab = open_with(tables)
   var hops = List<ModelHop>(), history = List<List<ModelHop>>()
   for move in moves {
-    if move is :hop | :toggle | :remove { history.push(hops) }
+    if move is :hop | :toggle | :pair | :remove { history.push(hops) }
     match move {
       :hop => {
         var hop = ModelHop { from: rng.below(hops.size + 1), settings: [] }
@@ -195,6 +242,7 @@ test "the page agrees with nested loops, whatever she does to her trail" {
           if rng.below(2) == 0 { hop.settings.push(setting) }
         }
 
+        if rng.below(4) == 0 { hop.term_from = rng.below(hops.size + 1) }
         take_hop(tab, tables, hops, hop)
         hops.push(hop)
       }
@@ -202,6 +250,16 @@ test "the page agrees with nested loops, whatever she does to her trail" {
         (at, setting) = (rng.below(hops.size), Setting.all[rng.below(Setting.all.size)])
         tab.click(css("#hop-{at + 1} label", text: setting.label))
         hops[at].settings = Setting.all.filter(it => hops[at].settings.has(it) != (it == setting))
+      }
+      :pair => {
+        at = rng.below(hops.size)
+        if hops[at].term_from.take() is not none {
+          tab.click(css("#hop-{at + 1} .further button"))
+        } else {
+          stop = rng.below(at + 1)
+          add_pair(tab, names[at + 1], term_pair(stop))
+          hops[at].term_from = stop
+        }
       }
       :remove => {
         at = rng.below(hops.size)

@@ -1,7 +1,7 @@
 // Hops that match by several pairs of columns.
 import csv
 import test_tabs { BrowserTab, css, open_tab, wait }
-import ./pasting { paste_table }
+import ./pasting { add_pair, paste_table }
 
 with test_tabs
 
@@ -25,12 +25,6 @@ fn open_with(tables: [(Str, Str)]) -> BrowserTab {
   tab.click("Include the portal")
   tab.click("Center {tables[0].0}")
   tab
-}
-
-fn add_pair(tab: BrowserTab, target: Str, pair: Str) {
-  tab.click("Add a pair for {target}")
-  tab.type("Further columns to match {target} by", pair)
-  tab.click("Add these columns")
 }
 
 fn row_counts(tab: BrowserTab) -> List<Text> { tab.texts(css(".crumbs b")) }
