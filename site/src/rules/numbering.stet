@@ -14,6 +14,12 @@ pub fn numbered<Code: Key + Copy>(left: [Code?], right: [Code?]) -> Numbered {
 
   var firsts = Map<Code?, Int>()
   for at, code in right {
+    invariant every known, first in firsts {
+      0 <= first < at and known is not none and right[first] == known
+    }
+
+    invariant every done in right[..at] { done is none or firsts.has(done) }
+
     if code is not none and not firsts.has(code) { firsts[code] = at }
   }
 

@@ -82,7 +82,7 @@ spec fn can_take(before: Trail, step: Step, atlas: Atlas) -> Bool {
 
 // There are at most four, their columns are all there, and no column is in two of them.
 pub spec fn has_sound_pairs(before: Trail, step: Step, target: Shared) -> Bool {
-  listed = step.pairs()
+  listed = trail.pairs_of(step)
   listed.size <= 4 and every at, pair in listed {
     0 <= pair.from < before.tables.size
       and 0 <= pair.from_column < before.tables[pair.from].columns.size

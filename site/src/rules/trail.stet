@@ -39,7 +39,16 @@ pub fn Step.first_pair(self) -> ColumnPair {
   ColumnPair { from: @from, from_column: @from_column, to_column: @to_column }
 }
 
-pub fn Step.pairs(self) -> List<ColumnPair> { [@first_pair()] + @further }
+pub fn Step.pairs(self) -> List<ColumnPair> {
+  claim result == pairs_of(self)
+
+  [@first_pair()] + @further
+}
+
+pub spec fn pairs_of(step: Step) -> [ColumnPair] {
+  [ColumnPair { from: step.from, from_column: step.from_column, to_column: step.to_column }]
+    + step.further
+}
 
 pub fn Step.with_pair(self, pair: ColumnPair) -> Step {
   Step { ..self, further: @further + [pair] }
@@ -62,7 +71,7 @@ pub type Trail {
   claim are_distinct(@rows)
   // However codes are defined, she's never given a match that she wouldn't accept.
   claim every at, hop in @hops {
-    (every pair in hop.step.pairs() { 0 <= pair.from <= at })
+    (every pair in pairs_of(hop.step) { 0 <= pair.from <= at })
       and every row in @rows { is_fairly_joined(row, @tables, hop.step, at + 1) }
   }
 
@@ -94,7 +103,7 @@ pub spec fn cell_in(row: Row, tables: [Shared], stop: Int, column: Int) -> Str {
 // What the hop to `stop` put in this row is a match that she could accept, or a gap that she chose.
 spec fn is_fairly_joined(row: Row, tables: [Shared], step: Step, stop: Int) -> Bool {
   if row.get(stop) is some(none) { return step.keeps_unmatched }
-  every pair in step.pairs() {
+  every pair in pairs_of(step) {
     is_acceptable(
       cell_in(row, tables, pair.from, pair.from_column),
       cell_in(row, tables, stop, pair.to_column),
@@ -142,7 +151,7 @@ pub fn Trail.cell(self, row: Row, stop: Int, column: Int) -> Str {
 // Whether a row of the trail has the same codes as the next table's row `at`, in every pair.
 spec fn Trail.matches(self, row: Row, step: Step, target: Shared, at: Int) -> Bool {
   opaque
-  every pair in step.pairs() { @matches_by(row, pair, step.leniency, target, at) }
+  every pair in pairs_of(step) { @matches_by(row, pair, step.leniency, target, at) }
 }
 
 spec fn Trail.matches_by(
@@ -154,11 +163,9 @@ spec fn Trail.matches_by(
   at: Int,
 ) -> Bool {
   opaque
-  are_same_code(
-    cell_in(row, @tables, pair.from, pair.from_column),
-    target.columns[pair.to_column].cells[at],
-    leniency,
-  )
+  column = target.columns.get(pair.to_column) else return false
+  cell = column.cells.get(at) else return false
+  are_same_code(cell_in(row, @tables, pair.from, pair.from_column), cell, leniency)
 }
 
 // The code that each row of the combined table would hop by, and that of each row of the next.
@@ -169,7 +176,16 @@ fn Trail.codes(self, step: Step, target: Shared) -> Numbered {
   }
 
   var whole = @codes_by(step.first_pair(), step.leniency, target)
-  for pair in step.further {
+  for at, pair in step.further {
+    invariant whole.left.size == @rows.size and whole.right.size == target.row_count
+    invariant every a, row in @rows {
+      every b in 0..target.row_count {
+        whole.joins(a, b) == every done in pairs_of(step)[..at + 1] {
+          @matches_by(row, done, step.leniency, target, b)
+        }
+      }
+    }
+
     whole = whole.together_with(@codes_by(pair, step.leniency, target))
   }
 
@@ -218,7 +234,7 @@ pub fn Trail.forecast(self, step: Step, target: Shared) -> Tally {
 
 // The trail after one more hop, or none if that would make too many rows.
 pub fn Trail.hop(self, step: Step, target: Shared) -> Trail? {
-  require step.pairs().all(pair => 0 <= pair.from < @tables.size)
+  require 0 <= step.from < @tables.size, step.further.all(pair => 0 <= pair.from < @tables.size)
 
   spec expected = @forecast(step, target)
   spec stop = @tables.size
@@ -281,6 +297,7 @@ pub fn Trail.hop(self, step: Step, target: Shared) -> Trail? {
   rows = extended(@rows, joined, @tables.size)
   proof counts_carry_over(tally, @rows, joined, rows, stop, target.row_count)
   proof matches_carry_over(self, step, target, left, right, joined, rows)
+  proof fairness_carries_over(self, step, target, rows)
   Trail { tables: @tables + [target], hops: @hops + [Hop { step, tally }], rows }
 }
 
