@@ -217,6 +217,7 @@ pub fn Trail.forecast(self, step: Step, target: Shared) -> Tally {
   claim result.after == found.sum(n => max(n, Int(step.keeps_unmatched)))
   claim result.lost == if step.keeps_unmatched { 0 } else { result.unmatched }
   claim result.after == result.before - result.lost + result.extra_copies
+  claim result.extra_copies >= 0
   claim result.repeated == found.count(n => n > 1) and result.reused == uses.count(n => n > 1)
   claim result.unused == uses.count(n => n == 0)
 
@@ -299,6 +300,66 @@ pub fn Trail.hop(self, step: Step, target: Shared) -> Trail? {
   proof matches_carry_over(self, step, target, left, right, joined, rows)
   proof fairness_carries_over(self, step, target, rows)
   Trail { tables: @tables + [target], hops: @hops + [Hop { step, tally }], rows }
+}
+
+pub proof fn a_further_pair_adds_no_rows(
+  before: Trail,
+  step: Step,
+  stricter: Step,
+  target: Shared,
+) {
+  require stricter.leniency == step.leniency, stricter.keeps_unmatched == step.keeps_unmatched
+  require every pair in pairs_of(step) { pairs_of(stricter).has(pair) }
+  claim if before.forecast(step, target) returns was
+      and before.forecast(stricter, target) returns now {
+    now.after <= was.after
+  }
+
+  spec others = range_list(0, target.row_count)
+  prove every row in before.rows {
+    every at in 0..target.row_count {
+      if before.matches(row, stricter, target, at) { before.matches(row, step, target, at) }
+    }
+  }
+
+  prove every row in before.rows {
+    others.count(at => before.matches(row, stricter, target, at))
+      <= others.count(at => before.matches(row, step, target, at))
+  }
+}
+
+pub proof fn the_order_of_pairs_changes_nothing(
+  before: Trail,
+  step: Step,
+  other: Step,
+  target: Shared,
+) {
+  require other.leniency == step.leniency, other.keeps_unmatched == step.keeps_unmatched
+  require is_permutation(pairs_of(step), pairs_of(other))
+  claim every row: Row {
+    every at: Int {
+      before.matches(row, step, target, at) == before.matches(row, other, target, at)
+    }
+  }
+
+  claim if before.forecast(step, target) returns one
+      and before.forecast(other, target) returns another {
+    one == another
+  }
+
+  prove every pair in pairs_of(step) { pairs_of(other).has(pair) }
+  prove every pair in pairs_of(other) { pairs_of(step).has(pair) }
+  prove every row: Row {
+    every at: Int {
+      before.matches(row, step, target, at) == before.matches(row, other, target, at)
+    }
+  }
+
+  spec others = range_list(0, target.row_count)
+  prove before.rows.map(row => others.count(at => before.matches(row, step, target, at)))
+    == before.rows.map(row => others.count(at => before.matches(row, other, target, at)))
+  prove others.map(at => before.rows.count(row => before.matches(row, step, target, at)))
+    == others.map(at => before.rows.count(row => before.matches(row, other, target, at)))
 }
 
 // How many times a row of the table at `stop` is among these.
