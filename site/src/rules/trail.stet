@@ -177,7 +177,6 @@ fn Trail.codes(self, step: Step, target: Shared) -> Numbered {
 
   var whole = @codes_by(step.first_pair(), step.leniency, target)
   for at, pair in step.further {
-    invariant whole.left.size == @rows.size and whole.right.size == target.row_count
     invariant every a, row in @rows {
       every b in 0..target.row_count {
         whole.joins(a, b) == every done in pairs_of(step)[..at + 1] {
@@ -316,11 +315,6 @@ pub proof fn a_further_pair_adds_no_rows(
   }
 
   spec others = range_list(0, target.row_count)
-  prove every row in before.rows {
-    every at in 0..target.row_count {
-      if before.matches(row, stricter, target, at) { before.matches(row, step, target, at) }
-    }
-  }
 
   prove every row in before.rows {
     others.count(at => before.matches(row, stricter, target, at))
@@ -347,8 +341,6 @@ pub proof fn the_order_of_pairs_changes_nothing(
     one == another
   }
 
-  prove every pair in pairs_of(step) { pairs_of(other).has(pair) }
-  prove every pair in pairs_of(other) { pairs_of(step).has(pair) }
   prove every row: Row {
     every at: Int {
       before.matches(row, step, target, at) == before.matches(row, other, target, at)

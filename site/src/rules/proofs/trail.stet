@@ -73,67 +73,6 @@ proof fn fairness_carries_over(before: Trail, step: Step, target: Shared, rows: 
   claim every at, hop in before.hops {
     every row in rows { is_fairly_joined(row, tables, hop.step, at + 1) }
   }
-
-  prove every row in rows { is_fairly_joined(row, tables, step, stop) } by {
-    match_is_fair(before, step, target, row)
-  }
-
-  prove every at, hop in before.hops {
-    every earlier in before.rows {
-      every row in rows {
-        if earlier.is_prefix_of(row) { is_fairly_joined(row, tables, hop.step, at + 1) }
-      }
-    }
-  } by {
-    if earlier.is_prefix_of(row) {
-      stays_fair(earlier, row, before.tables, target, hop.step, at + 1)
-    }
-  }
-}
-
-proof fn match_is_fair(before: Trail, step: Step, target: Shared, row: Row) {
-  require every pair in pairs_of(step) { 0 <= pair.from < before.tables.size }
-  require row.size == before.tables.size + 1,
-    match row[before.tables.size] {
-      some(at) => before.matches(row, step, target, at)
-      none => step.keeps_unmatched
-    }
-
-  claim is_fairly_joined(row, before.tables + [target], step, before.tables.size)
-
-  if row[before.tables.size] is some(at) {
-    prove every pair in pairs_of(step) { before.matches_by(row, pair, step.leniency, target, at) }
-    prove every pair in pairs_of(step) {
-      are_same_code(
-        cell_in(row, before.tables + [target], pair.from, pair.from_column),
-        cell_in(row, before.tables + [target], before.tables.size, pair.to_column),
-        step.leniency,
-      )
-    } by {
-      unfold before.matches_by(row, pair, step.leniency, target, at)
-    }
-  }
-}
-
-proof fn stays_fair(
-  earlier: Row,
-  row: Row,
-  tables: [Shared],
-  target: Shared,
-  step: Step,
-  stop: Int,
-) {
-  require earlier.is_prefix_of(row), earlier.size == tables.size, 0 <= stop < tables.size
-  require every pair in pairs_of(step) { 0 <= pair.from < stop }
-  require is_fairly_joined(earlier, tables, step, stop)
-  claim is_fairly_joined(row, tables + [target], step, stop)
-
-  prove every pair in pairs_of(step) {
-    cell_in(row, tables + [target], pair.from, pair.from_column)
-        == cell_in(earlier, tables, pair.from, pair.from_column)
-      and cell_in(row, tables + [target], stop, pair.to_column)
-        == cell_in(earlier, tables, stop, pair.to_column)
-  }
 }
 
 proof fn has_one_copy(rows: [Row], stops: Int, stop: Int, at: Int) {
