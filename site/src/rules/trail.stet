@@ -51,6 +51,9 @@ pub spec fn pairs_of(step: Step) -> [ColumnPair] {
 }
 
 pub fn Step.with_pair(self, pair: ColumnPair) -> Step {
+  claim pairs_of(result) == pairs_of(self) + [pair] and result.to == @to
+  claim result.leniency == @leniency and result.keeps_unmatched == @keeps_unmatched
+
   Step { ..self, further: @further + [pair] }
 }
 
