@@ -6,7 +6,7 @@ An open data browser that hops between tables through the codes they share, and 
 
 - **Ask.** Choose two tables at the top, and press *Find a way* for the shortest chain between them and up to two others, with those that keep a row first. In the made-up town of Alder Bay, school results reach bus service in three hops, and one of those has lost its zeros.
 - **Browse.** Pick a table to center it among those that it matches. Each card forecasts a hop. *Preview* shows the codes to blame, and *Hop* adds it to your trail.
-- **Mend.** Each hop can match by other columns, ignore leading zeros or capitals, or keep its unmatched rows. *Add a pair* matches by several columns at once, such as school and year, and a hop that makes extra copies offers a pair that would cut them. The later hops follow.
+- **Mend.** Each hop can match by other columns, ignore leading zeros, capitals or punctuation, or keep its unmatched rows. *Add a pair* matches by several columns at once, such as school and year, and a hop that makes extra copies offers a pair that would cut them. The later hops follow.
 - **Use the result.** Search the combined table, see which of its totals can be trusted, plot one column against another (the arrow keys move between its dots), or download it as CSV.
 - **Bring your own.** Paste cells from a spreadsheet, or paste, open or drop CSV. Your tables stay in this browser, and each tab keeps its own trail.
 
@@ -52,8 +52,12 @@ Tests on generated inputs reach past both ends of the proofs. Generated tables a
 - **A further pair is offered** when a hop makes extra copies of the trail's rows and has room for one. The first 20 likely pairs are tried, with the hop's settings. Of those that cut the extra copies and leave a row matched, the offer is the one that leaves the most rows matched, then the fewest extra copies, then the first listed. It's never added until you accept it, and a hop may still be too large with it.
 - **A missing code** is a cell that's just `N/A`, `#N/A`, `NULL` or `-`, in any capitals and with any spaces around it. In matching and in finding links it's treated as a blank is, and among the codes that failed to match it's counted with the blanks. It's read, shown, searched, totalled and downloaded as any other text is. That's the whole list, and no list suits every table: `NA`, `None` and `0` are codes, even where they mean "unknown", and `NULL` never matches, even where it's a surname.
 - **Spaces around a code are always ignored.** With zeros ignored, "000" is "0", and "A007" stays as it is.
-- **Links are found with zeros and capitals ignored,** so that a damaged code is still noticed, but every hop starts out exact. A link is *likely* if a third of the codes of the column with fewer are shared, and either the columns' names agree or the codes aren't small numbers or stock answers such as "yes". A small number may have signs or a decimal comma, as in "+1", "81 %" and "1,5", but one with letters, such as "5 km", counts as text. Other overlaps can be tried from under the map, but aren't used for routes.
-- **"Find a way" lists its routes in three groups,** each with the shortest first, and the first route decides the headline. *Yes* is for those that keep a row with exact matching. *Only if* is for those that would if every hop ignored leading zeros, or else capitals, or else both, and each says which. *Not by these routes* is for the rest. A route that grows too large to finish counts as keeping a row. Its counts are always those of exact matching, and following it starts every hop exact. Only the listed routes are judged, so another chain, or other columns, may still get a row through.
+- **Punctuation** is spaces and these eight marks, wherever they stand: `.` `,` `-` `_` `/` `'` `’` `#`. A space is any whitespace, such as a tab or a no-break space. Every other character counts, other dashes too. The marks are left out before any leading zeros are, so with both ignored, `00-12` is `12`. Numbers get no special treatment: with punctuation ignored, `1.5` and `-15` both match `15`.
+- **A code that's nothing but punctuation keeps it,** and so does one that has only invisible characters besides. So `--` still matches `--`, and never `...` or a blank. Whether a code is missing goes by the cell as it's written, so `N/A` never matches `NA`, though `N.A.` can.
+- **A failed code is blamed on one more box if one would do:** zeros, or else capitals, or else punctuation. Failing that, it's blamed on zeros and capitals together, and one that needs punctuation and another box "may be a spelling". *Match them* offers the first of these that would match more rows: zeros, capitals, the two together, punctuation.
+- **Links are found with zeros, capitals and punctuation ignored,** so that a damaged code is still noticed, but every hop starts out exact. A link is *likely* if a third of the codes of the column with fewer are shared, and either the columns' names agree or the codes aren't small numbers or stock answers such as "yes". A small number may have signs or a decimal comma, as in "+1", "81 %" and "1,5", but one with letters, such as "5 km", counts as text. That's judged with the punctuation in, and a shared code has to pass in both columns, so 12.50 is still a small number, even beside 1250. Other overlaps can be tried from under the map, but aren't used for routes.
+- **"Find a way" lists its routes in three groups,** each with the shortest first, and the first route decides the headline. *Yes* is for those that keep a row with exact matching. *Only if* is for those that would if every hop ignored some of leading zeros, capitals and punctuation. Each names the fewest that would do, and among equally few it prefers zeros, and then capitals. *Not by these routes* is for the rest. A route that grows too large to finish counts as keeping a row. Its counts are always those of exact matching, and following it starts every hop exact. Only the listed routes are judged, so another chain, or other columns, may still get a row through.
+- **The search for a table** ignores a code's leading zeros and capitals, but not its punctuation.
 - **Two names agree** if they share a word and, leaving aside *id*, *code*, *key*, *ref*, *no* and *number*, every word of one is also in the other. Either may be the one, and capitals don't matter. So stop_id agrees with nearest_stop and with id, but not with school_id. A name that the page made up, such as *column 1*, agrees with nothing.
 - **Unrelated columns whose names agree can be a likely link,** such as two called Total or id, and can come ahead of the real one. No rule can always tell a link from a coincidence, so check the columns that a card names.
 - **Whether a column holds amounts, rates or codes is a guess** from its name and cells. It affects totals, sorting, the plot and the spreadsheet download, but never matching, and you can't overrule it. "Pupils this year" is taken for codes and gets no total. A column of 12-digit barcodes that no hop uses is taken for amounts, so a spreadsheet may round it, and will read a 1E5 among amounts as 100,000.
