@@ -3,7 +3,12 @@ import json { Json }
 import unicode
 
 // The differences between two codes that the reader has chosen to overlook.
-pub data Leniency { ignores_zeros: Bool = false, ignores_case: Bool = false }
+pub data Leniency {
+  ignores_zeros: Bool = false,
+  ignores_case: Bool = false,
+  ignores_punctuation: Bool = false,
+}
+
 pub Leniency is Json
 
 pub const strictest = Leniency {}
@@ -32,7 +37,9 @@ pub fn has_code(cell: Str) -> Bool {
 pub fn code_of(cell: Str, leniency: Leniency) -> Text? {
   spec written = unicode.trim(cell)
   claim (result is not none) == has_code(cell)
-  claim if result is some(code) and not leniency.ignores_zeros {
+  claim if result is some(code)
+      and not leniency.ignores_zeros
+      and not leniency.ignores_punctuation {
     if leniency.ignores_case { code == unicode.fold_simple(written) } else { code == written }
   }
 
@@ -40,8 +47,23 @@ pub fn code_of(cell: Str, leniency: Leniency) -> Text? {
 
   if not has_code(cell) { return none }
   trimmed = unicode.trim(cell)
-  kept = if leniency.ignores_zeros { without_leading_zeros(trimmed) } else { trimmed }
+  bare = if leniency.ignores_punctuation { without_punctuation(trimmed) } else { trimmed }
+  kept = if leniency.ignores_zeros { without_leading_zeros(bare) } else { bare }
   if leniency.ignores_case { unicode.fold_simple(kept) } else { kept }
+}
+
+// A code such as "--" keeps its punctuation, or it would be left blank and match "..." too.
+fn without_punctuation(code: Str) -> Text {
+  var kept = ""
+  for letter in code.chars {
+    if not is_punctuation(letter) { kept.push_char(letter) }
+  }
+
+  if is_blank(kept) { code } else { kept }
+}
+
+fn is_punctuation(letter: Char) -> Bool {
+  letter.is_space() or letter is '.' | ',' | '-' | '_' | '/' | '\'' | '’' | '#'
 }
 
 // A zero only leads if a digit follows it, so "0" and "0.5" have none.

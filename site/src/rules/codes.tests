@@ -1,5 +1,6 @@
 const no_zeros = Leniency { ignores_zeros: true }
 const no_case = Leniency { ignores_case: true }
+const no_punctuation = Leniency { ignores_punctuation: true }
 
 test "a blank has no code, however lenient the matching is" (leniency: Leniency) {
   expect code_of(
@@ -54,6 +55,36 @@ test "ignoring zeros drops only those that lead" {
 test "capitals are kept unless they're ignored" {
   expect code_of("ÉCOLE", no_zeros) == "ÉCOLE"
   expect code_of("ÉCOLE", no_case) == "école"
+}
+
+test "ignoring punctuation drops spaces and eight marks, wherever they stand" {
+  mark = each(" ", "\t", "\n", "\u{a0}", ".", ",", "-", "_", "/", "'", "’", "#")
+  expect code_of("{mark}0A{mark}{mark}é{mark}", no_punctuation) == "0Aé"
+  expect code_of("0A{mark}é", each(strictest, no_zeros)) == "0A{mark}é"
+}
+
+test "every other character still counts" {
+  for number in 0..0x3100 {
+    letter = Char(number)
+    if letter.is_space() or ".,-_/'’#".contains("{letter}") { continue }
+    expect code_of("A{letter}-1", no_punctuation) == "A{letter}1"
+  }
+}
+
+test "punctuation is left out before leading zeros are" {
+  both = Leniency { ..no_punctuation, ignores_zeros: true }
+  expect code_of("00-12-B", no_punctuation) == "0012B"
+  expect code_of(each("00-12-B", "#012B", "0.0 12B"), both) == "12B"
+  expect code_of("0-0", both) == "0"
+}
+
+test "a code keeps its punctuation if nothing else of it can be seen" (leniency: Leniency) {
+  cell = each("--", "...", "#", "- -", "-\u{200b}")
+  expect code_of(" {cell} ", leniency) == cell
+}
+
+test "a code doesn't go missing by losing its punctuation" {
+  expect code_of("#NULL", no_punctuation) == "NULL" and code_of("N / A", no_punctuation) == "NA"
 }
 
 // The proofs rely on this, as `folding_keeps_digits`.

@@ -41,7 +41,7 @@ test "a plan stops at further pairs that make no sense" {
   expect Plan { start: "a", steps: [bad] }.stages(wide).size == 1
 }
 
-test "a plan that was saved before hops had further pairs is read as it was" {
+test "a plan that was saved before further pairs and punctuation is read as it was" {
   saved = `{"start":"a","steps":[{"from":0,"from_column":0,"to":"b","to_column":0,`
     + `"leniency":{"ignores_zeros":false,"ignores_case":false},"keeps_unmatched":false}]}`
   expect json.decode<Plan>(saved) == Plan { start: "a", steps: [to_b] }

@@ -51,17 +51,21 @@ test "each of four pairs has to match" {
 }
 
 // The model knows each cell's parts, so it needs none of the code that reads them.
-table Cell  | text: Str | word: Str | zeros: Int | is_upper: Bool {
-  empty     | ""        | ""        | 0          | false
-  space     | " "       | ""        | 0          | false
-  missing   | "N/A"     | ""        | 0          | false
-  null      | " Null "  | ""        | 0          | false
-  zero      | "0"       | "0"       | 0          | false
-  two_zeros | "00"      | "0"       | 1          | false
-  plain     | "7a"      | "7a"      | 0          | false
-  spaced    | " 7a "    | "7a"      | 0          | false
-  padded    | "07a"     | "7a"      | 1          | false
-  upper     | "7A"      | "7a"      | 0          | true
+table Cell  | text: Str | word: Str | zeros: Int | is_upper: Bool | marks: Str {
+  empty     | ""        | ""        | 0          | false          | ""
+  space     | " "       | ""        | 0          | false          | ""
+  missing   | "N/A"     | ""        | 0          | false          | ""
+  null      | " Null "  | ""        | 0          | false          | ""
+  zero      | "0"       | "0"       | 0          | false          | ""
+  two_zeros | "00"      | "0"       | 1          | false          | ""
+  plain     | "7a"      | "7a"      | 0          | false          | ""
+  spaced    | " 7a "    | "7a"      | 0          | false          | ""
+  padded    | "07a"     | "7a"      | 1          | false          | ""
+  upper     | "7A"      | "7a"      | 0          | true           | ""
+  split     | "7 a"     | "7a"      | 0          | false          | " "
+  marked    | "0-7.A"   | "7a"      | 1          | true           | "-."
+  dashes    | "--"      | "--"      | 0          | false          | ""
+  dots      | ".."      | ".."      | 0          | false          | ""
 }
 
 // Lines are mostly alike, or hardly any two would match in several columns.
@@ -90,6 +94,7 @@ fn model_matches(a: Cell, b: Cell, leniency: Leniency) -> Bool {
     and a.word == b.word
     and (leniency.ignores_zeros or a.zeros == b.zeros)
     and (leniency.ignores_case or a.is_upper == b.is_upper)
+    and (leniency.ignores_punctuation or a.marks == b.marks)
 }
 
 fn step_by(listed: [ColumnPair], choice: Choice) -> Step {
