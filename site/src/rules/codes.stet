@@ -12,7 +12,8 @@ pub data Leniency {
 pub Leniency is Json
 
 pub const strictest = Leniency {}
-pub const loosest = Leniency { ignores_zeros: true, ignores_case: true }
+pub const zeros_and_case = Leniency { ignores_zeros: true, ignores_case: true }
+pub const loosest = Leniency { ..zeros_and_case, ignores_punctuation: true }
 
 // Text that's copied from a web page can hold characters with no shape, such as a zero-width space.
 pub fn is_blank(cell: Str) -> Bool {

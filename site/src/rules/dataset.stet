@@ -1,7 +1,7 @@
 // A table. Its cells stay as the text that they were given in, so no zero is ever lost in reading.
 import unicode
 import ./codes { code_of, has_code, has_leading_zero, is_blank, is_code_of }
-import ./numbers { Number, read_number }
+import ./numbers { Number, read_number, read_roughly }
 
 // Amounts can be added up. Rates, such as percentages and medians, can only be compared.
 pub type Kind = label | amount | rate
@@ -17,6 +17,8 @@ pub type Column {
   pub readonly places: Int,
   // Every code in the column under the loosest matching, for finding the columns that it overlaps.
   pub readonly loose_codes: Set<Text>,
+  // Those of them that another column is unlikely to have by chance.
+  pub readonly distinctive_codes: Set<Text>,
 }
   claim @values.size == @cells.size
   claim every at, cell in @cells { identical(@values[at], read_number(cell)?.value) }
@@ -29,9 +31,22 @@ pub type Column {
     any cell in @cells { is_code_of(code, cell, codes.loosest) }
   }
 
+  claim every code in @distinctive_codes {
+    any cell in @cells {
+      is_code_of(code, cell, codes.loosest) and not is_small_number(cell)
+    }
+  }
+
   // A column isn't taken for numbers, to be added up or left unprotected, if that would lose a
   // digit.
   claim @kind == :label or every cell in @cells { not would_lose_digits(unicode.trim(cell)) }
+
+// Punctuation counts here, or 12.50 would pass for 1250.
+pub spec fn is_small_number(cell: Str) -> Bool {
+  code_of(cell, codes.zeros_and_case) is some(code)
+    and read_roughly(code) is some(number)
+    and number.value < 1000.0
+}
 
 // A spreadsheet drops the zeros before a number, and keeps only fifteen of its digits.
 spec fn would_lose_digits(code: Str) -> Bool {
@@ -93,9 +108,25 @@ fn Column.new(name: Str, given_name: Str, take cells: List<Text>) -> Column {
     kind: guess_kind(given_name, cells, parsed),
     values: parsed.map(number => number?.value),
     places: parsed.filter_map(number => number?.places).max() else 0,
-    loose_codes: Set.of(cells.filter_map(cell => code_of(cell, codes.loosest))),
+    loose_codes: loose_codes_of(cells),
+    distinctive_codes: loose_codes_of(cells.filter(cell => is_distinctive(cell))),
     cells,
   }
+}
+
+fn loose_codes_of(cells: [Text]) -> Set<Text> {
+  Set.of(cells.filter_map(cell => code_of(cell, codes.loosest)))
+}
+
+const stock_answers: List<Text> = ["yes", "no", "y", "n", "true", "false", "na", "none"]
+
+// A whole number as long as a postal code seldom turns up twice by chance.
+fn is_distinctive(cell: Str) -> Bool {
+  claim not (result and is_small_number(cell))
+
+  code = code_of(cell, codes.zeros_and_case) else return false
+  number = read_roughly(code) else return not stock_answers.has(code)
+  number.places == 0 and number.value >= 1000.0
 }
 
 const label_words: List<Text> = [

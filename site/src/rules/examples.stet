@@ -103,7 +103,7 @@ fn near_miss(written: Parts, lookalikes: [Parts], leniency: Leniency) -> Reason?
     return :capitals(near)
   }
 
-  if match_for(written, lookalikes, codes.loosest) is some(near) {
+  if match_for(written, lookalikes, codes.zeros_and_case) is some(near) {
     return :zeros_and_capitals(near)
   }
 
@@ -120,7 +120,7 @@ fn skeletons(written: Parts) -> List<Text> { written.map(cell => skeleton(cell))
 // What's left of a code without its spaces and punctuation, unless that's all that it has. This
 // only ever suggests a match.
 fn skeleton(cell: Str) -> Text {
-  loose = code_of(cell, codes.loosest) else ""
+  loose = code_of(cell, codes.zeros_and_case) else ""
   var kept = ""
   for letter in loose.chars {
     if letter is not ' ' | '.' | ',' | '-' | '_' | '/' | '\'' | '’' { kept.push_char(letter) }

@@ -1,8 +1,8 @@
 // Finds the columns whose values overlap. It looks with the loosest matching, so that a link is
-// still found when one side has lost its zeros. Whether to hop that loosely is the reader's choice.
+// still found when one side has lost its zeros or its dashes. Whether to hop that loosely is the
+// reader's choice.
 import ./codes { Leniency, are_same_code }
-import ./dataset { Column, Dataset, words_of }
-import ./numbers { read_roughly }
+import ./dataset { Column, Dataset, is_small_number, words_of }
 
 // `shared` counts the different codes that both columns have.
 pub data Link { from_column: Int, to_column: Int, shared: Int, is_likely: Bool }
@@ -18,7 +18,9 @@ pub fn links_between(from: Dataset, to: Dataset) -> List<Link> {
   // So a table's best link is a likely one, if it has any.
   claim likely_come_first(result)
 
-  holders = holders_of_codes(to.columns)
+  loose = to.columns.map(column => column.loose_codes)
+  distinctive = to.columns.map(column => column.distinctive_codes)
+  (loose_holders, distinctive_holders) = (holders_of_codes(loose), holders_of_codes(distinctive))
   var links = List<Link>()
   for from_column, a in from.columns {
     invariant every link in links { is_fair(link, from, to) }
@@ -26,7 +28,8 @@ pub fn links_between(from: Dataset, to: Dataset) -> List<Link> {
       offers_all(links, done, from.columns[done], to.columns)
     }
 
-    overlaps = overlaps_with(a, to.columns, holders)
+    shared = shared_counts(a.loose_codes, loose, loose_holders)
+    shared_distinctive = shared_counts(a.distinctive_codes, distinctive, distinctive_holders)
     for to_column, b in to.columns {
       invariant every link in links { is_fair(link, from, to) }
       invariant every done in 0..from_column {
@@ -35,7 +38,7 @@ pub fn links_between(from: Dataset, to: Dataset) -> List<Link> {
 
       invariant offers_all(links, from_column, a, to.columns[..to_column])
 
-      overlap = overlaps[to_column]
+      overlap = Overlap { shared: shared[to_column], distinctive: shared_distinctive[to_column] }
       if overlap.shared == 0 { continue }
       links.push(Link {
         from_column,
@@ -147,14 +150,16 @@ pub spec fn is_fair(link: Link, from: Dataset, to: Dataset) -> Bool {
   not (link.is_likely and overlap_by_chance(a, b))
 }
 
-// They share only small numbers, and their names have no word in common, or else each names
-// something that the other doesn't.
+// Any two of their cells that match have a small number on one side at least. And their names have
+// no word in common, or else each names something that the other doesn't.
 spec fn overlap_by_chance(a: Column, b: Column) -> Bool {
   (first, second) = (words_of(a.given_name), words_of(b.given_name))
   are_unrelated = (every word in first { not second.has(word) })
     or (has_own_subject(first, second) and has_own_subject(second, first))
-  are_unrelated and every code in a.loose_codes {
-    if b.loose_codes.has(code) { is_small_number(code) }
+  are_unrelated and every one in a.cells {
+    every other in b.cells {
+      if are_same_code(one, other, codes.loosest) { is_small_number(one) or is_small_number(other) }
+    }
   }
 }
 
@@ -164,63 +169,42 @@ spec fn has_own_subject(name: [Text], other: [Text]) -> Bool {
   }
 }
 
-spec fn is_small_number(code: Str) -> Bool {
-  read_roughly(code) is some(number) and number.value < 1000.0
-}
-
-// How many codes two columns share, and how many of those are distinctive.
-data Overlap { shared: Int = 0, distinctive: Int = 0 }
+// How many codes two columns share, and how many of those are distinctive in both.
+data Overlap { shared: Int, distinctive: Int }
 
 // Two wide tables have thousands of pairs of columns, so each code is looked up once for them all.
-fn overlaps_with(a: Column, targets: [Column], holders: Map<Text, List<Int>>) -> List<Overlap> {
+fn shared_counts(own: Set<Text>, targets: [Set<Text>], holders: Map<Text, List<Int>>) -> List<Int> {
   proved require lists_holders(holders, targets)
   claim result.size == targets.size
-  claim every at, b in targets {
-    is_backed(result[at], a, b)
-      and if any code in a.loose_codes { b.loose_codes.has(code) } { result[at].shared > 0 }
+  claim every at, other in targets {
+    result[at] >= 0 and (result[at] > 0) == any code in own { other.has(code) }
   }
 
-  var overlaps = List.filled(targets.size, Overlap {})
-  for code in a.loose_codes {
-    invariant overlaps.size == targets.size
-    invariant every at, b in targets {
-      is_backed(overlaps[at], a, b) and every done in a.loose_codes {
-        if not _rest.has(done) and b.loose_codes.has(done) { overlaps[at].shared > 0 }
-      }
+  var counts = List.filled(targets.size, 0)
+  for code in own {
+    invariant counts.size == targets.size
+    invariant every at, other in targets {
+      counts[at] >= 0
+        and (counts[at] > 0) == any done in own { not _rest.has(done) and other.has(done) }
     }
 
-    if holders.get(code) is some(found) { count_in(edit overlaps, found, is_distinctive(code)) }
+    if holders.get(code) is some(found) { count_in(edit counts, found) }
   }
 
-  overlaps
+  counts
 }
 
-fn count_in(edit overlaps: List<Overlap>, positions: [Int], is_distinctive: Bool) {
-  claim overlaps.size == (old overlaps).size
-  claim every at, before in old overlaps {
-    has_grown(before, overlaps[at], positions.has(at), is_distinctive)
+fn count_in(edit counts: List<Int>, positions: [Int]) {
+  claim counts.size == (old counts).size
+  claim every at, before in old counts {
+    if positions.has(at) { counts[at] > before } else { counts[at] == before }
   }
 
-  for position in positions {
-    overlaps[position].shared += 1
-    if is_distinctive { overlaps[position].distinctive += 1 }
-  }
-}
-
-spec fn has_grown(before: Overlap, after: Overlap, is_shared: Bool, is_distinctive: Bool) -> Bool {
-  if not is_shared { return after == before }
-  after.shared > before.shared and (is_distinctive or after.distinctive == before.distinctive)
-}
-
-spec fn is_backed(overlap: Overlap, a: Column, b: Column) -> Bool {
-  overlap.shared >= 0
-    and if overlap.distinctive > 0 {
-      any code in a.loose_codes { b.loose_codes.has(code) and not is_small_number(code) }
-    }
+  for position in positions { counts[position] += 1 }
 }
 
 // For each code, the columns that have it.
-fn holders_of_codes(columns: [Column]) -> Map<Text, List<Int>> {
+fn holders_of_codes(columns: [Set<Text>]) -> Map<Text, List<Int>> {
   claim lists_holders(result, columns)
 
   var holders = Map<Text, List<Int>>()
@@ -228,12 +212,12 @@ fn holders_of_codes(columns: [Column]) -> Map<Text, List<Int>> {
     invariant lists_holders(holders, columns[..at])
 
     spec earlier = holders
-    for code in column.loose_codes {
+    for code in column {
       invariant every other: Text {
         every position: Int {
           is_holder(holders, other, position)
             == (is_holder(earlier, other, position)
-              or (position == at and column.loose_codes.has(other) and not _rest.has(other)))
+              or (position == at and column.has(other) and not _rest.has(other)))
         }
       }
 
@@ -244,10 +228,10 @@ fn holders_of_codes(columns: [Column]) -> Map<Text, List<Int>> {
   holders
 }
 
-spec fn lists_holders(holders: Map<Text, List<Int>>, columns: [Column]) -> Bool {
+spec fn lists_holders(holders: Map<Text, List<Int>>, columns: [Set<Text>]) -> Bool {
   every code: Text {
     every at: Int {
-      is_holder(holders, code, at) == (0 <= at < columns.size and columns[at].loose_codes.has(code))
+      is_holder(holders, code, at) == (0 <= at < columns.size and columns[at].has(code))
     }
   }
 }
@@ -279,14 +263,4 @@ fn is_within(name: [Text], other: [Text]) -> Bool {
 fn shared_word_count(a: Column, b: Column) -> Int {
   words = words_of(b.given_name)
   words_of(a.given_name).count(word => words.has(word))
-}
-
-const stock_answers: List<Text> = ["yes", "no", "y", "n", "true", "false", "na", "none"]
-
-// A whole number as long as a postal code seldom turns up twice by chance.
-fn is_distinctive(code: Str) -> Bool {
-  claim not (result and is_small_number(code))
-
-  number = read_roughly(code) else return not stock_answers.has(code)
-  number.places == 0 and number.value >= 1000.0
 }

@@ -85,6 +85,34 @@ test is_likely_by_codes {
   "#1000 / #1001"      => true
   "£1 / £2"            => false
   "€1 / €2"            => false
+  "12.50 / 13.75"      => false
+}
+
+test "codes that differ by punctuation are shared, and counted once" {
+  links = links_between(
+    sample("a", "plot / 12-345-678 / 12 345 678 / 12-345-679"),
+    sample("b", "parcel / 12345678 / 12345679"),
+  )
+  expect links == [Link { from_column: 0, to_column: 0, shared: 2, is_likely: true }]
+}
+
+test "a small number or a stock answer isn't made distinctive by what it matches" {
+  (first, second) = each(
+    ("12.50 / 13.75", "1250 / 1375"),
+    ("12.50 / 13.75", "12-50 / 13-75"),
+    ("12 / 13", "1-2 / 1-3"),
+    ("NA / no", "N.A. / N/O"),
+  )
+  expect not is_likely_link(("home", "work"), first, second)
+  expect is_likely_link(("home", "home"), first, second)
+}
+
+test "a code is distinctive if any of its cells is, whichever comes first" {
+  expect is_likely_by_codes(each("12.50 / 1250 / 1375", "1250 / 12.50 / 1375"))
+}
+
+test "codes that are nothing but punctuation aren't shared unless they're alike" {
+  expect links_between(sample("a", "id / -- / # / NA"), sample("b", "id / .. / - / N/A")).is_empty()
 }
 
 test "a shared word breaks a tie between coincidences" {

@@ -55,7 +55,7 @@ fn rescue_for(misses: [Miss], leniency: Leniency) -> Rescue? {
       rows: rows_where(misses, miss => miss.reason is :capitals(_)),
     },
     Rescue {
-      leniency: codes.loosest,
+      leniency: codes.zeros_and_case,
       rows: rows_where(misses, miss => miss.reason is :zeros_and_capitals(_)),
     },
   ]

@@ -10,8 +10,9 @@ test "each rescue matches as many more rows as it promised" {
   no_zeros = Leniency { ignores_zeros: true }
   expect first.tally.lost == 5 and first.rescue == Rescue { leniency: no_zeros, rows: 2 }
   second = report_on(before, Step { ..step, leniency: no_zeros }, target)
-  expect second.tally.lost == 3 and second.rescue == Rescue { leniency: codes.loosest, rows: 2 }
-  third = report_on(before, Step { ..step, leniency: codes.loosest }, target)
+  expect second.tally.lost == 3
+    and second.rescue == Rescue { leniency: codes.zeros_and_case, rows: 2 }
+  third = report_on(before, Step { ..step, leniency: codes.zeros_and_case }, target)
   expect third.tally.lost == 1 and third.rescue is none
 }
 
@@ -35,7 +36,7 @@ test "a lookup isn't blamed for a sum that an earlier hop threw off" {
 test "the examples follow the hop's settings" {
   found = report_on(
     Trail(sample("a", "code / 01 / x / y")),
-    Step { ..step, leniency: codes.loosest },
+    Step { ..step, leniency: codes.zeros_and_case },
     sample("b", "code / 1 / 1 / X / z"),
   )
   expect found.misses.map(miss => miss.code) == ["y"]
@@ -69,7 +70,7 @@ test "the examples account for every row in the tally" (
   expect found.unused.sum(miss => miss.rows) == found.tally.unused
   expect found.repeats.is_empty() != found.tally.repeats_rows()
 
-  rescued = Step { ..asked, leniency: found.rescue?.leniency else codes.loosest }
+  rescued = Step { ..asked, leniency: found.rescue?.leniency else codes.zeros_and_case }
   expect found.tally.unmatched - before.forecast(rescued, target).unmatched
     == (found.rescue?.rows else 0)
 }

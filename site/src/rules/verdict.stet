@@ -11,7 +11,7 @@ pub type Prospect = exact | only_if(Difference) | hopeless
 pub table Difference | words: Str                   | leniency: Leniency {
   zeros              | "leading zeros"              | Leniency { ignores_zeros: true }
   capitals           | "capitals"                   | Leniency { ignores_case: true }
-  both               | "leading zeros and capitals" | codes.loosest
+  both               | "leading zeros and capitals" | codes.zeros_and_case
 }
 
 table group_of(prospect: Prospect) -> Int {

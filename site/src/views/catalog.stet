@@ -102,7 +102,13 @@ fn is_found(listed: Shared, search: Str) -> Bool {
 
 // A missing code such as N/A isn't among a column's codes, but she can still look for one.
 fn has_cell(column: Column, search: Str) -> Bool {
-  if codes.code_of(search, codes.loosest) is some(code) { return column.loose_codes.has(code) }
+  if codes.code_of(search, codes.loosest) is some(loose) {
+    // The column's codes rule most searches out quickly, but would take 1.5 for 15.
+    code = codes.code_of(search, codes.zeros_and_case)
+    return column.loose_codes.has(loose)
+      and column.cells.any(cell => codes.code_of(cell, codes.zeros_and_case) == code)
+  }
+
   wanted = unicode.trim(search)
   column.cells.any(cell => unicode.equals_no_case(unicode.trim(cell), wanted))
 }

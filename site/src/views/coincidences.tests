@@ -84,6 +84,19 @@ test "two files that number their rows in a column with no name aren't joined by
   expect tab.texts(css(".outcome")) == ["4 → 3 rows"]
 }
 
+test "prices make no card, although they would be long numbers without their points" {
+  tab = open_tab("/")
+  paste_table(tab, "Fares", "stop,fare\nMill,12.50\nQuay,13.75")
+  paste_table(
+    tab,
+    "Meals",
+    each("dish,price\nPie,12.50\nCod,13.75", "dish,sold\nPie,1250\nCod,1375"),
+  )
+  tab.click("Include the portal")
+  expect tab.is_visible("Meals matches 0 tables")
+  expect tab.texts(css(".coincidences button")) == ["Fares"]
+}
+
 test "small numbers with decimal commas make no card" {
   tab = open_tab("/")
   paste_table(tab, "Rain", "school;inches\nOak;1,5\nElm;2,5")
