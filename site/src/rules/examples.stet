@@ -12,6 +12,7 @@ pub type Reason =
   | never_together
   | zeros(Text)
   | capitals(Text)
+  | punctuation(Text)
   | zeros_and_capitals(Text)
   | spelling(Text)
 
@@ -24,7 +25,8 @@ pub data Repeat { code: Text, left: Int, right: Int }
 // a missing code in any part are counted together.
 pub fn misses(rows: [Parts], others: [Parts], leniency: Leniency) -> List<Miss> {
   present = count_codes(others, leniency)
-  lookalikes = present.values().map(seen => seen.written).group_by(other => skeletons(other))
+  lookalikes =
+    present.values().map(seen => seen.written).group_by(other => whole_code(other, codes.loosest))
 
   // A code of one part that's missed can't be there at all, so there's no need to look.
   known = if rows.first()?.size == 1 { [] } else { known_parts(others, leniency) }
@@ -32,7 +34,8 @@ pub fn misses(rows: [Parts], others: [Parts], leniency: Leniency) -> List<Miss> 
   for code, seen in count_codes(rows, leniency) {
     if code is not none and present.has(code) { continue }
     reason = if code is some(parts) {
-      near_miss(seen.written, lookalikes.get(skeletons(seen.written)) else [], leniency)
+      alike = lookalikes.get(whole_code(seen.written, codes.loosest)) else []
+      near_miss(seen.written, alike, leniency)
         else if has_each(known, parts) { :never_together } else { :absent }
     } else {
       :no_code
@@ -95,6 +98,7 @@ fn has_each(known: [Set<Text>], code: [Text]) -> Bool {
 }
 
 fn near_miss(written: Parts, lookalikes: [Parts], leniency: Leniency) -> Reason? {
+  first = try lookalikes.first()
   if match_for(written, lookalikes, Leniency { ..leniency, ignores_zeros: true }) is some(near) {
     return :zeros(near)
   }
@@ -103,28 +107,15 @@ fn near_miss(written: Parts, lookalikes: [Parts], leniency: Leniency) -> Reason?
     return :capitals(near)
   }
 
-  if match_for(written, lookalikes, codes.zeros_and_case) is some(near) {
-    return :zeros_and_capitals(near)
-  }
+  unpunctuated = Leniency { ..leniency, ignores_punctuation: true }
+  if match_for(written, lookalikes, unpunctuated) is some(near) { return :punctuation(near) }
+  both = Leniency { ..leniency, ignores_zeros: true, ignores_case: true }
+  if match_for(written, lookalikes, both) is some(near) { return :zeros_and_capitals(near) }
 
-  :spelling(shown(try lookalikes.first()))
+  :spelling(shown(first))
 }
 
 fn match_for(written: Parts, others: [Parts], leniency: Leniency) -> Text? {
   code = whole_code(written, leniency)
   shown(try others.first_where(other => whole_code(other, leniency) == code))
-}
-
-fn skeletons(written: Parts) -> List<Text> { written.map(cell => skeleton(cell)) }
-
-// What's left of a code without its spaces and punctuation, unless that's all that it has. This
-// only ever suggests a match.
-fn skeleton(cell: Str) -> Text {
-  loose = code_of(cell, codes.zeros_and_case) else ""
-  var kept = ""
-  for letter in loose.chars {
-    if letter is not ' ' | '.' | ',' | '-' | '_' | '/' | '\'' | '’' { kept.push_char(letter) }
-  }
-
-  if kept.is_empty() { loose } else { kept }
 }

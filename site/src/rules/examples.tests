@@ -15,7 +15,7 @@ test "each code that fails to match is given its reason, with the costliest firs
     Miss { code: "007", rows: 1, reason: :zeros("7") },
     Miss { code: "OAK", rows: 1, reason: :capitals("Oak") },
     Miss { code: "01A", rows: 1, reason: :zeros_and_capitals("1a") },
-    Miss { code: "St. Ann's", rows: 1, reason: :spelling("St Anns") },
+    Miss { code: "St. Ann's", rows: 1, reason: :punctuation("St Anns") },
     Miss { code: "--", rows: 1, reason: :absent },
   ]
 }
@@ -27,6 +27,26 @@ test "a missing code isn't offered as what another code nearly matched" {
 test "a difference that's already ignored isn't blamed" {
   expect misses(split(["01A"]), split(["1a"]), Leniency { ignores_zeros: true })[0].reason
     == :capitals("1a")
+}
+
+fn reason_for(code: Str, others: Str, leniency: Leniency = codes.strictest) -> Reason {
+  misses(split([code]), split(others.split_text(" / ")), leniency)[0].reason
+}
+
+test "a code that needs punctuation and another box may be a spelling, until one is ticked" {
+  expect reason_for("00-12-B", "12B") == :spelling("12B")
+  expect reason_for("a#1|2", "A1|2") == :spelling("A1 · 2")
+  expect reason_for("00-12-B", "12B", leniency: Leniency { ignores_zeros: true })
+    == :punctuation("12B")
+  no_punctuation = Leniency { ignores_punctuation: true }
+  expect reason_for("00-12-B", "12B", leniency: no_punctuation) == :zeros("12B")
+  expect reason_for("00-12-B", "12b", leniency: no_punctuation) == :zeros_and_capitals("12b")
+}
+
+test "a code that's near several is blamed on one box if it can be, and punctuation is the last" {
+  expect reason_for("01A", "0-1A / 1a / 01a / 1A") == :zeros("1A")
+  expect reason_for("01A", "0-1A / 1a / 01a") == :capitals("01a")
+  expect reason_for("01A", "1-a / 1a / 0-1A") == :punctuation("0-1A")
 }
 
 test "repeats leave out blanks, and codes that match once or never" {
@@ -47,8 +67,8 @@ test "a code of several parts is only a near miss if one row is near it in every
     ("a · 01", :zeros("a · 1")),
     ("B · 2", :capitals("b · 2")),
     ("A · 01", :zeros_and_capitals("a · 1")),
-    ("c. · 3", :spelling("c · 3")),
-    ("-- · 4.", :spelling("-- · 4")),
+    ("c. · 3", :punctuation("c · 3")),
+    ("-- · 4.", :punctuation("-- · 4")),
     ("-- · 5", :never_together),
     ("a · 02", :absent),
     ("z · 1", :absent),

@@ -33,37 +33,33 @@ pub fn report_on(before: Trail, step: Step, target: Shared) -> Report {
   )
   tally = before.forecast(step, target)
   misses = examples.misses(left, right, step.leniency)
+  has_near_miss = misses.any(miss => miss.reason is not :no_code | :absent | :never_together)
   Report {
     tally,
     unused: examples.misses(right, left, step.leniency),
     repeats: examples.repeats(left, right, step.leniency),
-    rescue: rescue_for(misses, step.leniency),
+    rescue: if has_near_miss { rescue_for(before, step, target, tally.unmatched) } else { none },
     inflated: if before.hop(step, target) is some(after) { inflated_by(tally, after) } else { [] },
     misses,
   }
 }
 
-// Suggests one change at a time, unless it takes both to match anything more.
-fn rescue_for(misses: [Miss], leniency: Leniency) -> Rescue? {
+// Suggests zeros or capitals, both if it takes both to match anything more, or else punctuation. A
+// code's reason only names one of the ways to match it, so each is tried on the hop itself.
+fn rescue_for(before: Trail, step: Step, target: Shared, unmatched: Int) -> Rescue? {
   choices = [
-    Rescue {
-      leniency: Leniency { ..leniency, ignores_zeros: true },
-      rows: rows_where(misses, miss => miss.reason is :zeros(_)),
-    },
-    Rescue {
-      leniency: Leniency { ..leniency, ignores_case: true },
-      rows: rows_where(misses, miss => miss.reason is :capitals(_)),
-    },
-    Rescue {
-      leniency: codes.zeros_and_case,
-      rows: rows_where(misses, miss => miss.reason is :zeros_and_capitals(_)),
-    },
+    Leniency { ..step.leniency, ignores_zeros: true },
+    Leniency { ..step.leniency, ignores_case: true },
+    Leniency { ..step.leniency, ignores_zeros: true, ignores_case: true },
+    Leniency { ..step.leniency, ignores_punctuation: true },
   ]
-  choices.first_where(choice => choice.rows > 0)
-}
+  for leniency in choices {
+    if leniency == step.leniency { continue }
+    rows = unmatched - before.forecast(Step { ..copy step, leniency }, target).unmatched
+    if rows > 0 { return Rescue { leniency, rows } }
+  }
 
-fn rows_where(misses: [Miss], is_wanted: fn(Miss) -> Bool) -> Int {
-  misses.filter(miss => is_wanted(miss)).sum(miss => miss.rows)
+  none
 }
 
 // One example from each side that the hop repeats.

@@ -16,6 +16,21 @@ test "each rescue matches as many more rows as it promised" {
   expect third.tally.lost == 1 and third.rescue is none
 }
 
+test "punctuation is offered last, and takes no rows from the offer of zeros and capitals" {
+  before = Trail(sample("a", "code / 01A / B-2 / B-2"))
+  target = sample("b", "code / 1a / 0-1A / B2")
+  expect report_on(before, step, target).rescue
+    == Rescue { leniency: codes.zeros_and_case, rows: 1 }
+  expect report_on(before, Step { ..step, leniency: codes.zeros_and_case }, target).rescue
+    == Rescue { leniency: codes.loosest, rows: 2 }
+}
+
+test "a rescue leaves punctuation ignored" {
+  asked = Step { ..step, leniency: Leniency { ignores_punctuation: true } }
+  found = report_on(Trail(sample("a", "code / 0-1A")), asked, sample("b", "code / 1a"))
+  expect found.rescue == Rescue { leniency: codes.loosest, rows: 1 }
+}
+
 test "each side that's repeated gives an example of a wrong sum" {
   found = report_on(
     Trail(sample("a", "code,cats / x,1 / x,2")),
@@ -50,7 +65,7 @@ test "a rescue only counts the rows that would then match in every pair" {
   expect found.rescue == Rescue { leniency: Leniency { ignores_zeros: true }, rows: 2 }
 }
 
-const spellings: List<Text> = ["", " ", "7", "07", "a", "A", " a", "N/A", "-"]
+const spellings: List<Text> = ["", " ", "7", "07", "a", "A", " a", "N/A", "-", "0-7", "a.", "--"]
 
 fn spelled(rows: [(u8, u8)]) -> Shared {
   cells: List<List<Text>> =
@@ -70,7 +85,12 @@ test "the examples account for every row in the tally" (
   expect found.unused.sum(miss => miss.rows) == found.tally.unused
   expect found.repeats.is_empty() != found.tally.repeats_rows()
 
-  rescued = Step { ..asked, leniency: found.rescue?.leniency else codes.zeros_and_case }
+  // With no offer, neither zeros and capitals nor punctuation would match another row.
+  looser = each(
+    Leniency { ..leniency, ignores_zeros: true, ignores_case: true },
+    Leniency { ..leniency, ignores_punctuation: true },
+  )
+  rescued = Step { ..asked, leniency: found.rescue?.leniency else looser }
   expect found.tally.unmatched - before.forecast(rescued, target).unmatched
     == (found.rescue?.rows else 0)
 }

@@ -73,6 +73,7 @@ fn explain(reason: Reason) -> Text {
     :never_together => "has parts that are there but never together on the other side"
     :zeros(near) => "differs from “{near}” by leading zeros"
     :capitals(near) => "differs from “{near}” by capitals"
+    :punctuation(near) => "differs from “{near}” by punctuation"
     :zeros_and_capitals(near) => "differs from “{near}” by leading zeros and capitals"
     :spelling(near) => "may be a spelling of “{near}”"
   }

@@ -1,7 +1,7 @@
 // One hop in full: how it matches, what it does to the rows, and which codes are to blame.
 import icons { Icon }
 import ../library
-import ../rules/codes
+import ../rules/codes { Leniency }
 import ../rules/dataset { Shared }
 import ../rules/further
 import ../rules/join { Tally }
@@ -48,9 +48,7 @@ pub view HopDetails(before: Trail, step: Step, target: Shared, on.revise: Step) 
 }
 
 view Settings(step: Step, children: view(), on.revise: Step) {
-  fn overlook(ignores_zeros: Bool, ignores_case: Bool) {
-    on.revise(Step { ..step, leniency: codes.Leniency { ignores_zeros, ignores_case } })
-  }
+  fn overlook(leniency: Leniency) { on.revise(Step { ..step, leniency }) }
 
   <div class="settings">
     children()
@@ -58,7 +56,7 @@ view Settings(step: Step, children: view(), on.revise: Step) {
       <input
         type="checkbox"
         checked={step.leniency.ignores_zeros}
-        on.change={overlook(checked, step.leniency.ignores_case)}
+        on.change={overlook(Leniency { ..step.leniency, ignores_zeros: checked })}
       />
       "Ignore leading zeros"
     </label>
@@ -66,9 +64,17 @@ view Settings(step: Step, children: view(), on.revise: Step) {
       <input
         type="checkbox"
         checked={step.leniency.ignores_case}
-        on.change={overlook(step.leniency.ignores_zeros, checked)}
+        on.change={overlook(Leniency { ..step.leniency, ignores_case: checked })}
       />
       "Ignore capitals"
+    </label>
+    <label>
+      <input
+        type="checkbox"
+        checked={step.leniency.ignores_punctuation}
+        on.change={overlook(Leniency { ..step.leniency, ignores_punctuation: checked })}
+      />
+      "Ignore punctuation"
     </label>
     <label>
       <input
@@ -96,7 +102,9 @@ view Ledger(tally: Tally) {
 }
 
 view RescueOffer(rescue: Rescue, step: Step, on.accept) {
-  difference = if rescue.leniency.ignores_case == step.leniency.ignores_case {
+  difference = if rescue.leniency.ignores_punctuation != step.leniency.ignores_punctuation {
+    "punctuation"
+  } else if rescue.leniency.ignores_case == step.leniency.ignores_case {
     "leading zeros"
   } else if rescue.leniency.ignores_zeros == step.leniency.ignores_zeros {
     "capitals"

@@ -55,7 +55,7 @@ test "capitals can be ignored, and then minded again" {
   expect tab.texts(css(".crumbs b")) == ["8", "4"]
   tab.click("Ignore capitals")
   expect tab.texts(css(".misses li")) == [
-    "Kilnfields may be a spelling of “Kiln Fields” (1 row)",
+    "Kilnfields differs from “Kiln Fields” by punctuation (1 row)",
     "blank or missing code never matches (1 row)",
   ]
   tab.click("Ignore capitals")

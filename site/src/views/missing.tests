@@ -42,7 +42,7 @@ test "missing codes make no link, likely or not" {
 test "NA, 0 and None are codes, and a missing code is counted with the blanks" {
   tab = open_with("id,a / NA,p / 0,q / None,r / n/a,v / ,w", "id,b / NA,s / 0,t / None,u / n/a,x")
   tab.click("Hop to B")
-  for setting in ["", "Ignore leading zeros", "Ignore capitals"] {
+  for setting in ["", "Ignore leading zeros", "Ignore capitals", "Ignore punctuation"] {
     if setting != "" { tab.click(setting) }
     expect tab.texts(css(".ledger dd")) == ["5", "−2", "+0", "3"]
     expect tab.texts(css(".misses li")) == ["blank or missing code never matches (2 rows)"]

@@ -123,7 +123,7 @@ test "rows with a blank or a missing code in any part share one line" {
   ])
   tab.click("Hop to B")
   add_pair(tab, "B", "A: year = year")
-  for setting in ["", "Ignore leading zeros", "Ignore capitals"] {
+  for setting in ["", "Ignore leading zeros", "Ignore capitals", "Ignore punctuation"] {
     if setting != "" { tab.click(setting) }
     expect row_counts(tab) == ["4", "1"]
     expect tab.texts(css(".misses li")) == ["blank or missing code never matches (3 rows)"]

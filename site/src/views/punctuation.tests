@@ -1,0 +1,90 @@
+// Hops that ignore punctuation.
+import test_tabs { BrowserTab, css, open_tab }
+import ./pasting { paste_table }
+
+with test_tabs
+
+// Centers A, with B as the only other table.
+fn open_with(a: Str, b: Str) -> BrowserTab {
+  tab = open_tab("/")
+  paste_table(tab, "A", a.replace(" / ", "\n"))
+  paste_table(tab, "B", b.replace(" / ", "\n"))
+  tab.click("Include the portal")
+  tab.click("Center A")
+  tab
+}
+
+fn rows_after(tab: BrowserTab) -> Text { tab.texts(css(".crumbs b"))[1] }
+
+fn ticked(tab: BrowserTab) -> List<Text> { tab.texts(css(".settings label:has(:checked)")) }
+
+test "postcodes are matched by the offer, and the box is one step of Undo and outlasts a reload" {
+  tab = open_with(
+    "postcode,n / AB1 2CD,1 / AB1 3EF,2 / AB2 4GH,3",
+    "postcode,m / AB12CD,10 / AB1-3EF,20 / AB2 4GH,30",
+  )
+  tab.click("Hop to B")
+  expect rows_after(tab) == "1" and ticked(tab).is_empty()
+  expect tab.texts(css(".misses li")) == [
+    "AB1 2CD differs from “AB12CD” by punctuation (1 row)",
+    "AB1 3EF differs from “AB1-3EF” by punctuation (1 row)",
+  ]
+  expect tab.is_visible("2 more rows would match if punctuation were ignored.")
+  tab.click("Match them")
+  expect rows_after(tab) == "3" and ticked(tab) == ["Ignore punctuation"]
+  expect tab.texts(css(".rows td"))[..4] == ["AB1 2CD", "1", "AB12CD", "10"]
+  tab.click("Download")
+  tab.click("CSV for a program, exactly as shown")
+  expect tab.downloads()[0].text().lines()[1] == "AB1 2CD,1,AB12CD,10"
+  tab.click("Undo")
+  expect rows_after(tab) == "1"
+  tab.click("Ignore punctuation")
+  tab.reload()
+  expect rows_after(tab) == "3" and ticked(tab) == ["Ignore punctuation"]
+}
+
+test "a row that now matches twice warns of double counting, and a plus sign still counts" {
+  tab = open_with("road,n / A-1,5", "road,m / A1,7 / A#1,8 / A+1,9")
+  tab.click("Hop to B")
+  tab.click("Ignore punctuation")
+  expect rows_after(tab) == "2"
+  expect tab.texts(css(".double-count .example")) == ["n would add up to 10 in place of 5."]
+  tab.click("1 row of B went unused")
+  expect tab.texts(css("details li")) == ["A+1 isn't on the other side (1 row)"]
+}
+
+test "the box applies to every pair, and to the one that's offered" {
+  tab = open_with(
+    "school,year / S-1,2024/25 / S-1,2025/26",
+    "school,year,n / S1,2024-25,4 / S1,2025-26,5",
+  )
+  tab.click("Hop to B")
+  tab.type("Columns to match B by", "school = school")
+  tab.click("Ignore punctuation")
+  expect rows_after(tab) == "4"
+  expect tab.texts(css(".mend p"))
+    == ["Also matching by A: year = year would make 2 rows, with 0 unmatched."]
+  tab.click("Add this pair")
+  expect rows_after(tab) == "2"
+  tab.click("Ignore punctuation")
+  expect rows_after(tab) == "0"
+}
+
+test "codes that are nothing but punctuation match just as they do with the box off" {
+  tab = open_with("id,a / --,p / ...,q / -,r / ,s / NA,t", "id,b / --,u / #,v / -,w / ,x / N/A,y")
+  tab.click("Hop to B")
+  if each(false, true) { tab.click("Ignore punctuation") }
+  expect tab.texts(css(".rows td")) == ["--", "p", "--", "u"]
+}
+
+test "a trail that was saved before the box was there opens with the same rows, and with it off" {
+  tab = open_with("id,a / S-1,p / s2,q", "id,b / S1,r / S2,s")
+  tab.click("Hop to B")
+  tab.click("Ignore capitals")
+  saved = tab.stored(:session, "trail") else panic("the hop was saved")
+  earlier = saved.replace(`,"ignores_punctuation":false`, "")
+  expect not earlier.contains("punctuation")
+  tab.store(:session, "trail", earlier)
+  tab.reload()
+  expect tab.texts(css(".rows td")) == ["s2", "q", "S2", "s"] and ticked(tab) == ["Ignore capitals"]
+}
