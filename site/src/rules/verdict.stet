@@ -8,10 +8,16 @@ import ./trail { Step, Trail }
 // What every hop of a route has to ignore for a row to get through. The first that's enough counts.
 pub type Prospect = exact | only_if(Difference) | hopeless
 
-pub table Difference | words: Str                   | leniency: Leniency {
-  zeros              | "leading zeros"              | Leniency { ignores_zeros: true }
-  capitals           | "capitals"                   | Leniency { ignores_case: true }
-  both               | "leading zeros and capitals" | codes.zeros_and_case
+// The fewest things come first, and among equally few, zeros and then capitals. `boxes` are those
+// to tick for zeros, capitals and punctuation.
+pub table Difference       | words: Str                                | boxes: (Bool, Bool, Bool) {
+  zeros                    | "leading zeros"                           | (true, false, false)
+  capitals                 | "capitals"                                | (false, true, false)
+  punctuation              | "punctuation"                             | (false, false, true)
+  zeros_and_capitals       | "leading zeros and capitals"              | (true, true, false)
+  zeros_and_punctuation    | "leading zeros and punctuation"           | (true, false, true)
+  capitals_and_punctuation | "capitals and punctuation"                | (false, true, true)
+  everything               | "leading zeros, capitals and punctuation" | (true, true, true)
 }
 
 table group_of(prospect: Prospect) -> Int {
@@ -69,13 +75,19 @@ fn judge(route: Plan, atlas: Atlas) -> Judged {
 
   walked = route.walk(atlas)
   if gets_through(walked) { return Judged { route, walked, prospect: :exact } }
+
+  // Ignoring more never parts two rows, so one walk can rule out all seven.
+  if not gets_through(ignoring(route, :everything).walk(atlas)) {
+    return Judged { route, walked, prospect: :hopeless }
+  }
+
   for difference in Difference.all {
-    if gets_through(ignoring(route, difference).walk(atlas)) {
+    if difference != :everything and gets_through(ignoring(route, difference).walk(atlas)) {
       return Judged { route, walked, prospect: :only_if(difference) }
     }
   }
 
-  Judged { route, walked, prospect: :hopeless }
+  Judged { route, walked, prospect: :only_if(:everything) }
 }
 
 // A route that's too large to finish counts as keeping a row.
@@ -85,7 +97,9 @@ fn gets_through(walked: Trail?) -> Bool {
 }
 
 fn ignoring(route: Plan, difference: Difference) -> Plan {
-  Plan { ..route, steps: route.steps.map(step => Step { ..step, leniency: difference.leniency }) }
+  (ignores_zeros, ignores_case, ignores_punctuation) = difference.boxes
+  leniency = Leniency { ignores_zeros, ignores_case, ignores_punctuation }
+  Plan { ..route, steps: route.steps.map(step => Step { ..step, leniency }) }
 }
 
 fn headline_for(routes: [Judged]) -> Text {

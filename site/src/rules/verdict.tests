@@ -3,7 +3,7 @@ import ./dataset { Dataset, Shared }
 type Place = a | b | c | z
 
 // One end of a link. Each table has two rows, and the link's code is on just one of them.
-data End { is_on_top: Bool, is_padded: Bool, is_upper: Bool }
+data End { is_on_top: Bool, is_padded: Bool, is_upper: Bool, is_dashed: Bool }
 
 // Two tables are linked by a column that only they have.
 const edges: List<(Place, Place)> = [(:a, :z), (:a, :b), (:b, :z), (:a, :c), (:c, :z), (:b, :c)]
@@ -19,7 +19,8 @@ fn linked_table(ends: Ends, here: Place) -> Shared {
   for there in Place.all {
     end = end_at(ends, here, there) else continue
     name = "e{min(Int(here), Int(there))}{max(Int(here), Int(there))}"
-    code = "{if end.is_padded { "07" } else { "7" }}{if end.is_upper { "X" } else { "x" }}{name}"
+    code = "{if end.is_padded { "07" } else { "7" }}{if end.is_upper { "X" } else { "x" }}"
+      + if end.is_dashed { "-{name}" } else { name }
     header.push(name)
     top.push(if end.is_on_top { code } else { "" })
     bottom.push(if end.is_on_top { "" } else { code })
@@ -31,6 +32,7 @@ fn linked_table(ends: Ends, here: Place) -> Shared {
 // The model reads the ends of a route's links, so it needs none of the code that matches cells.
 fn model_prospect(ends: Ends, route: Plan) -> Prospect {
   var here = Place.a, arrival: End? = none, needs_zeros = false, needs_capitals = false
+  var needs_punctuation = false
   for step in route.steps {
     there = Place.from_name(step.to) else panic("each table is a place")
     (some(near), some(far)) =
@@ -38,15 +40,20 @@ fn model_prospect(ends: Ends, route: Plan) -> Prospect {
     if arrival is some(end) and end.is_on_top != near.is_on_top { return :hopeless }
     if near.is_padded != far.is_padded { needs_zeros = true }
     if near.is_upper != far.is_upper { needs_capitals = true }
+    if near.is_dashed != far.is_dashed { needs_punctuation = true }
     here = there
     arrival = far
   }
 
-  match (needs_zeros, needs_capitals) {
-    (false, false) => :exact
-    (true, false) => :only_if(:zeros)
-    (false, true) => :only_if(:capitals)
-    (true, true) => :only_if(:both)
+  match (needs_zeros, needs_capitals, needs_punctuation) {
+    (false, false, false) => :exact
+    (true, false, false) => :only_if(:zeros)
+    (false, true, false) => :only_if(:capitals)
+    (false, false, true) => :only_if(:punctuation)
+    (true, true, false) => :only_if(:zeros_and_capitals)
+    (true, false, true) => :only_if(:zeros_and_punctuation)
+    (false, true, true) => :only_if(:capitals_and_punctuation)
+    (true, true, true) => :only_if(:everything)
   }
 }
 
@@ -63,7 +70,11 @@ test "the routes that were found are listed in three groups, and the first decid
     some(:exact) => "Yes"
     some(:only_if(:zeros)) => "Only if you ignore leading zeros."
     some(:only_if(:capitals)) => "Only if you ignore capitals."
-    some(:only_if(:both)) => "Only if you ignore leading zeros and capitals."
+    some(:only_if(:punctuation)) => "Only if you ignore punctuation."
+    some(:only_if(:zeros_and_capitals)) => "Only if you ignore leading zeros and capitals."
+    some(:only_if(:zeros_and_punctuation)) => "Only if you ignore leading zeros and punctuation."
+    some(:only_if(:capitals_and_punctuation)) => "Only if you ignore capitals and punctuation."
+    some(:only_if(:everything)) => "Only if you ignore leading zeros, capitals and punctuation."
     some(:hopeless) => "Not by these routes."
   })
 

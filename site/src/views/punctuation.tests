@@ -43,6 +43,56 @@ test "postcodes are matched by the offer, and the box is one step of Undo and ou
   expect rows_after(tab) == "3" and ticked(tab) == ["Ignore punctuation"]
 }
 
+// Follows the first route from A to B, and returns the headline that it had.
+fn ask_and_follow(tab: BrowserTab) -> Text {
+  tab.type("First table", "A")
+  tab.type("Second table", "B")
+  tab.click("Find a way")
+  headline = tab.texts(css(".answer"))[0]
+  tab.click("Follow route 1")
+  headline
+}
+
+test "parcels get a card and a route, which both start out exact" {
+  tab = open_with(
+    "parcel,owner / 12-345-678,Ann / 12-345-679,Bo",
+    "parcel,tax / 12345678,100 / 12345679,200",
+  )
+  expect tab.texts(css(".via")) == ["parcel = parcel"]
+    and tab.texts(css(".outcome")) == ["2 → 0 rows"]
+  expect ask_and_follow(tab) == "Only if you ignore punctuation."
+  expect rows_after(tab) == "0"
+  tab.click("Ignore punctuation")
+  expect rows_after(tab) == "2"
+}
+
+// The rows after the hop with the box for punctuation alone, with the other alone, and with both.
+fn rows_with_each(tab: BrowserTab, other: Str) -> List<Text> {
+  tab.click("Ignore punctuation")
+  alone = rows_after(tab)
+  tab.click(other)
+  both = rows_after(tab)
+  tab.click("Ignore punctuation")
+  [alone, rows_after(tab), both]
+}
+
+test "places that need capitals ignored too may be spellings, and aren't offered a match" {
+  tab = open_with("place,n / St. Ann's,1 / Kiln Fields,2", "place,m / ST ANNS,10 / Kilnfields,20")
+  expect ask_and_follow(tab) == "Only if you ignore capitals and punctuation."
+  expect tab.texts(css(".misses li")) == [
+    "St. Ann's may be a spelling of “ST ANNS” (1 row)",
+    "Kiln Fields may be a spelling of “Kilnfields” (1 row)",
+  ]
+  expect not tab.is_visible("Match them")
+  expect rows_with_each(tab, "Ignore capitals") == ["0", "0", "2"]
+}
+
+test "a lot's zeros still lead when there are dashes among them" {
+  tab = open_with("lot,n / 00-12-B,5", "lot,m / 12B,7")
+  expect ask_and_follow(tab) == "Only if you ignore leading zeros and punctuation."
+  expect rows_with_each(tab, "Ignore leading zeros") == ["0", "0", "1"]
+}
+
 test "a row that now matches twice warns of double counting, and a plus sign still counts" {
   tab = open_with("road,n / A-1,5", "road,m / A1,7 / A#1,8 / A+1,9")
   tab.click("Hop to B")

@@ -113,6 +113,12 @@ test "the headline and the route name the first thing that's enough to ignore" {
     ("w1 / w2", "W1 / W2", "capitals"),
     ("07a / 08b", "7A / 8B", "leading zeros and capitals"),
     ("w1 / 08", "W1 / 8", "leading zeros"),
+    ("w-1 / w2", "w1 / W2", "capitals"),
+    ("07a / w-2", "7A / w2", "punctuation"),
+    ("0-7 / 08b", "7 / 8B", "leading zeros and capitals"),
+    ("w-1 / 0-8", "W1 / 8", "leading zeros and punctuation"),
+    ("0-7a / w-2", "7A / W2", "capitals and punctuation"),
+    ("00-12-B / x", "12b / y", "leading zeros, capitals and punctuation"),
   )
   tab = ask_among([("A", "ward / {first}"), ("B", "ward / {second}")])
   expect tab.texts(css(".answer")) == ["Only if you ignore {difference}."]
