@@ -7,18 +7,20 @@ import ./pasting { add_pair, paste_table }
 
 with test_tabs
 
-table Cell | text: Str | word: Str | is_padded: Bool | is_upper: Bool {
-  blank    | ""        | ""        | false           | false
-  missing  | "N/A"     | ""        | false           | false
-  plain    | "7a"      | "7a"      | false           | false
-  padded   | "007a"    | "7a"      | true            | false
-  upper    | "7A"      | "7a"      | false           | true
-  other    | "9"       | "9"       | false           | false
+table Cell | text: Str | word: Str | is_padded: Bool | is_upper: Bool | is_dashed: Bool {
+  blank    | ""        | ""        | false           | false          | false
+  missing  | "N/A"     | ""        | false           | false          | false
+  plain    | "7a"      | "7a"      | false           | false          | false
+  padded   | "007a"    | "7a"      | true            | false          | false
+  upper    | "7A"      | "7a"      | false           | true           | false
+  dashed   | "7-a"     | "7a"      | false           | false          | true
+  other    | "9"       | "9"       | false           | false          | false
 }
 
 table Setting | label: Str {
   zeros       | "Ignore leading zeros"
   capitals    | "Ignore capitals"
+  punctuation | "Ignore punctuation"
   unmatched   | "Keep unmatched rows"
 }
 
@@ -47,6 +49,7 @@ fn are_matched(a: Cell, b: Cell, settings: [Setting]) -> Bool {
     and a.word == b.word
     and (settings.has(:zeros) or a.is_padded == b.is_padded)
     and (settings.has(:capitals) or a.is_upper == b.is_upper)
+    and (settings.has(:punctuation) or a.is_dashed == b.is_dashed)
 }
 
 data Outcome {
@@ -218,8 +221,8 @@ test "the page agrees with nested loops, whatever she does to her trail" {
   // Any two tables share a code and one term, so that each hop is on offer, and its card goes by
   // code.
   var tables: List<List<Line>> =
-    [Cell.padded, :plain, :upper].map(code => [Line { code, term: :plain }])
-  terms: List<Cell> = [:plain, :plain, :padded, :upper, :blank, :missing]
+    [Cell.padded, :dashed, :upper].map(code => [Line { code, term: :plain }])
+  terms: List<Cell> = [:plain, :plain, :padded, :upper, :dashed, :blank, :missing]
   for edit lines in tables {
     for _ in 0..rng.below(5) {
       lines.push(Line {
