@@ -26,6 +26,7 @@ pub data Neighbor { target: Shared, link: Link }
 // A card or a route only ever proposes exact matching, by one pair of columns.
 pub fn Neighbor.step_from(self, stop: Int) -> Step {
   claim not result.leniency.ignores_zeros and not result.leniency.ignores_case
+  claim not result.leniency.ignores_punctuation
   claim result.from == stop and result.to == @target.id and result.further.is_empty()
   claim result.from_column == @link.from_column and result.to_column == @link.to_column
 

@@ -1,6 +1,9 @@
 // How a cell becomes the code that it's matched by.
 import json { Json }
 import unicode
+import unicode/forms
+
+part proofs/codes
 
 // The differences between two codes that the reader has chosen to overlook.
 pub data Leniency {
@@ -55,15 +58,35 @@ pub fn code_of(cell: Str, leniency: Leniency) -> Text? {
 
 // A code such as "--" keeps its punctuation, or it would be left blank and match "..." too.
 fn without_punctuation(code: Str) -> Text {
+  claim result == unpunctuated(code)
+
   var kept = ""
   for letter in code.chars {
+    invariant utf8_chars(kept) + counted(_rest) == counted(code)
+
     if not is_punctuation(letter) { kept.push_char(letter) }
   }
 
-  if is_blank(kept) { code } else { kept }
+  prove utf8_chars(kept) == counted(code)
+  proof unicode.utf8_round_trips_text(kept)
+  if is_visible(kept) { kept } else { code }
+}
+
+fn is_visible(text: Str) -> Bool {
+  claim result == has_visible(utf8_chars(text))
+
+  for letter in text.chars {
+    invariant has_visible(utf8_chars(_rest)) == has_visible(utf8_chars(text))
+
+    if not unicode.is_default_ignorable(letter) { return true }
+  }
+
+  false
 }
 
 fn is_punctuation(letter: Char) -> Bool {
+  claim result == is_left_out(Int(letter))
+
   letter.is_space() or letter is '.' | ',' | '-' | '_' | '/' | '\'' | '’' | '#'
 }
 
@@ -98,9 +121,26 @@ pub spec fn is_code_of(code: Str, cell: Str, leniency: Leniency) -> Bool {
 }
 
 spec fn as_compared(written: [u8], leniency: Leniency) -> [u8] {
-  kept = if leniency.ignores_zeros { unpadded(written) } else { written }
+  bare = if leniency.ignores_punctuation { unpunctuated(written) } else { written }
+  kept = if leniency.ignores_zeros { unpadded(bare) } else { bare }
   if leniency.ignores_case { unicode.folded(kept) } else { kept }
 }
+
+spec fn unpunctuated(code: [u8]) -> [u8] {
+  if has_visible(counted(code)) { unicode.utf8_of_chars(counted(code)) } else { code }
+}
+
+// The characters that still count when punctuation is ignored.
+spec fn counted(code: [u8]) -> [Int] { utf8_chars(code).filter(point => not is_left_out(point)) }
+
+spec fn is_left_out(point: Int) -> Bool {
+  Char.of(point) is some(letter)
+    and (letter.is_space() or letter is '.' | ',' | '-' | '_' | '/' | '\'' | '’' | '#')
+}
+
+spec fn has_visible(points: [Int]) -> Bool { points.any(point => not is_invisible(point)) }
+
+spec fn is_invisible(point: Int) -> Bool { unicode.is_default_ignorable_spec(point) }
 
 spec fn is_padded(code: [u8]) -> Bool { code is ['0', '0'..='9', ..] }
 
@@ -109,7 +149,7 @@ spec fn unpadded(code: [u8]) -> [u8] {
 }
 
 // Whatever the rule is, these are the matches that she could accept. Neither cell looks blank or
-// says that its code is missing, and overlooking one kind of difference doesn't let the other kind
+// says that its code is missing, and overlooking one kind of difference doesn't let another kind
 // through.
 pub spec fn is_acceptable(a: Str, b: Str, leniency: Leniency) -> Bool {
   (first, second) = (unicode.trim(a), unicode.trim(b))
@@ -119,15 +159,23 @@ pub spec fn is_acceptable(a: Str, b: Str, leniency: Leniency) -> Bool {
     and can_be_seen(second)
     and not says_missing(first)
     and not says_missing(second)
-    and match (leniency.ignores_zeros, leniency.ignores_case) {
-      (false, false) => first == second
-      (true, false) => after_zeros(first) == after_zeros(second)
-      (false, true) => unicode.equals_no_case(first, second)
-        and if folding_keeps_digits() { zero_count(first) == zero_count(second) }
-      (true, true) => if folding_keeps_digits() {
-        unicode.folded(after_zeros(first)) == unicode.folded(after_zeros(second))
-      }
+    and if leniency.ignores_punctuation {
+      are_alike(unpunctuated(first), unpunctuated(second), leniency)
+    } else {
+      are_alike(first, second, leniency)
     }
+}
+
+spec fn are_alike(first: [u8], second: [u8], leniency: Leniency) -> Bool {
+  match (leniency.ignores_zeros, leniency.ignores_case) {
+    (false, false) => first == second
+    (true, false) => after_zeros(first) == after_zeros(second)
+    (false, true) => unicode.folded(first) == unicode.folded(second)
+      and if folding_keeps_digits() { zero_count(first) == zero_count(second) }
+    (true, true) => if folding_keeps_digits() {
+      unicode.folded(after_zeros(first)) == unicode.folded(after_zeros(second))
+    }
+  }
 }
 
 spec fn can_be_seen(written: Str) -> Bool {
@@ -162,27 +210,54 @@ pub spec fn folding_keeps_digits() -> Bool {
   }
 }
 
+// Nor for this, which the same test tries.
+pub spec fn folding_keeps_punctuation() -> Bool {
+  every letter: Char {
+    folded = Int(unicode.fold_char(letter))
+    is_left_out(folded) == is_left_out(Int(letter))
+      and is_invisible(folded) == is_invisible(Int(letter))
+  }
+}
+
 pub proof fn same_codes_are_acceptable(a: Str, b: Str, leniency: Leniency) {
   about is_acceptable(a, b, leniency)
   claim if are_same_code(a, b, leniency) { is_acceptable(a, b, leniency) }
 
   (first, second) = (unicode.trim(a), unicode.trim(b))
-  unpadding_drops_only_zeros(first)
-  unpadding_drops_only_zeros(second)
-  if folding_keeps_digits() {
-    folding_keeps_zeros(first)
-    folding_keeps_zeros(second)
+  if leniency.ignores_punctuation {
+    unpunctuated_is_text(first)
+    unpunctuated_is_text(second)
+    equal_codes_are_alike(unpunctuated(first), unpunctuated(second), leniency)
+  } else {
+    equal_codes_are_alike(first, second, leniency)
+  }
+}
+
+// Ticking the box never parts two cells that matched.
+pub proof fn punctuation_parts_no_codes(a: Str, b: Str, leniency: Leniency) {
+  require not leniency.ignores_case or (folding_keeps_digits() and folding_keeps_punctuation())
+  claim if are_same_code(a, b, leniency) {
+    are_same_code(a, b, Leniency { ..leniency, ignores_punctuation: true })
+  }
+
+  if not leniency.ignores_punctuation {
+    punctuation_can_go_last(unicode.trim(a), leniency)
+    punctuation_can_go_last(unicode.trim(b), leniency)
   }
 }
 
 // Links are sought with the loosest matching, so that has to find whatever any hop would.
 pub proof fn loosest_misses_nothing(a: Str, b: Str, leniency: Leniency) {
-  require are_same_code(a, b, leniency), not leniency.ignores_case or folding_keeps_digits()
+  require are_same_code(a, b, leniency)
+  require not leniency.ignores_case or (folding_keeps_digits() and folding_keeps_punctuation())
   claim are_same_code(a, b, loosest)
 
+  punctuation_parts_no_codes(a, b, leniency)
+  unpunctuated_is_text(unicode.trim(a))
+  unpunctuated_is_text(unicode.trim(b))
   if folding_keeps_digits() {
-    folding_keeps_zeros(unicode.trim(a))
-    folding_keeps_zeros(unicode.trim(b))
+    folding_keeps_zeros(unpunctuated(unicode.trim(a)))
+    folding_keeps_zeros(unpunctuated(unicode.trim(b)))
   }
 }
 
@@ -207,7 +282,7 @@ proof fn folding_keeps_zeros(code: Str) {
 proof fn folding_keeps_first_digit(code: Str) {
   require folding_keeps_digits()
 
-  spec lowered = unicode.fold_simple(code)
+  spec lowered = unicode.folded(code)
   claim lowered.is_empty() == code.is_empty()
   claim if not code.is_empty() and (code[0].is_digit() or lowered[0].is_digit()) {
     lowered[0] == code[0]

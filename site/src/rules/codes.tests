@@ -87,13 +87,15 @@ test "a code doesn't go missing by losing its punctuation" {
   expect code_of("#NULL", no_punctuation) == "NULL" and code_of("N / A", no_punctuation) == "NA"
 }
 
-// The proofs rely on this, as `folding_keeps_digits`.
-test "ignoring capitals changes no digit, and turns no other character into one" {
+// The proofs rely on this, as `folding_keeps_digits` and `folding_keeps_punctuation`.
+test "ignoring capitals neither changes nor makes a digit, punctuation or an invisible character" {
   var tried = 0
   for number in 0..=0x10_ffff {
     letter = Char.of(number) else continue
     folded = unicode.fold_char(letter)
     if letter.is_digit() or folded.is_digit() { expect folded == letter }
+    expect is_punctuation(folded) == is_punctuation(letter)
+    expect unicode.is_default_ignorable(folded) == unicode.is_default_ignorable(letter)
     tried += 1
   }
 

@@ -63,6 +63,10 @@ pub fn turned_around(links: [Link], from: Dataset, to: Dataset) -> List<Link> {
   proved require are_links(links, from, to)
   claim are_links(result, to, from)
 
+  prove every a in from.columns {
+    every b in to.columns { overlap_by_chance(a, b) == overlap_by_chance(b, a) }
+  }
+
   turned =
     links.map(link => Link { ..link, from_column: link.to_column, to_column: link.from_column })
   prove every link in links {
@@ -82,7 +86,9 @@ pub spec fn are_links(links: [Link], from: Dataset, to: Dataset) -> Bool {
 
 // If a hop could match two cells under any settings, their columns are among the links.
 pub proof fn matches_are_offered(links: [Link], from: Dataset, to: Dataset, leniency: Leniency) {
-  require are_links(links, from, to), not leniency.ignores_case or codes.folding_keeps_digits()
+  require are_links(links, from, to),
+    not leniency.ignores_case
+      or (codes.folding_keeps_digits() and codes.folding_keeps_punctuation())
   claim every from_column, a in from.columns {
     every to_column, b in to.columns {
       if have_a_match(a, b, leniency) {
@@ -111,7 +117,8 @@ spec fn have_a_match(a: Column, b: Column, leniency: Leniency) -> Bool {
 }
 
 proof fn matches_are_shared(a: Column, b: Column, leniency: Leniency) {
-  require not leniency.ignores_case or codes.folding_keeps_digits()
+  require not leniency.ignores_case
+    or (codes.folding_keeps_digits() and codes.folding_keeps_punctuation())
   claim if have_a_match(a, b, leniency) {
     any code in a.loose_codes { b.loose_codes.has(code) }
   }
@@ -153,6 +160,7 @@ pub spec fn is_fair(link: Link, from: Dataset, to: Dataset) -> Bool {
 // Any two of their cells that match have a small number on one side at least. And their names have
 // no word in common, or else each names something that the other doesn't.
 spec fn overlap_by_chance(a: Column, b: Column) -> Bool {
+  opaque
   (first, second) = (words_of(a.given_name), words_of(b.given_name))
   are_unrelated = (every word in first { not second.has(word) })
     or (has_own_subject(first, second) and has_own_subject(second, first))
@@ -242,6 +250,10 @@ spec fn is_holder(holders: Map<Text, List<Int>>, code: Text, at: Int) -> Bool {
 
 // Any two columns of numbers tend to overlap, so those also need names that agree.
 fn is_likely(a: Column, b: Column, overlap: Overlap) -> Bool {
+  proved require overlap.distinctive <= 0
+    or any code in a.distinctive_codes { b.distinctive_codes.has(code) }
+  claim not (result and overlap_by_chance(a, b))
+
   if overlap.shared * 3 < min(a.loose_codes.size, b.loose_codes.size) { return false }
   if names_agree(a, b) { return true }
   overlap.shared >= 2 and overlap.distinctive * 2 > overlap.shared

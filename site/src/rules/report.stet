@@ -24,6 +24,12 @@ pub data Report {
 pub fn report_on(before: Trail, step: Step, target: Shared) -> Report {
   claim result.tally == before.forecast(step, target)
 
+  // "Match them" matches as many more rows as it says.
+  claim if result.rescue is some(rescue) {
+    after = before.forecast(Step { ..step, leniency: rescue.leniency }, target)
+    0 < rescue.rows == result.tally.unmatched - after.unmatched
+  }
+
   listed = step.pairs()
   left =
     before.rows.map(row => listed.map(pair => Text(before.cell(row, pair.from, pair.from_column))))

@@ -31,10 +31,10 @@ pub fn routes_between(atlas: Atlas, from: Str, to: Str) -> List<Plan> {
     if visits[end] > max_routes { continue }
     for next in atlas.likely_neighbors(end) {
       if passes_through(route, next.target.id) { continue }
-      waiting.push_back(Plan {
-        start: from,
-        steps: route.steps + [next.step_from(route.steps.size)],
-      })
+      longer = Plan { start: from, steps: route.steps + [next.step_from(route.steps.size)] }
+      prove is_route(atlas, longer, from)
+      prove is_chain(atlas, longer)
+      waiting.push_back(longer)
     }
   }
 

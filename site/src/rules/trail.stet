@@ -325,6 +325,36 @@ pub proof fn a_further_pair_adds_no_rows(
   }
 }
 
+pub proof fn punctuation_parts_no_rows(
+  before: Trail,
+  step: Step,
+  target: Shared,
+  row: Row,
+  at: Int,
+) {
+  require not step.leniency.ignores_case
+    or (codes.folding_keeps_digits() and codes.folding_keeps_punctuation())
+
+  spec leniency = Leniency { ..step.leniency, ignores_punctuation: true }
+  claim if before.matches(row, step, target, at) {
+    before.matches(row, Step { ..step, leniency }, target, at)
+  }
+
+  prove every pair in pairs_of(step) {
+    if before.matches_by(row, pair, step.leniency, target, at) {
+      before.matches_by(row, pair, leniency, target, at)
+    }
+  } by {
+    if target.columns.get(pair.to_column) is some(column) and column.cells.get(at) is some(cell) {
+      codes.punctuation_parts_no_codes(
+        cell_in(row, before.tables, pair.from, pair.from_column),
+        cell,
+        step.leniency,
+      )
+    }
+  }
+}
+
 pub proof fn the_order_of_pairs_changes_nothing(
   before: Trail,
   step: Step,
