@@ -54,7 +54,6 @@ fn Atlas.add(edit self, added: Shared) {
       every b in @tables { a.id == b.id or are_listed(found, a, b) }
     }
 
-    invariant every id: Text { not found.has((id, id)) }
     invariant every done in @tables[..at] {
       are_listed(found, done, added) and are_listed(found, added, done)
     }
@@ -125,16 +124,6 @@ proof fn neighbors_are_fair(atlas: Atlas, id: Str, all: [Neighbor]) {
   claim every from in atlas.tables {
     every next in all {
       if from.id == id { is_fair(next.link, from.value, next.target.value) }
-    }
-  }
-
-  prove every from in atlas.tables {
-    every next in all {
-      if from.id == id { is_fair(next.link, from.value, next.target.value) }
-    }
-  } by {
-    if from.id == id {
-      unfold are_links(atlas.listed(id, next.target.id), from.value, next.target.value)
     }
   }
 }

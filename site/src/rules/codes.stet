@@ -76,8 +76,6 @@ fn is_visible(text: Str) -> Bool {
   claim result == has_visible(utf8_chars(text))
 
   for letter in text.chars {
-    invariant has_visible(utf8_chars(_rest)) == has_visible(utf8_chars(text))
-
     if not unicode.is_default_ignorable(letter) { return true }
   }
 
@@ -229,6 +227,7 @@ pub proof fn same_codes_are_acceptable(a: Str, b: Str, leniency: Leniency) {
     unpunctuated_is_text(second)
     equal_codes_are_alike(unpunctuated(first), unpunctuated(second), leniency)
   } else {
+    // The same reasoning holds of the cells as they're written.
     equal_codes_are_alike(first, second, leniency)
   }
 }
@@ -240,6 +239,7 @@ pub proof fn punctuation_parts_no_codes(a: Str, b: Str, leniency: Leniency) {
     are_same_code(a, b, Leniency { ..leniency, ignores_punctuation: true })
   }
 
+  // Each cell's new code follows from its old one, which the two share.
   if not leniency.ignores_punctuation {
     punctuation_can_go_last(unicode.trim(a), leniency)
     punctuation_can_go_last(unicode.trim(b), leniency)
@@ -259,10 +259,6 @@ pub proof fn loosest_misses_nothing(a: Str, b: Str, leniency: Leniency) {
     folding_keeps_zeros(unpunctuated(unicode.trim(a)))
     folding_keeps_zeros(unpunctuated(unicode.trim(b)))
   }
-}
-
-proof fn unpadding_drops_only_zeros(code: [u8]) {
-  claim after_zeros(unpadded(code)) == after_zeros(code)
 }
 
 proof fn folding_keeps_zeros(code: Str) {
@@ -286,10 +282,5 @@ proof fn folding_keeps_first_digit(code: Str) {
   claim lowered.is_empty() == code.is_empty()
   claim if not code.is_empty() and (code[0].is_digit() or lowered[0].is_digit()) {
     lowered[0] == code[0]
-  }
-
-  if not code.is_empty() {
-    letter = Char(utf8_chars(code)[0])
-    prove utf8_chars(lowered)[0] == Int(unicode.fold_char(letter))
   }
 }

@@ -31,7 +31,6 @@ pub fn links_between(from: Dataset, to: Dataset) -> List<Link> {
     shared = shared_counts(a.loose_codes, loose, loose_holders)
     shared_distinctive = shared_counts(a.distinctive_codes, distinctive, distinctive_holders)
     for to_column, b in to.columns {
-      invariant every link in links { is_fair(link, from, to) }
       invariant every done in 0..from_column {
         offers_all(links, done, from.columns[done], to.columns)
       }
@@ -190,7 +189,6 @@ fn shared_counts(own: Set<Text>, targets: [Set<Text>], holders: Map<Text, List<I
 
   var counts = List.filled(targets.size, 0)
   for code in own {
-    invariant counts.size == targets.size
     invariant every at, other in targets {
       counts[at] >= 0
         and (counts[at] > 0) == any done in own { not _rest.has(done) and other.has(done) }

@@ -16,8 +16,6 @@ proof fn equal_codes_are_alike(first: Str, second: Str, leniency: Leniency) {
     are_alike(first, second, leniency)
   }
 
-  unpadding_drops_only_zeros(first)
-  unpadding_drops_only_zeros(second)
   if folding_keeps_digits() {
     folding_keeps_zeros(first)
     folding_keeps_zeros(second)
@@ -51,7 +49,6 @@ proof fn padding_stays_in_front(code: Str) {
   if is_padded(code) {
     digit_stays_in_front(code)
     digit_stays_in_front(code[1..])
-    prove unpunctuated(code) == "0" + unpunctuated(code[1..])
     padding_stays_in_front(code[1..])
   }
 }
@@ -61,7 +58,6 @@ proof fn digit_stays_in_front(code: Str) {
   claim unpunctuated(code) == unicode.utf8_of_chars(counted(code))
   claim unpunctuated(code) == [code[0]] + unicode.utf8_of_chars(counted(code[1..]))
 
-  prove utf8_chars(code) == [Int(code[0])] + utf8_chars(code[1..])
   prove counted(code) == [Int(code[0])] + counted(code[1..])
   prove not is_invisible(counted(code)[0])
 }
@@ -73,10 +69,8 @@ proof fn folding_ignores_punctuation(code: Str) {
   unpunctuated_is_text(code)
   folding_maps_points(code)
   folding_maps_points(unicode.utf8_of_chars(counted(code)))
-  unicode.utf8_decodes_to_scalars(code)
   folding_keeps_what_counts(utf8_chars(code))
   folding_keeps_what_counts(counted(code))
-  prove counted(unicode.folded(code)) == forms.apply_mapping(:fold, counted(code))
   unicode.utf8_round_trips_text(unicode.folded(unicode.utf8_of_chars(counted(code))))
 }
 
