@@ -35,7 +35,7 @@ In site/src, rules/ has the logic and its claims, with no state or views. librar
 | Any hop that repeats rows warns of double counting. | A hop is marked as repeating rows just when it puts a row of either side in the combined table twice. If none is marked, no row of any table is there twice, and no total is said to double count. | That the warning shows for each marked hop, on its card and on a route, and which sums it gives as examples. |
 | A total says whether it can be trusted. | It's marked as double counting just when a row with a number is there twice, and as missing rows just when one isn't there. Its three sums count each number for every copy, once if it's there, and once in any case. | Which columns get a total, reading cells as numbers, and how the totals are drawn. Nothing is proved about rounding. |
 | A download is the combined table. | After its line of titles, each download has just the combined table's rows, cell for cell. The one for a spreadsheet differs only by its apostrophes, and has no cell that starts a formula. | The titles, which cells get an apostrophe, and that each menu item gives its own download. |
-| Columns that share only small numbers are never a likely link unless their names agree. | No link is marked likely, from either table, if any two of its cells that could match have a number under 1,000 on one side at least, read with its punctuation, and the names that you gave don't agree. The links that are chosen for cards and routes are all likely ones, and any table with a likely link is chosen for a card. | Reading codes as numbers, splitting names into words, that real links are marked likely, that the shortest route is found, and that the page draws the chosen links. |
+| Columns that share only small numbers are never a likely link unless their names agree. | No link is marked likely, from either table, if the names that you gave don't agree and, wherever two of its cells could match, at least one is a number under 1,000 when read with its punctuation. The links that are chosen for cards and routes are all likely ones, and any table with a likely link is chosen for a card. | Reading codes as numbers, splitting names into words, that real links are marked likely, that the shortest route is found, and that the page draws the chosen links. |
 | A column is shown under the name that you gave it. | A table's column has the name that it was given, unless that's empty or an earlier column already has it. | Reading the names from pasted text, which drops the spaces around them and empties one that looks blank, the names that are made up, and that the page draws them. |
 | Any two columns that share a code can be chosen for a hop. | If a hop could match a cell of one column with a cell of another, under any settings,\* that pair is listed from both tables, likely or not. So is each such further pair, from any table on the trail and with the likely ones first, unless it would be a fifth or use a column twice, and then it never is. | That the page offers each listed pair, and none that shares no code. |
 
