@@ -1,0 +1,64 @@
+# Reviews
+
+## 2027-01-08, at a810eaa
+
+I built the site and drove it in Chromium. I tried:
+
+- Two hops over odd codes, with random boxes, Undo and reloads. In all 350 states, the counts, the warnings and the exact download agreed with a separate model.
+- About 30 awkward pastes, the spreadsheet download, totals, the plot, and routes that are too large.
+- Full storage with two tabs open. The page says that it couldn't save, and neither tab erased the other's tables.
+- The largest tables, long cells, and many files at once.
+
+I found three bugs, all on input within README.md's limits. None is a wrong row or count. Below, a slash with a space on each side starts a new line.
+
+### Bugs
+
+**1. A hop by a long cell crashes the tab, and a reload crashes it again.** Paste these in order:
+
+```python
+def wards(column):  # 864 KB
+    return f"outline,ward,{column}\n" + "".join(
+        f"{i}{' 1.234567 2.345678' * 16000},W{i},{i * 1000 + 7 + len(column)}\n" for i in range(3))
+
+Wards, People = wards("budget"), wards("population")
+Homes = "ward,price\n" + "".join(f"W{i % 3},{i % 4}\n" for i in range(10000))
+```
+
+Hop to Wards. The card for People now proposes `outline = outline`, 10,000 → 10,000 rows. Press its *Hop*.
+
+- **Right:** the 10,000 rows that the card promised, or a refusal with a reason. README.md only says that this is slow.
+- **Seen:** the tab crashes in 4 s, and again when it's reloaded, so she can't reach her trail to remove the hop. *Preview*, where she could have chosen `ward = ward`, crashes it too. So does a trail of 50,000 rows with eight outlines of 108 KB.
+
+**2. Sorting the combined table by a long cell crashes the tab.** Paste these, hop from Homes to Wards by `ward`, and click the heading `outline`.
+
+```python
+Wards = "outline,ward,budget\n" + "".join(  # 144 KB
+    f"{i}{' 1.234567 2.345678' * 1000},W{i},{i * 1000 + 13}\n" for i in range(8))
+Homes = "ward,price\n" + "".join(f"W{i % 8},{i % 4}\n" for i in range(10000))
+```
+
+- **Right:** sorted rows within a second or so, as the column has only eight different cells. The hop itself takes under a second.
+- **Seen:** the page freezes for 45 s, and then the tab crashes. With 300 in place of 1000, which is a table of 43 KB, it sorts after freezing for 28 s.
+
+**3. Opening a folder's worth of small files takes minutes.** Choose these 50 files, 2.2 MB in all, together in *Open files*.
+
+```python
+for k in range(50):
+    open(f"t{k}.csv", "w").write("school,name," + ",".join(f"c{c}" for c in range(12)) + "\n" + "".join(
+        f"S{i},School {i}," + ",".join(str((i * 7919 + c * 104729 + k * 611) % 9000) for c in range(12)) + "\n"
+        for i in range(600)))
+```
+
+- **Right:** about 5 s, which is what a reload takes to read and link the same 50 tables.
+- **Seen:** 96 s. Adding a table of one cell afterward takes 6 s. A hundred such files of 200 rows, 1.5 MB in all, took about 3 minutes while another test was running.
+
+### For the owner to decide
+
+README.md allows each of these, but each could hurt or mislead a user.
+
+1. **A link that needs punctuation ignored can push aside one that's exact.** From `ward,rate / North,1.5 / South,2.5 / North,3.5` to `ward,rate / North,15 / South,25 / South,35`, the card says `rate = rate`, 3 → 0 rows. "Find a way" says "Only if you ignore punctuation", and *Match them* offers to match 1.5 with 15. Yet `ward = ward` keeps every row exactly. Before the last ticket, at 96c016c, the card said `ward = ward` and the answer was Yes. A `date` column that's written `2026-01-05` on one side and `2026/01/05` on the other does the same.
+2. **Ditto marks can still swallow a row, with no warning.** With tabs for the commas, paste `id,ward,n / 1,North,5 / 2,",6 / 3,",7 / 4,South,8 / Source: council`. Rows 2 and 3 become one, and Totals says that `n` is 20 and "is right", though it adds up to 26. A quoted cell of two lines, in place of the last line, does the same. In one column, `ward / North / " / " / South` gives two rows.
+3. **"Yes" can be said when no row could get through.** A is `kind` over 250 rows of `x`. M is `kind,stop` over 250 rows of `x,S9`, then `y,S1 / y,S2`. B is `stop,n / S1,1 / S2,2`. From A to B, the answer is "Yes, in 2 hops", because the first hop is too large to finish. But S9 isn't in B.
+4. **"They share no code" can be false.** From `school,ward / S1,North / S2,North / S3,South / S4,South` to `school,mp / S1,Ann / S7,Ann / S8,Bo / S9,Bo`, with `ward,mp / North,Ann / South,Bo` as a third table, the headline says so. Both have the school S1, but share too few codes for a likely link.
+5. **A point that sets off thousands gives a wrong total that "is right".** `ward;budget / W1;1.250 / W2;900` adds up to 901.250, though its semicolons suggest that it means 2,150.
+6. **A lone column whose name has a comma is split.** `Cost, net / 1,200 / 950` is accepted as two columns, with 1 and 200 in its first row.
