@@ -21,29 +21,31 @@ In site/src, rules/ has the logic and its claims, with no state or views. librar
 
 ## The rules that it keeps
 
+The proofs start from a table's cells and the hops that you've asked for, and stop before anything is drawn. So for every rule, it's only tested that pasted text is split into the right cells, that each control does what it says, and that the page shows the answer in the right place. REVIEWS.md has pastes that are split wrongly.
+
 | Rule | Proved, for any tables | Only tested |
 |-|-|-|
-| "Yes" means that a row gets through. | The headline only begins with Yes if the first route listed keeps a row with exact matching, or stops at a hop that would make over 50,000. For two different tables, it does so whenever any listed route is like that. The routes listed are just those that were found. | Finding the routes, the order of the rest, what they'd need to ignore, the headline's other words, and that the page draws it. |
-| Blanks and missing codes never match. | In no row of a combined table did any hop, in any of its pairs, match a cell that's empty, or all whitespace and invisible characters, or a missing code, whatever its settings. | That pasted text is split into the right cells, and that such cells make no link. |
-| Leading zeros are kept unless you choose otherwise. | With nothing ignored, each of a hop's pairs only matches cells that are written alike, apart from spaces around them. Ignoring zeros lets no other difference through, and nor does ignoring capitals or punctuation.\* A card or a route proposes to ignore nothing, and each hop is taken with the settings in your plan. A column that has a cell such as 007, or one of 16 digits or more, is never classed as numbers. | That the checkboxes set those settings, that zeros survive pasting and are drawn, and that the spreadsheet download protects them. |
-| Ignoring punctuation never parts two rows. | Two rows that a hop matches still match with the box ticked, whatever its other settings and however many pairs it has.\* The box leaves out just spaces and the eight marks, before any zeros, unless nothing visible would be left. With it off, no mark is left out. | That the checkbox sets it, and that it's off in a trail that was saved earlier. |
-| *Match them* does what it says. | The settings that it offers match exactly as many more rows as it counts, and at least one. | Which settings it offers and when, the reason that's given for each failed code, and that the page draws the offer and ticks those boxes. |
-| Two rows are joined just when every pair matches. | A hop joins two rows if all of its pairs match, and only then. Adding a pair never gives it more rows. The order of the pairs changes neither which rows match nor any count. Cards and routes propose one pair. | That the order of the pairs doesn't change the order of the rows, and that the controls add and remove the right pair. |
-| The pair that's offered does what it says. | Its counts are the forecast of the hop with that pair. It's listed as likely, cuts the extra copies and leaves a row matched. If any of the first 20 likely pairs would do that, there's an offer, and none of those leaves more rows matched, or as many with fewer extra copies. | That no later pair is tried, that a tie goes to the first listed, and that the page draws the offer and adds that pair. |
-| Reported row counts equal those of the combined table. | A hop makes exactly as many rows as its forecast. Each is an earlier row with one more table, none is made twice, and no match is missed. Its counts of lost, repeated, extra and unused rows are what you'd find by counting the combined table, and so is the number that reach the end. A hop that's too large is still counted correctly. | That the page draws those counts, each in its own place. |
-| Your trail is the one that you asked for. | Each stage of a plan is one hop on from the last, and agrees with the whole trail. No table is on it twice. It only stops short at a hop that's too large, that names a stop, table or column that isn't there, that has over four pairs or a column in two of them, or whose table is already on it. | That hopping, changing a hop, removing one, Undo and a reload leave the right plan, and that it outlasts a table being away. |
-| Any hop that repeats rows warns of double counting. | A hop is marked as repeating rows just when it puts a row of either side in the combined table twice. If none is marked, no row of any table is there twice, and no total is said to double count. | That the warning shows for each marked hop, on its card and on a route, and which sums it gives as examples. |
-| A total says whether it can be trusted. | It's marked as double counting just when a row with a number is there twice, and as missing rows just when one isn't there. Its three sums count each number for every copy, once if it's there, and once in any case. | Which columns get a total, reading cells as numbers, and how the totals are drawn. Nothing is proved about rounding. |
-| A download is the combined table. | After its line of titles, each download has just the combined table's rows, cell for cell. The one for a spreadsheet differs only by its apostrophes, and has no cell that starts a formula. | The titles, which cells get an apostrophe, and that each menu item gives its own download. |
-| Columns that share only small numbers are never a likely link unless their names agree. | No link is marked likely, from either table, if the names that you gave don't agree and, wherever two of its cells could match, at least one is a number under 1,000 when read with its punctuation. The links that are chosen for cards and routes are all likely ones, and any table with a likely link is chosen for a card. | Reading codes as numbers, splitting names into words, that real links are marked likely, that the shortest route is found, and that the page draws the chosen links. |
-| A column is shown under the name that you gave it. | A table's column has the name that it was given, unless that's empty or an earlier column already has it. | Reading the names from pasted text, which drops the spaces around them and empties one that looks blank, the names that are made up, and that the page draws them. |
-| Any two columns that share a code can be chosen for a hop. | If a hop could match a cell of one column with a cell of another, under any settings,\* that pair is listed from both tables, likely or not. So is each such further pair, from any table on the trail and with the likely ones first, unless it would be a fifth or use a column twice, and then it never is. | That the page offers each listed pair, and none that shares no code. |
+| "Yes" means that a row gets through, unless the route is too large to finish. | For two different tables, the answer begins with Yes just when a listed route keeps a row with exact matching, or reaches a hop that would make over 50,000 rows. In that second case, it may be that no row would get to the end. Such a route is listed first, and every route that was found is listed. | Finding the routes, the order of the rest, and every other word of the answer. "Only if" and "Not" speak of the routes that were found, so the tables may still join exactly by other columns. |
+| Blanks and missing codes never match. | Whatever its settings, no hop matches a cell that's empty, that has only spaces and invisible characters, or that's a missing code such as `N/A`. | That such cells make no link. |
+| Leading zeros are kept unless you choose otherwise. | With nothing ignored, a hop only matches cells that are written alike, apart from spaces around them. Ignoring zeros, capitals or punctuation lets no other difference through.\* Cards and routes propose to ignore nothing. A column is never taken for numbers if it has a cell such as 007, or one that's just 16 or more digits. | That the spreadsheet download protects the zeros. |
+| Ignoring punctuation never parts two rows. | Two rows that a hop matches still match with the box ticked, whatever its other settings and however many pairs it has.\* The box leaves out just spaces and the eight marks that are listed below, unless nothing visible would be left, and it does so before any zeros are dropped. With it off, no mark is left out. | That it's off in a trail that was saved earlier. |
+| *Match them* does what it says. | The settings that it offers match exactly as many more rows as it says, and at least one. | Which settings it offers and when, and the reason that's given for each failed code. |
+| Two rows are joined just when every pair of columns matches. | A hop joins two rows if all of its pairs match, and only then. Adding a pair never gives it more rows. The order of the pairs changes neither which rows match nor any count. Cards and routes propose one pair. | That the order of the pairs doesn't change the order of the rows. |
+| The pair that's offered does what it says. | Its counts are those that you get by accepting it. It's a likely link, cuts the extra copies and leaves a row matched. If any of the first 20 likely pairs would do that, there's an offer, and none of those leaves more rows matched, or as many with fewer extra copies. | That no later pair is tried, and that a tie goes to the first listed. |
+| Reported row counts equal those of the combined table. | A hop makes exactly as many rows as it forecast. None is made twice, and no match is missed. Its counts of lost, repeated, extra and unused rows are what you'd find by counting the rows just after that hop. The count of the first table's rows that reach the end is right too, and so are the counts of a hop that's too large to take. | The examples of codes that failed to match or that repeat rows, and the counts beside them. |
+| Your trail is the one that you asked for. | It takes your hops in order, each with your settings and from the rows that the one before it made. No table is on it twice. It only stops short at a hop that's too large, that needs a table or column that isn't there, that has over four pairs or a column in two of them, or whose table is already on it. | That hopping, changing or removing a hop, Undo and a reload leave the right list of hops, and that the list outlasts a table being away. |
+| Any hop that repeats rows warns of double counting. | A hop is marked as repeating rows just when it uses a row of either side more than once. If no hop is marked, no row of any table is in the combined table twice, and no total is said to double count. | That each marked hop shows its warning, on its card and on a route too, and which sums it gives as examples. |
+| A total says whether it can be trusted. | It's marked "double counts" just when a row with a number is there more than once, and "misses rows" just when such a row isn't there. *Plain sum* counts every copy of a row, *Each row once* counts one, and *Original table* also counts the rows that were lost. | Which columns get a total, and reading cells as numbers. So "is right" doesn't vouch for that reading: 1.250 is always one and a quarter. Nothing is proved about rounding. |
+| A download is the combined table. | After its line of titles, each download has just the combined table's rows, cell for cell. The one for a spreadsheet differs only by its apostrophes, and has no cell that starts a formula. | The titles, and which other cells get an apostrophe. |
+| Columns that share only small numbers are never a likely link unless their names agree. | If two columns' names don't agree, and every match between them has a number under 1,000 on one side at least, their link isn't marked likely. A number is read with its punctuation, so 12.50 is small. Cards and routes only use likely links, and every table with a likely link gets a card. | Reading codes as numbers, splitting names into words, that real links are marked likely, which of several likely links a card or a route uses, and that the shortest route is found. |
+| A column is shown under the name that you gave it. | A column keeps its name, unless that's empty or an earlier column already has it. | The names that are made up, and tidying a pasted name, which drops the spaces around it and empties one that looks blank. |
+| Any two columns that share a code can be chosen for a hop. | If a hop could match a cell of one column with a cell of another, under any settings,\* that pair is listed from both tables, likely or not. *Add a pair* lists every such pair from any table on the trail, with the likely ones first, except that it never lists a fifth pair or one that uses a column twice. | That no pair is listed that shares no code. |
 
 \* Where capitals are ignored, these proofs rest on one fact about Unicode: changing case never alters a digit, and never turns a character into or out of a digit, a space, one of the eight marks or an invisible character. A test checks that for every character.
 
-The proofs are about calls that finish, so they don't rule out a panic or running out of memory. They rely on the claims of Stet's own libraries, such as csv and unicode. They start from a table's cells and a plan of hops, and stop before anything is drawn. Everything else is only tested: the order of links after the likely ones, the examples of failed codes, searching and sorting, the plot, the drawings and saving. The limits on a pasted table's size are checked each time that it's read.
+The proofs don't rule out a freeze or a crash, and REVIEWS.md has tables that cause both. They rely on the claims of Stet's own libraries, such as csv and unicode. Searching and sorting, the plot, the drawings and saving are only tested. The limits on a pasted table's size are checked each time that it's read.
 
-Tests on generated inputs reach past both ends of the proofs. Generated tables are pasted as spreadsheet cells and as CSV, and have to come back the same from both downloads. Generated trails, totals, links and routes are compared with plain nested loops. And the page itself is compared with such loops, on eight random walks that hop, change and remove hops, add and remove pairs, undo and reload.
+Tests on generated inputs cover much of what the proofs leave out. Generated tables are pasted as spreadsheet cells and as CSV, and have to come back the same from both downloads. Generated trails, totals, links and routes are compared with plain nested loops. And the page itself is compared with such loops, on eight random walks that hop, change and remove hops, add and remove pairs, undo and reload.
 
 ## What it decides where the brief is silent
 
