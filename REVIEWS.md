@@ -62,3 +62,56 @@ README.md allows each of these, but each could hurt or mislead a user.
 4. **"They share no code" can be false.** From `school,ward / S1,North / S2,North / S3,South / S4,South` to `school,mp / S1,Ann / S7,Ann / S8,Bo / S9,Bo`, with `ward,mp / North,Ann / South,Bo` as a third table, the headline says so. Both have the school S1, but share too few codes for a likely link.
 5. **A point that sets off thousands gives a wrong total that "is right".** `ward;budget / W1;1.250 / W2;900` adds up to 901.250, though its semicolons suggest that it means 2,150.
 6. **A lone column whose name has a comma is split.** `Cost, net / 1,200 / 950` is accepted as two columns, with 1 and 200 in its first row.
+
+## 2027-01-08, a second look, at 660bf1e
+
+The code is the same as above, so that review's findings stand. I drove the built site in Chromium, and tried:
+
+- About 17,000 random clicks in two tabs, on trails of up to seven hops, with tables removed and put back. None gave an error. At 219 reloads I compared the map and the trail before and after, and they were the same.
+- What she does next once storage is full, double clicks, and changes that are refused as too large.
+- Long sums against exact ones, the plot and the pages of rows while a hop changes, and pasting a download back in.
+- About 30 more pastes, searches in other scripts, right-to-left names, and a phone's width.
+- Nine hops of 50,000 rows, a plot of 10,000 dots, six tables of 60 columns that all overlap, and downloads near 200 MB. The slowest was a download, at 23 s.
+
+I found five bugs. The first loses data, and the rest are small. None is a wrong join or row count.
+
+### Bugs
+
+**1. Once the notice about saving is dismissed, later tables are lost with no warning.** Open these six files, of which five fit in the browser's storage.
+
+```python
+for k in range(6):  # 979 KB each
+    open(f"Big{k}.csv", "w").write("id,note\n" + "".join(f"{k}-{i},{'x' * 90}\n" for i in range(10000)))
+```
+
+The page says "Your changes couldn't be saved on this device." Press its *Dismiss*. Paste `ward,n / North,1` as Small, and reload.
+
+- **Right:** Small is kept, as README.md says that tables are, or she's told that it wasn't. There's room for it: pasted again after the reload, it's kept.
+- **Seen:** the page says only "Added Small, which matches 0 tables", and Small is gone after the reload.
+- **With a second tab, making room doesn't help.** Before pasting Small, switch *Include the portal* in another tab, and then remove Big0 to Big4 in the first. It lists just Big5 and Small, with no notice. A reload loses both, and brings back the five that she removed.
+
+**2. Columns that match in full are called a coincidence.** Hide the portal, and go from `tract,people / 4001.01,5 / 4001.02,6 / 4002.01,7` to `census_area,income / 4001.01,50 / 4001.02,60 / 4002.01,70`.
+
+- **Right:** a card and "Yes". README.md says that a link is likely if a third of the codes are shared, and they aren't small numbers or stock answers. These are all shared, and all over 1,000. Written as `400101`, they do get a card.
+- **Seen:** no card, "probably by coincidence", and "Not with these tables". It's the same from `my_school,kids / Oakfield Primary,2` to `name,score / Oakfield Primary,71 / Elm Road,64`. A test in links.tests expects 1000.5 to make no likely link, so that test and README.md disagree.
+
+**3. A long sum is off by cents, and "is right".** Start from a table whose column `amount` has 10,000 rows of `5000000.10`, and open Totals.
+
+- **Right:** 50,000,001,000.00. That's 13 digits, and README.md says that sums are exact to about 15.
+- **Seen:** 50,000,000,999.99 in all three sums. With `25000000.10`, they're four cents over.
+
+**4. Hebrew names turn a hop around.** Paste `school,m / אלון,10 / אלון,20 / אלון,30` under the name תקציב (budget). Then paste `school,n / אלון,1 / אלון,2` under the name תלמידים (pupils), and hop to the budget.
+
+- **Right:** the hop's heading has an arrow from the pupils to the budget, and the repeated code is followed by "2 × 3 = 6 rows".
+- **Seen:** on the screen, the arrow points from the budget to the pupils. The repeat is drawn as "6 = 3 × 2", then the code, then "rows". The trail's summary puts the count that reached the end before the table's name.
+
+**5. A new tab reports the loss of a trail that she never had.** Paste any table, turn off *Include the portal*, and open the page in a new tab.
+
+- **Right:** an empty trail and no warning, since she has taken no hop and removed no table.
+- **Seen:** "Your trail was cut short, because one of its tables is gone."
+
+### For the owner to decide
+
+1. **The spreadsheet download can turn some of a column's amounts into text.** In `school,grant / S1,"1,200" / S2,950 / S3,12.50 / S4,N/A / S5,N/A / S6,N/A`, half the cells are missing, so `grant` is taken for codes and gets no total. The download has `'1,200`, `950` and `'12.50`, so a spreadsheet's SUM would be 950 in place of 2,162.50. A column called "Spend this year" gets the same apostrophes with no cell missing, and sorts 1,200 before 950.
+2. **Codes that look identical can fail to match, with no hint.** `Café Row` doesn't match the same name with its accent as a separate character, nor `Elm` the same with a zero-width space after it. Even with all three boxes ticked, each "isn't on the other side", though she can see it there.
+3. **Different currencies are added together.** `item,cost / A,$10 / B,£20 / C,€30` adds up to 60, which "is right".
