@@ -1,4 +1,5 @@
 // Every table in her list is still there after a reload, unless it's marked "Not saved".
+import random
 import test_tabs { BrowserTab, css, open_tab, wait }
 import ./views/pasting { paste_table }
 
@@ -6,9 +7,7 @@ with test_tabs
 
 fn listed(tab: BrowserTab) -> List<Text> { tab.texts(css(".catalog li:has(.icon) strong")) }
 
-fn marked(tab: BrowserTab) -> List<Text> {
-  listed(tab).filter(name => tab.has_text("Center {name}", "Not saved"))
-}
+fn marked(tab: BrowserTab) -> List<Text> { tab.texts(css(".catalog li:has(.badge) strong")) }
 
 // Each is 979 KB, and a browser has room for five.
 fn open_six_large_files() -> BrowserTab {
@@ -48,4 +47,50 @@ test "making room helps, although another tab has changed something" {
   expect marked(tab).is_empty()
   tab.reload()
   expect listed(tab) == ["Big5", "Small"]
+}
+
+// A table's size is in thousands of characters. The test leaves the browser room for three, and for
+// the ids and names of as many tables as it can add.
+const room = 3
+
+type Deed = add | remove | remove_and_put_back | switch_portal | reload
+
+test "whatever two tabs do in little room, a reload loses just the tables that don't fit" {
+  set_time_limit(2m)
+  var rng = random.new(each(0..4)), deeds: List<Deed> = Deed.all[..] + Deed.all + [:add, :add]
+  rng.shuffle(edit deeds)
+  (tabs, witness) = ([open_tab("/"), open_tab("/")], open_tab("/"))
+  witness.store(:local, "ballast", "x".repeat(5 * 1024 * 1024 - room * 1000 - 900))
+  var sizes = Map<Text, Int>()
+  for turn, deed in [Deed.add, :add, :add] + deeds {
+    which = rng.below(2)
+    (tab, other) = (tabs[which], tabs[1 - which])
+    names = listed(tab)
+    if names.is_empty() and deed != :add { continue }
+    match deed {
+      :add => {
+        size = rng.below(room + 2)
+        paste_table(tab, "T{turn}", "a\n1" + "x".repeat(size * 1000))
+        sizes["T{turn}"] = size
+      }
+      :remove | :remove_and_put_back => {
+        name = names[rng.below(names.size)]
+        tab.click("Remove {name}")
+        if deed == :remove { _ = sizes.swap_remove(name) } else { tab.click("Put it back") }
+      }
+      :switch_portal => tab.click("Include the portal")
+      :reload => {
+        lost = marked(tab)
+        sizes.retain((name, _) => not lost.has(name))
+        tab.reload()
+      }
+    }
+
+    wait(1m)
+    witness.reload()
+    kept = listed(witness)
+    expect (kept + marked(tab) + marked(other)).sorted() == sizes.keys().sorted()
+    for open in tabs { expect listed(open) == kept + marked(open) }
+    expect marked(tab).all(name => sizes[name] + kept.sum(held => sizes[held]) > room)
+  }
 }
