@@ -45,7 +45,7 @@ The proofs start from a table's cells and the hops that you've asked for, and st
 
 The proofs don't rule out a freeze or a crash, and REVIEWS.md has tables that cause both. They rely on the claims of Stet's own libraries, such as csv and unicode. Searching and sorting, the plot, the drawings and saving are only tested. The limits on a pasted table's size are checked each time that it's read.
 
-Tests on generated inputs cover much of what the proofs leave out. Generated tables are pasted as spreadsheet cells and as CSV, and have to come back the same from both downloads. Generated trails, totals, links and routes are compared with plain nested loops. And the page itself is compared with such loops, on eight random walks that hop, change and remove hops, add and remove pairs, undo and reload.
+Tests on generated inputs cover much of what the proofs leave out. Generated tables are pasted as spreadsheet cells and as CSV, and have to come back the same from both downloads. Generated trails, totals, links and routes are compared with plain nested loops. And the page itself is compared with such loops, on eight random walks that hop, change and remove hops, add and remove pairs, undo and reload. On four more, two tabs add and remove tables in storage that's nearly full, and after each step a reload has to find every table that isn't marked "Not saved".
 
 ## What it decides where the brief is silent
 
@@ -69,6 +69,7 @@ Tests on generated inputs cover much of what the proofs leave out. Generated tab
 - **Pasted text** has its column names in the first line. Tabs between those names mean that it came from a spreadsheet, so its commas split nothing. Otherwise it's split at the commas, semicolons or bars that are between the names, and if there's more than one kind, that's a guess, which goes against any that always has a space after it. A spreadsheet's bare quotation marks, such as ditto marks, stay in their cells, unless a pair could be the quotes around one cell. Lines with nothing in them are dropped, short rows are filled with blanks, and a row with extra cells is refused.
 - **One pasted column can't hold bare commas,** since it has nothing to tell it from CSV, and accepting them would turn a file with a title line into a table of one column. "Smith, J" and "1,200" are refused as having an extra cell, and "Oak," is read as "Oak". Put quotation marks around a cell that holds a separator.
 - **Limits.** A table may have 1 MB, 10,000 rows and 60 columns. A hop that would make over 50,000 rows is counted and explained, but can't be taken. A download may have 200 MB of cells. Matching thousands of rows by a very long cell, such as a ward's outline, is slow.
+- **A table that the browser has no room for** is marked "Not saved", and is listed after the rest. It works in its own tab until a reload, and doesn't stop a smaller one from being saved. The page tries it again whenever you add or remove a table, switch the portal or come back to the tab. If the browser refuses even to save a removal or the portal's switch, a notice says so, and that's tried again too.
 - **Drafts and Undo's steps aren't saved.** A reload loses text that's pasted but not added, and the steps of Undo. A removed table can only be put back while its notice shows.
 - **A trail waits for a table that's away.** If you remove one, or hide the portal, the trail is cut short until it's back. If you change the trail meanwhile, Undo has the whole of it.
 - **A saved table that can no longer be read** is named in the catalog, where you can download its text or remove it.

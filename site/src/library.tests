@@ -49,6 +49,49 @@ test "making room helps, although another tab has changed something" {
   expect listed(tab) == ["Big5", "Small"]
 }
 
+test "a table that wasn't saved is saved when she comes back from making room elsewhere" {
+  tab = open_tab("/")
+  tab.set_storage_full(true)
+  paste_table(tab, "One", "a\n1")
+  expect tab.is_visible("One couldn't be saved on this device, so a reload will lose it.")
+  tab.hide()
+  tab.set_storage_full(false)
+  expect marked(tab) == ["One"] and tab.texts(css(".catalog .badge")) == ["Not saved"]
+  tab.show()
+  expect marked(tab).is_empty()
+  tab.reload()
+  expect listed(tab) == ["One"]
+}
+
+test "a removal that the browser refuses is reported, and is saved with her next change" {
+  tab = open_tab("/")
+  paste_table(tab, "One", "a\n1")
+  tab.set_storage_full(true)
+  tab.click("Remove One")
+  expect tab.is_visible("That change couldn't be saved on this device, so a reload will lose it.")
+  expect listed(tab).is_empty()
+  tab.set_storage_full(false)
+  paste_table(tab, "Two", "a\n2")
+  tab.reload()
+  expect listed(tab) == ["Two"]
+}
+
+test "a tab that missed another's save doesn't erase it" {
+  tab = open_tab("/")
+  tab.store(:local, "tables", `{"tables":[{"id":"a","name":"One","text":"a\n1"}]}`, is_heard: false)
+  paste_table(tab, "Two", "a\n2")
+  tab.reload()
+  expect listed(tab) == ["One", "Two"]
+}
+
+test "saved text that can't be read is set aside by the next save" {
+  tab = open_tab("/")
+  tab.store(:local, "tables", "[garbled")
+  paste_table(tab, "One", "a\n1")
+  tab.reload()
+  expect listed(tab) == ["One"] and tab.stored(:local, "tables.unread") == "[garbled"
+}
+
 // A table's size is in thousands of characters. The test leaves the browser room for three, and for
 // the ids and names of as many tables as it can add.
 const room = 3
