@@ -1,5 +1,6 @@
 import ./dataset { Dataset }
-import ./samples { by_columns, sample }
+import ./samples { by_columns, homes_in, outline, sample }
+import ./trail { ColumnPair }
 
 const step = Step { from: 0, from_column: 0, to: "b", to_column: 0 }
 
@@ -93,4 +94,19 @@ test "the examples account for every row in the tally" (
   rescued = Step { ..asked, leniency: found.rescue?.leniency else looser }
   expect found.tally.unmatched - before.forecast(rescued, target).unmatched
     == (found.rescue?.rows else 0)
+}
+
+test "a long cell isn't read for each of its rows, whether it matches, nearly does or doesn't" {
+  start = each("1a", "01a", "1A", "1-a", "01A", "0-1A", "9z")
+
+  // With the id as a further pair, the one long cell is part of thousands of different codes.
+  by_outline = Step { from: 1, from_column: 1, to: "b", to_column: 0 }
+  asked =
+    each(by_outline, by_outline.with_pair(ColumnPair { from: 0, from_column: 1, to_column: 1 }))
+  target = sample("b", "outline,id / {outline("1a")},H0 / {outline("2b")},H1")
+  found = report_on(homes_in(start, "2b"), asked, target)
+  rows_each = if asked.further.is_empty() { 5000 } else { 1 }
+  expect found.misses.sum(miss => miss.rows)
+    == 10_000 - rows_each * (if start == "1a" { 2 } else { 1 })
+  expect found.unused.size == Int(start != "1a")
 }
