@@ -68,7 +68,7 @@ Tests on generated inputs cover much of what the proofs leave out. Generated tab
 - **Numbers need a decimal point** and not a decimal comma, so 1,250 is always over a thousand. Sums are exact to about 15 digits, and are shown to at most four decimal places.
 - **Pasted text** has its column names in the first line. Tabs between those names mean that it came from a spreadsheet, so its commas split nothing. Otherwise it's split at the commas, semicolons or bars that are between the names, and if there's more than one kind, that's a guess, which goes against any that always has a space after it. A spreadsheet's bare quotation marks, such as ditto marks, stay in their cells, unless a pair could be the quotes around one cell. Lines with nothing in them are dropped, short rows are filled with blanks, and a row with extra cells is refused.
 - **One pasted column can't hold bare commas,** since it has nothing to tell it from CSV, and accepting them would turn a file with a title line into a table of one column. "Smith, J" and "1,200" are refused as having an extra cell, and "Oak," is read as "Oak". Put quotation marks around a cell that holds a separator.
-- **Limits.** A table may have 1 MB, 10,000 rows and 60 columns. A hop that would make over 50,000 rows is counted and explained, but can't be taken. A download may have 200 MB of cells. Matching thousands of rows by a very long cell, such as a ward's outline, is slow.
+- **Limits.** A table may have 1 MB, 10,000 rows and 60 columns. A hop that would make over 50,000 rows is counted and explained, but can't be taken. A download may have 200 MB of cells.
 - **A table that the browser has no room for** is marked "Not saved", and is listed after the rest. It works in its own tab until a reload, and doesn't stop a smaller one from being saved. The page tries it again whenever you add or remove a table, switch the portal or come back to the tab. If the browser refuses even to save a removal or the portal's switch, a notice says so, and that's tried again too.
 - **Drafts and Undo's steps aren't saved.** A reload loses text that's pasted but not added, and the steps of Undo. A removed table can only be put back while its notice shows.
 - **A trail waits for a table that's away.** If you remove one, or hide the portal, the trail is cut short until it's back. If you change the trail meanwhile, Undo has the whole of it.

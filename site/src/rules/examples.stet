@@ -1,121 +1,151 @@
-// The codes that are to blame for a hop's lost and repeated rows.
+// The codes that are to blame for a hop's lost and repeated rows. A trail may repeat one long cell
+// in thousands of rows, and in as many different codes. So rows are compared by their codes'
+// numbers, and the examples share their cells.
 import unicode
 import ./codes { Leniency, code_of }
+import ./numbering { Numbered, numbered }
 
-// A row's cell for each of the hop's pairs of columns, in their order.
-pub type Parts = List<Text>
+// A column that a hop matches by, and which of its cells each row has, if any.
+pub type Part { cells: List<Frozen<Text>>, picks: List<Int?> }
+
+pub fn Part.new(cells: [Text], take picks: List<Int?>) -> Part {
+  Part { cells: cells.map(cell => Frozen.of(Text(unicode.trim(cell)))), picks }
+}
+
+// The rows on one side of a hop, with a part for each of its pairs of columns, in their order.
+pub type Side = List<Part>
+
+// One row's cell in each part.
+pub data Written { cells: List<Frozen<Text>> }
+
+// Two codes may be shown alike, so this is never what they're compared by.
+pub fn Written.shown(self) -> Text { @cells.map(cell => cell.value).join(" · ") }
 
 // Why a code matched nothing. Each case but the first three has the code that it nearly matched.
 pub type Reason =
   | no_code
   | absent
   | never_together
-  | zeros(Text)
-  | capitals(Text)
-  | punctuation(Text)
-  | zeros_and_capitals(Text)
-  | spelling(Text)
+  | zeros(Written)
+  | capitals(Written)
+  | punctuation(Written)
+  | zeros_and_capitals(Written)
+  | spelling(Written)
 
-pub data Miss { code: Text, rows: Int, reason: Reason }
+pub data Miss { code: Written, rows: Int, reason: Reason }
 
 // A code that's on `left` rows of the trail and `right` rows of the next table.
-pub data Repeat { code: Text, left: Int, right: Int }
+pub data Repeat { code: Written, left: Int, right: Int }
 
 // The codes in `rows` that aren't in `others`, with the costliest first. Those that have a blank or
 // a missing code in any part are counted together.
-pub fn misses(rows: [Parts], others: [Parts], leniency: Leniency) -> List<Miss> {
-  present = count_codes(others, leniency)
-  lookalikes =
-    present.values().map(seen => seen.written).group_by(other => whole_code(other, codes.loosest))
+pub fn misses(rows: Side, others: Side, leniency: Leniency) -> List<Miss> {
+  matches = whole_codes(rows, others, leniency).left
+  if not matches.has(none) { return [] }
+  near = near_misses(rows, others, leniency, matches)
 
   // A code of one part that's missed can't be there at all, so there's no need to look.
-  known = if rows.first()?.size == 1 { [] } else { known_parts(others, leniency) }
+  apart = if rows.size == 1 { [] } else { are_there_apart(rows, others, leniency) }
   var found = List<Miss>()
-  for code, seen in count_codes(rows, leniency) {
-    if code is not none and present.has(code) { continue }
-    reason = if code is some(parts) {
-      alike = lookalikes.get(whole_code(seen.written, codes.loosest)) else []
-      near_miss(seen.written, alike, leniency)
-        else if has_each(known, parts) { :never_together } else { :absent }
-    } else {
+  for code, seen in count_codes(whole_codes(rows, rows, leniency).left) {
+    if matches[seen.first] is not none { continue }
+    reason = if code is none {
       :no_code
+    } else {
+      near.get(seen.first)
+        else if apart.get(seen.first) == true { :never_together } else { :absent }
     }
 
-    found.push(Miss { code: shown(seen.written), rows: seen.rows, reason })
+    found.push(Miss { code: written_at(rows, seen.first), rows: seen.rows, reason })
   }
 
   found.sorted_by(miss => -miss.rows)
 }
 
 // The matching codes that are on several rows of either side, with those that make most rows first.
-pub fn repeats(left: [Parts], right: [Parts], leniency: Leniency) -> List<Repeat> {
-  on_right = count_codes(right, leniency)
+pub fn repeats(left: Side, right: Side, leniency: Leniency) -> List<Repeat> {
+  numbers = whole_codes(left, right, leniency)
+  on_right = count_codes(numbers.right)
   var found = List<Repeat>()
-  for code, seen in count_codes(left, leniency) {
+  for code, seen in count_codes(numbers.left) {
     other = on_right.get(code) else continue
     if code is none or seen.rows * other.rows == 1 { continue }
-    found.push(Repeat { code: shown(seen.written), left: seen.rows, right: other.rows })
+    found.push(Repeat { code: written_at(left, seen.first), left: seen.rows, right: other.rows })
   }
 
   found.sorted_by(repeat => -repeat.left * repeat.right)
 }
 
-// Two codes may be shown alike, so this is never what they're compared by.
-fn shown(written: Parts) -> Text { written.map(cell => Text(unicode.trim(cell))).join(" · ") }
-
-fn whole_code(written: Parts, leniency: Leniency) -> List<Text>? {
-  var code = List<Text>()
-  for cell in written { code.push(try code_of(cell, leniency)) }
-  code
+fn written_at(rows: Side, row: Int) -> Written {
+  Written {
+    cells: rows.map(part => if part.picks[row] is some(at) {
+      part.cells[at]
+    } else {
+      Frozen.of("")
+    }),
+  }
 }
 
-// A code as it was first written, and the number of rows that have it.
-data Seen { written: Parts, rows: Int }
+// Each row's number is the first of the `others` that has the same code in every part.
+fn whole_codes(rows: Side, others: Side, leniency: Leniency) -> Numbered {
+  var whole = part_codes(rows[0], others[0], leniency)
+  for at in 1..rows.size {
+    whole = whole.together_with(part_codes(rows[at], others[at], leniency))
+  }
 
-fn count_codes(rows: [Parts], leniency: Leniency) -> Map<List<Text>?, Seen> {
-  var counts = Map<List<Text>?, Seen>()
-  for written in rows {
-    counts.get_or_insert(whole_code(written, leniency), Seen { written, rows: 0 }).rows += 1
+  whole
+}
+
+fn part_codes(part: Part, other: Part, leniency: Leniency) -> Numbered {
+  by_cell = numbered(
+    part.cells.map(cell => code_of(cell.value, leniency)),
+    other.cells.map(cell => code_of(cell.value, leniency)),
+  )
+  numbered(part.picks.map(at => by_cell.left[try at]), other.picks.map(at => by_cell.right[try at]))
+}
+
+// The first row that has a code, and the number of rows that do.
+data Seen { first: Int, rows: Int }
+
+fn count_codes(numbers: [Int?]) -> Map<Int?, Seen> {
+  var counts = Map<Int?, Seen>()
+  for first, code in numbers {
+    counts.get_or_insert(code, Seen { first, rows: 0 }).rows += 1
   }
 
   counts
 }
 
-// The codes in each column, including those on a row whose other parts are blank.
-fn known_parts(rows: [Parts], leniency: Leniency) -> List<Set<Text>> {
-  List.filled_by(rows.first()?.size else 0, at => {
-    Set.of(rows.filter_map(written => code_of(written[at], leniency)))
-  })
+// Whether each part of a row's code is in its column, even on a row whose other parts are blank.
+fn are_there_apart(rows: Side, others: Side, leniency: Leniency) -> List<Bool> {
+  parts = List.filled_by(rows.size, at => part_codes(rows[at], others[at], leniency).left)
+  List.filled_by(parts[0].size, row => parts.all(numbers => numbers[row] is not none))
 }
 
-fn has_each(known: [Set<Text>], code: [Text]) -> Bool {
-  for at, piece in code {
-    column = known.get(at) else return false
-    if not column.has(piece) { return false }
+// A reason for each row that has none of the `matches`, but would have one with looser matching.
+fn near_misses(rows: Side, others: Side, leniency: Leniency, matches: [Int?]) -> Map<Int, Reason> {
+  var reasons = Map<Int, Reason>()
+  for row, lookalike in whole_codes(rows, others, codes.loosest).left {
+    if matches[row] is none and lookalike is some(near) {
+      reasons[row] = :spelling(written_at(others, near))
+    }
   }
 
-  true
-}
-
-fn near_miss(written: Parts, lookalikes: [Parts], leniency: Leniency) -> Reason? {
-  first = try lookalikes.first()
-  if match_for(written, lookalikes, Leniency { ..leniency, ignores_zeros: true }) is some(near) {
-    return :zeros(near)
+  if reasons.is_empty() { return reasons }
+  zeros = whole_codes(rows, others, Leniency { ..leniency, ignores_zeros: true }).left
+  capitals = whole_codes(rows, others, Leniency { ..leniency, ignores_case: true }).left
+  punctuation = whole_codes(rows, others, Leniency { ..leniency, ignores_punctuation: true }).left
+  both =
+    whole_codes(rows, others, Leniency { ..leniency, ignores_zeros: true, ignores_case: true }).left
+  for row in reasons.keys() {
+    reasons[row] = match (zeros[row], capitals[row], punctuation[row], both[row]) {
+      (some(near), _, _, _) => :zeros(written_at(others, near))
+      (_, some(near), _, _) => :capitals(written_at(others, near))
+      (_, _, some(near), _) => :punctuation(written_at(others, near))
+      (_, _, _, some(near)) => :zeros_and_capitals(written_at(others, near))
+      else => continue
+    }
   }
 
-  if match_for(written, lookalikes, Leniency { ..leniency, ignores_case: true }) is some(near) {
-    return :capitals(near)
-  }
-
-  unpunctuated = Leniency { ..leniency, ignores_punctuation: true }
-  if match_for(written, lookalikes, unpunctuated) is some(near) { return :punctuation(near) }
-  both = Leniency { ..leniency, ignores_zeros: true, ignores_case: true }
-  if match_for(written, lookalikes, both) is some(near) { return :zeros_and_capitals(near) }
-
-  :spelling(shown(first))
-}
-
-fn match_for(written: Parts, others: [Parts], leniency: Leniency) -> Text? {
-  code = whole_code(written, leniency)
-  shown(try others.first_where(other => whole_code(other, leniency) == code))
+  reasons
 }

@@ -1,7 +1,7 @@
 // Everything that the page says about one hop, whether or not it has been taken.
 import ./codes { Leniency }
 import ./dataset { Shared }
-import ./examples { Miss, Repeat }
+import ./examples { Miss, Part, Repeat }
 import ./join { Tally }
 import ./totals { Total }
 import ./trail { Step, Trail }
@@ -31,12 +31,14 @@ pub fn report_on(before: Trail, step: Step, target: Shared) -> Report {
   }
 
   listed = step.pairs()
-  left =
-    before.rows.map(row => listed.map(pair => Text(before.cell(row, pair.from, pair.from_column))))
-  right = List.filled_by(
-    target.row_count,
-    at => listed.map(pair => target.columns[pair.to_column].cells[at]),
+  left = listed.map(
+    pair => Part(
+      before.column(pair.from, pair.from_column).cells,
+      before.rows.map(row => row[pair.from]),
+    )
   )
+  every_row = List.filled_by(target.row_count, at => some(at))
+  right = listed.map(pair => Part(target.columns[pair.to_column].cells, every_row))
   tally = before.forecast(step, target)
   misses = examples.misses(left, right, step.leniency)
   has_near_miss = misses.any(miss => miss.reason is not :no_code | :absent | :never_together)

@@ -55,9 +55,9 @@ test "the examples follow the hop's settings" {
     Step { ..step, leniency: codes.zeros_and_case },
     sample("b", "code / 1 / 1 / X / z"),
   )
-  expect found.misses.map(miss => miss.code) == ["y"]
-  expect found.unused.map(miss => miss.code) == ["z"]
-  expect found.repeats == [Repeat { code: "01", left: 1, right: 2 }]
+  expect found.misses.map(miss => miss.code.shown()) == ["y"]
+  expect found.unused.map(miss => miss.code.shown()) == ["z"]
+  expect found.repeats.map(it => (it.code.shown(), it.left, it.right)) == [("01", 1, 2)]
 }
 
 test "a rescue only counts the rows that would then match in every pair" {

@@ -28,7 +28,7 @@ pub view Culprits(found: Report, target_name: Str) {
     <ul>
       for at, repeat in found.repeats.first_items(@shown) key at {
         <li>
-          <code class="repeated">{repeat.code}</code>
+          <code class="repeated">{repeat.code.shown()}</code>
           <span>
             " {repeat.left} × {repeat.right} = {(repeat.left * repeat.right).with_commas()} rows"
           </span>
@@ -48,7 +48,7 @@ view Misses(misses: [Miss]) {
         if miss.reason == :no_code {
           <i class="blank">"blank or missing code"</i>
         } else {
-          <code class="lost">{miss.code}</code>
+          <code class="lost">{miss.code.shown()}</code>
         }
         <span>" {explain(miss.reason)} ({miss.rows.with_noun("row", "rows")})"</span>
       </li>
@@ -71,10 +71,10 @@ fn explain(reason: Reason) -> Text {
     :no_code => "never matches"
     :absent => "isn't on the other side"
     :never_together => "has parts that are there but never together on the other side"
-    :zeros(near) => "differs from “{near}” by leading zeros"
-    :capitals(near) => "differs from “{near}” by capitals"
-    :punctuation(near) => "differs from “{near}” by punctuation"
-    :zeros_and_capitals(near) => "differs from “{near}” by leading zeros and capitals"
-    :spelling(near) => "may be a spelling of “{near}”"
+    :zeros(near) => "differs from “{near.shown()}” by leading zeros"
+    :capitals(near) => "differs from “{near.shown()}” by capitals"
+    :punctuation(near) => "differs from “{near.shown()}” by punctuation"
+    :zeros_and_capitals(near) => "differs from “{near.shown()}” by leading zeros and capitals"
+    :spelling(near) => "may be a spelling of “{near.shown()}”"
   }
 }
