@@ -35,3 +35,14 @@ test "a hop by a long cell can be previewed, taken, reloaded and removed" {
   tab.click("Remove the hop to People")
   expect tab.texts(css(".crumbs button")) == ["Homes 10,000", "Wards 10,000"]
 }
+
+test "the combined table sorts by a long cell" {
+  set_time_limit(1m)
+  tab = open_tab("/")
+  paste_table(tab, "Wards", wards("budget", 8, 1000, 13))
+  hop_from_homes(tab, 8)
+  for first in ["W0", "W7"] {
+    tab.click(css("th button", text: "outline"))
+    expect tab.texts(css(".rows td:first-child")) == List.filled(25, Text(first))
+  }
+}
