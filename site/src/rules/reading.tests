@@ -103,6 +103,47 @@ test "a spreadsheet that leaves its quotation marks bare has a row for each line
   expect read_grid(pasted).rows == rows
 }
 
+// Each cell as a spreadsheet copies it, and as it was meant.
+const copied_cells: List<(Text, Text)> = [
+  (`"`, `"`), ("Oak", "Oak"), ("", ""), (`5"`, `5"`), ("\"one\ntwo\"", "one\ntwo"),
+  ("\"\nlate\"", "\nlate"), ("\"a\tb\t\"", "a\tb\t"), ("\"early\n\"", "early\n"), (`""""`, `"`),
+  (`"Big" Ash`, `"Big" Ash`),
+]
+
+test "ditto marks stay in their cells, among quoted cells and lines of other widths" (
+  picks: List<(u8, u8)>,
+) {
+  (id_column, line_end) = (each(0, 2), each("\n", "\r\n"))
+  source = each("Source: council", `Source: "Roads", 2026`)
+  var pasted = "a\tb\tc{line_end}", rows = List<List<Text>>()
+  for at, (a, b) in picks {
+    var row = [a, b].map(n => copied_cells[Int(n) % copied_cells.size])
+    row.insert(id_column, ("{at}", "{at}"))
+    pasted.add(row.map(cell => cell.0).join("\t") + line_end)
+    rows.push(row.map(cell => cell.1))
+  }
+
+  expect read_grid(pasted + source).rows == rows + [[source]]
+}
+
+test "a tab after each comma doesn't change a file's cells" (sheet: Sheet, is_ragged: Bool) {
+  plain = sheet.text(:commas, is_ragged: is_ragged)
+  if sheet.filled_rows().is_empty() or plain.has('\t') { return }
+
+  // A comma between quotation marks is part of its cell.
+  var padded = "", is_quoted = false
+  for letter in plain.chars {
+    if letter == '"' { is_quoted = not is_quoted }
+    padded.push_char(letter)
+    if letter == ',' and not is_quoted { padded.push('\t') }
+  }
+
+  grid = read_grid(padded)
+  expect grid.header == sheet.header()
+  expect grid.rows.map(row => row.map(cell => Text(cell.trim_prefix("\t"))))
+    == read_grid(plain).rows
+}
+
 test "punctuation in a file's names and cells doesn't outvote its separator" (
   picks: (u8, u8, u8, u8),
 ) {
