@@ -21,7 +21,7 @@ In site/src, rules/ has the logic and its claims, with no state or views. librar
 
 ## The rules that it keeps
 
-The proofs start from a table's cells and the hops that you've asked for, and stop before anything is drawn. So for every rule, it's only tested that pasted text is split into the right cells, that each control does what it says, and that the page shows the answer in the right place. REVIEWS.md has pastes that are split wrongly.
+The proofs start from a table's cells and the hops that you've asked for, and stop before anything is drawn. So for every rule, it's only tested that pasted text is split into the right cells, that each control does what it says, and that the page shows the answer in the right place. Some pastes can be split wrongly, as the next section says.
 
 | Rule | Proved, for any tables | Only tested |
 |-|-|-|
@@ -66,7 +66,9 @@ Tests on generated inputs cover much of what the proofs leave out. Generated tab
 - **Unrelated columns whose names agree can be a likely link,** such as two called Total or id, and can come ahead of the real one. No rule can always tell a link from a coincidence, so check the columns that a card names.
 - **Whether a column holds amounts, rates or codes is a guess** from its name and cells. It affects totals, sorting, the plot and the spreadsheet download, but never matching, and you can't overrule it. "Pupils this year" is taken for codes and gets no total. A column of 12-digit barcodes that no hop uses is taken for amounts, so a spreadsheet may round it, and will read a 1E5 among amounts as 100,000.
 - **Numbers need a decimal point** and not a decimal comma, so 1,250 is always over a thousand. Sums are exact to about 15 digits, and are shown to at most four decimal places.
-- **Pasted text** has its column names in the first line. Tabs between those names mean that it came from a spreadsheet, so its commas split nothing. Otherwise it's split at the commas, semicolons or bars that are between the names, and if there's more than one kind, that's a guess, which goes against any that always has a space after it. A spreadsheet's bare quotation marks, such as ditto marks, stay in their cells, unless a pair could be the quotes around one cell. Lines with nothing in them are dropped, short rows are filled with blanks, and a row with extra cells is refused.
+- **Pasted text** has its column names in the first line. Tabs between those names mean that it came from a spreadsheet, so its commas split nothing. Otherwise it's split at the commas, semicolons or bars that are between the names, and if there's more than one kind, that's a guess, which goes against any that always has a space after it. Lines with nothing in them are dropped, short rows are filled with blanks, and a row with extra cells is refused.
+- **If every tab in the text comes right after a comma, it's CSV.** Where it would otherwise have been split at those tabs, they're dropped as padding. But CSV whose lines begin with a tab is split there.
+- **Ditto marks stay in their cells.** In text that's split at tabs, a cell that's just `"` never opens a quoted cell that would have a tab in it, or one that isn't closed. A spreadsheet's other bare quotation marks stay too, if every line has as many cells and no pair could be the quotes around one cell. Ditto marks in CSV or in a lone column can still be taken for quotes, with no warning. So can a mark with a space beside it, and one that ends a line when the next line starts with another, though that usually gives a row with extra cells, which is refused.
 - **One pasted column can't hold bare commas,** since it has nothing to tell it from CSV, and accepting them would turn a file with a title line into a table of one column. "Smith, J" and "1,200" are refused as having an extra cell, and "Oak," is read as "Oak". Put quotation marks around a cell that holds a separator.
 - **Limits.** A table may have 1 MB, 10,000 rows and 60 columns. A hop that would make over 50,000 rows is counted and explained, but can't be taken. A download may have 200 MB of cells.
 - **A table that the browser has no room for** is marked "Not saved", and is listed after the rest. It works in its own tab until a reload, and doesn't stop a smaller one from being saved. The page tries it again whenever you add or remove a table, switch the portal or come back to the tab. If the browser refuses even to save a removal or the portal's switch, a notice says so, and that's tried again too.

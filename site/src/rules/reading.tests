@@ -35,6 +35,20 @@ test "tabs that only pad a file's column names don't separate its cells" {
     == Grid { header: ["a", "b"], rows: [["1", "2"]] }
 }
 
+test "a comma and a tab between quotation marks stay in a padded file's cell" {
+  expect read_grid("a,\tb\n1,\t\"x,\ty\"\n2,\t3").rows == [["1", "x,\ty"], ["2", "3"]]
+}
+
+test "ditto marks in CSV or a lone column can be taken for quotes, and a leading tab splits CSV" {
+  expect read_grid("a,b\n1,\"\n2,\"").rows == [["1", "\n2,"]]
+  expect read_grid("ward\nNorth\n\"\n\"\nSouth").rows == [["North"], ["South"]]
+  expect read_grid("\ta,b\n\t1,2").rows == [["", "1,2"]]
+}
+
+test "a ditto mark that ends a line and one that starts the next don't make one row of two" {
+  expect read_grid("a\tb\tc\n1\t2\t\"\n\"\t3\t4\nSource") fails Problem.too_wide(2)
+}
+
 test "a separator that isn't between the column names splits no cell" {
   expect read_grid("code,note\n007\n008,a;b\n009,c;d").rows
     == [["007"], ["008", "a;b"], ["009", "c;d"]]
