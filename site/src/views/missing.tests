@@ -1,4 +1,5 @@
 // What the page makes of cells such as N/A, which say that a code is missing.
+import csv
 import test_tabs { BrowserTab, css, open_tab }
 import ./pasting { paste_table }
 
@@ -77,4 +78,33 @@ test "a saved hop between columns that only share missing codes still opens" {
   expect tab.texts(css(".ledger dd")) == ["1", "−1", "+0", "0"]
   tab.type("Columns to match B by", "site = site")
   expect tab.texts(css(".ledger dd")) == ["1", "−0", "+0", "1"]
+}
+
+fn open_totals_of_grants(second: Str) -> BrowserTab {
+  tab = open_with(
+    `school,grant / S1,"1,200" / S2,` + second + " / S3,12.50 / S4,N/A / S5,null / S6,#N/A",
+    budgets,
+  )
+  tab.click("Start from here")
+  tab.click("Totals")
+  tab.click("Download")
+  tab.click("CSV for a spreadsheet, with zeros protected")
+  tab
+}
+
+fn downloaded_grants(tab: BrowserTab) -> List<Text> {
+  csv.rows(tab.downloads()[0].text(), ',')[1..].map(row => row[1])
+}
+
+test "amounts are still amounts when half of them are missing" {
+  tab = open_totals_of_grants("950")
+  expect tab.texts(css(".sums td"))[2..]
+    == ["2,162.50", "2,162.50", "2,162.50", "skips 3 unreadable cells"]
+  expect downloaded_grants(tab) == ["1,200", "950", "12.50", "N/A", "null", "#N/A"]
+}
+
+test "a leading zero is still protected when half of its column is missing" {
+  tab = open_totals_of_grants("007")
+  expect tab.is_visible("No column here looks like an amount.")
+  expect downloaded_grants(tab)[1] == "'007"
 }
