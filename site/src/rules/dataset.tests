@@ -9,6 +9,19 @@ test "numbers are amounts, unless they look like codes or rates" {
   expect kind_of("passed", ["61%"]) == :rate
   expect kind_of("Median income", ["31000"]) == :rate
   expect kind_of("notes", ["", " "]) == :label
+  expect kind_of("pupils", ["120", "NA"]) == :label
+}
+
+const fillings: List<Text> = ["1,200", "950", "12.50", "61%", "007", "Oak", "NA", ""]
+const gaps: List<Text> = ["", " ", "N/A", "n/a", "#N/A", "null", " NULL\u{a0}", "-"]
+
+test "no number of blanks or missing codes changes what a column is taken for" (
+  filled: List<u8>,
+  missing: List<u8>,
+) {
+  name = each("grant", "pass rate", "ward")
+  cells = filled.first_items(4).map(n => fillings[Int(n) % fillings.size])
+  expect kind_of(name, missing.map(n => gaps[Int(n) % gaps.size]) + cells) == kind_of(name, cells)
 }
 
 test "a short row is filled with blanks" {
