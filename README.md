@@ -54,7 +54,7 @@ Tests on generated inputs cover much of what the proofs leave out. Generated tab
 - **A hop matches by up to four pairs of columns,** and two rows match only if every pair does, each by itself and with the hop's settings. Cards and routes propose one pair. A further pair takes its column from any table that's on the trail before the hop. Those are listed with the likely ones first, then by how many codes they share, and then in the trail's order. No column can be in two pairs, so a choice of first pair that needs a further pair's column is grayed out until that pair is removed.
 - **A code of several parts** is shown whole, as in `S2 · 2024`, and one with a blank or missing part is counted with the blanks. It's a near miss only if one row on the other side is near it in every part. Failing that, its parts are "there, but never together" if each is in its column on the other side, with the hop's settings. On the trail's side, only rows that reached the hop count.
 - **A further pair is offered** when a hop makes extra copies of the trail's rows and has room for one. The first 20 likely pairs are tried, with the hop's settings. Of those that cut the extra copies and leave a row matched, the offer is the one that leaves the most rows matched, then the fewest extra copies, then the first listed. It's never added until you accept it, and a hop may still be too large with it.
-- **A missing code** is a cell that's just `N/A`, `#N/A`, `NULL` or `-`, in any capitals and with any spaces around it. In matching and in finding links it's treated as a blank is, and among the codes that failed to match it's counted with the blanks. It's read, shown, searched, totalled and downloaded as any other text is. That's the whole list, and no list suits every table: `NA`, `None` and `0` are codes, even where they mean "unknown", and `NULL` never matches, even where it's a surname.
+- **A missing code** is a cell that's just `N/A`, `#N/A`, `NULL` or `-`, in any capitals and with any spaces around it. In matching, in finding links and in the guess at what a column holds, it's treated as a blank is, and among the codes that failed to match it's counted with the blanks. It's read, shown, searched, totalled and downloaded as any other text is. That's the whole list, and no list suits every table: `NA`, `None` and `0` are codes, even where they mean "unknown", and `NULL` never matches, even where it's a surname.
 - **Spaces around a code are always ignored.** With zeros ignored, "000" is "0", and "A007" stays as it is.
 - **Punctuation** is spaces and these eight marks, wherever they stand: `.` `,` `-` `_` `/` `'` `’` `#`. A space is any whitespace, such as a tab or a no-break space. Every other character counts, other dashes too. The marks are left out before any leading zeros are, so with both ignored, `00-12` is `12`. Numbers get no special treatment: with punctuation ignored, `1.5` and `-15` both match `15`.
 - **A code that's nothing but punctuation keeps it,** and so does one that has only invisible characters besides. So `--` still matches `--`, and never `...` or a blank. Whether a code is missing goes by the cell as it's written, so `N/A` never matches `NA`, though `N.A.` can.
@@ -64,7 +64,7 @@ Tests on generated inputs cover much of what the proofs leave out. Generated tab
 - **The search for a table** ignores a code's leading zeros and capitals, but not its punctuation.
 - **Two names agree** if they share a word and, leaving aside *id*, *code*, *key*, *ref*, *no* and *number*, every word of one is also in the other. Either may be the one, and capitals don't matter. So stop_id agrees with nearest_stop and with id, but not with school_id. A name that the page made up, such as *column 1*, agrees with nothing.
 - **Unrelated columns whose names agree can be a likely link,** such as two called Total or id, and can come ahead of the real one. No rule can always tell a link from a coincidence, so check the columns that a card names.
-- **Whether a column holds amounts, rates or codes is a guess** from its name and cells. It affects totals, sorting, the plot and the spreadsheet download, but never matching, and you can't overrule it. "Pupils this year" is taken for codes and gets no total. A column of 12-digit barcodes that no hop uses is taken for amounts, so a spreadsheet may round it, and will read a 1E5 among amounts as 100,000.
+- **Whether a column holds amounts, rates or codes is a guess** from its name and cells. It affects totals, sorting, the plot and the spreadsheet download, but never matching, and you can't overrule it. "Pupils this year" is taken for codes and gets no total. Amounts in a column that's taken for codes may be downloaded as text, such as `'1,200`, which a spreadsheet's SUM leaves out. A column of 12-digit barcodes that no hop uses is taken for amounts, so a spreadsheet may round it, and will read a 1E5 among amounts as 100,000.
 - **Numbers need a decimal point** and not a decimal comma, so 1,250 is always over a thousand. Sums are exact to about 15 digits, and are shown to at most four decimal places.
 - **Pasted text** has its column names in the first line. Tabs between those names mean that it came from a spreadsheet, so its commas split nothing. Otherwise it's split at the commas, semicolons or bars that are between the names, and if there's more than one kind, that's a guess, which goes against any that always has a space after it. Lines with nothing in them are dropped, short rows are filled with blanks, and a row with extra cells is refused.
 - **If every tab in the text comes right after a comma, it's CSV.** Where it would otherwise have been split at those tabs, they're dropped as padding. But CSV whose lines begin with a tab is split there.

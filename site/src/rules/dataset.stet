@@ -1,6 +1,6 @@
 // A table. Its cells stay as the text that they were given in, so no zero is ever lost in reading.
 import unicode
-import ./codes { code_of, has_code, has_leading_zero, is_blank, is_code_of }
+import ./codes { code_of, has_code, has_leading_zero, is_code_of }
 import ./numbers { Number, read_number, read_roughly }
 
 // Amounts can be added up. Rates, such as percentages and medians, can only be compared.
@@ -139,10 +139,11 @@ const rate_words: List<Text> = [
   "per", "score", "index", "age", "lat", "latitude", "lon", "lng", "longitude",
 ]
 
-// A few notes such as "n/a" don't stop a column from being one of numbers.
+// A few notes such as "tbc" don't stop a column from being one of numbers, and nor do any number of
+// blanks or missing codes.
 fn guess_kind(name: Str, cells: [Text], parsed: [Number?]) -> Kind {
   number_count = parsed.count(number => number is not none)
-  filled_count = cells.count(cell => not is_blank(cell))
+  filled_count = cells.count(cell => has_code(cell))
   words = words_of(name)
   if number_count * 2 <= filled_count { return :label }
   if cells.any(cell => is_plainly_code(unicode.trim(cell))) { return :label }
