@@ -43,7 +43,7 @@ The proofs start from a table's cells and the hops that you've asked for, and st
 
 \* Where capitals are ignored, these proofs rest on one fact about Unicode: changing case never alters a digit, and never turns a character into or out of a digit, a space, one of the eight marks or an invisible character. A test checks that for every character.
 
-The proofs don't rule out a freeze or a crash, and REVIEWS.md has tables that cause both. They rely on the claims of Stet's own libraries, such as csv and unicode. Searching and sorting, the plot, the drawings and saving are only tested. The limits on a pasted table's size are checked each time that it's read.
+The proofs don't rule out a freeze or a crash, and opening dozens of files at once can take minutes. They rely on the claims of Stet's own libraries, such as csv and unicode. Searching and sorting, the plot, the drawings and saving are only tested. The limits on a pasted table's size are checked each time that it's read.
 
 Tests on generated inputs cover much of what the proofs leave out. Generated tables are pasted as spreadsheet cells and as CSV, and have to come back the same from both downloads. Generated trails, totals, links and routes are compared with plain nested loops. And the page itself is compared with such loops, on eight random walks that hop, change and remove hops, add and remove pairs, undo and reload. On four more, two tabs add and remove tables in storage that's nearly full, and after each step a reload has to find every table that isn't marked "Not saved".
 
@@ -64,6 +64,7 @@ Tests on generated inputs cover much of what the proofs leave out. Generated tab
 - **The search for a table** ignores a code's leading zeros and capitals, but not its punctuation.
 - **Two names agree** if they share a word and, leaving aside *id*, *code*, *key*, *ref*, *no* and *number*, every word of one is also in the other. Either may be the one, and capitals don't matter. So stop_id agrees with nearest_stop and with id, but not with school_id. A name that the page made up, such as *column 1*, agrees with nothing.
 - **Unrelated columns whose names agree can be a likely link,** such as two called Total or id, and can come ahead of the real one. No rule can always tell a link from a coincidence, so check the columns that a card names.
+- **A link that needs punctuation ignored can be a coincidence,** as between the age band `10-14` and the code 1014, and can come ahead of an exact one.
 - **Whether a column holds amounts, rates or codes is a guess** from its name and cells. It affects totals, sorting, the plot and the spreadsheet download, but never matching, and you can't overrule it. "Pupils this year" is taken for codes and gets no total. Amounts in a column that's taken for codes may be downloaded as text, such as `'1,200`, which a spreadsheet's SUM leaves out. A column of 12-digit barcodes that no hop uses is taken for amounts, so a spreadsheet may round it, and will read a 1E5 among amounts as 100,000.
 - **Numbers need a decimal point** and not a decimal comma, so 1,250 is always over a thousand. Sums are exact to about 15 digits, and are shown to at most four decimal places.
 - **Pasted text** has its column names in the first line. Tabs between those names mean that it came from a spreadsheet, so its commas split nothing. Otherwise it's split at the commas, semicolons or bars that are between the names, and if there's more than one kind, that's a guess, which goes against any that always has a space after it. Lines with nothing in them are dropped, short rows are filled with blanks, and a row with extra cells is refused.
@@ -71,7 +72,7 @@ Tests on generated inputs cover much of what the proofs leave out. Generated tab
 - **Ditto marks stay in their cells.** In text that's split at tabs, a cell that's just `"` never opens a quoted cell that would have a tab in it, or one that isn't closed. A spreadsheet's other bare quotation marks stay too, if every line has as many cells and no pair could be the quotes around one cell. Ditto marks in CSV or in a lone column can still be taken for quotes, with no warning. So can a mark with a space beside it, and one that ends a line when the next line starts with another, though that usually gives a row with extra cells, which is refused.
 - **One pasted column can't hold bare commas,** since it has nothing to tell it from CSV, and accepting them would turn a file with a title line into a table of one column. "Smith, J" and "1,200" are refused as having an extra cell, and "Oak," is read as "Oak". Put quotation marks around a cell that holds a separator.
 - **Limits.** A table may have 1 MB, 10,000 rows and 60 columns. A hop that would make over 50,000 rows is counted and explained, but can't be taken. A download may have 200 MB of cells.
-- **A table that the browser has no room for** is marked "Not saved", and is listed after the rest. It works in its own tab until a reload, and doesn't stop a smaller one from being saved. The page tries it again whenever you add or remove a table, switch the portal or come back to the tab. If the browser refuses even to save a removal or the portal's switch, a notice says so, and that's tried again too.
+- **A table that the browser has no room for** is marked "Not saved", and is listed after the rest. It works in its own tab until that's reloaded or closed, and doesn't stop a smaller one from being saved. The page tries it again whenever you add or remove a table, switch the portal or come back to the tab, so it may take the room of a table that you then put back. If the browser refuses even to save a removal or the portal's switch, a notice says so, and that's tried again too. A browser has no lock on this storage, so if two tabs save at the very same moment, one's change may be undone in both.
 - **Drafts and Undo's steps aren't saved.** A reload loses text that's pasted but not added, and the steps of Undo. A removed table can only be put back while its notice shows.
 - **A trail waits for a table that's away.** If you remove one, or hide the portal, the trail is cut short until it's back. If you change the trail meanwhile, Undo has the whole of it.
 - **A saved table that can no longer be read** is named in the catalog, where you can download its text or remove it.

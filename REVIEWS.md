@@ -1,5 +1,10 @@
 # Reviews
 
+Each review describes the commit that it names. These have been mended since:
+
+- From the first, bugs 1 and 2, and the owner's case 2, apart from ditto marks in a lone column.
+- From the second, bug 1, and the missing codes in the owner's case 1.
+
 ## 2027-01-08, at a810eaa
 
 I built the site and drove it in Chromium. I tried:

@@ -29,8 +29,8 @@ pub fn is_blank(cell: Str) -> Bool {
 
 const missing_codes: List<Text> = ["N/A", "#N/A", "NULL", "-"]
 
-// A missing code is only like a blank in matching, and in guessing what a column holds. Anywhere else
-// it's a cell like any other.
+// A missing code is only like a blank in matching, and in guessing what a column holds. Anywhere
+// else it's a cell like any other.
 pub fn has_code(cell: Str) -> Bool {
   claim result == not (is_blank(cell) or says_missing(unicode.trim(cell)))
 

@@ -138,3 +138,12 @@ test "a trail that was saved before the box was there opens with the same rows, 
   tab.reload()
   expect tab.texts(css(".rows td")) == ["s2", "q", "S2", "s"] and ticked(tab) == ["Ignore capitals"]
 }
+
+test "a link that needs punctuation ignored can be a coincidence, and come ahead of an exact one" {
+  tab = open_with(
+    "age_band,ward / 10-14,North / 15-19,North / 20-24,South",
+    "stop,area / 1014,North / 1519,South / 2024,South",
+  )
+  expect tab.has_text(css(".choice"), "age_band = stop")
+  expect tab.texts(css(".outcome")) == ["3 → 0 rows"]
+}
