@@ -56,7 +56,9 @@ view Shelf(tables: [Shared], center_id: Str, is_own: Bool = false, on.pick: Text
             "{listed.row_count.with_noun("row", "rows")} · {link_count.with_noun("link", "links")}"
           </small>
         </button>
-        if is_own and not library.is_saved(listed.id) { <span class="badge warning">"Not saved"</span> }
+        if is_own and not library.is_saved(listed.id) {
+          <span class="badge warning">"Not saved"</span>
+        }
         if is_own {
           <button
             class="ghost icon small"
