@@ -1,7 +1,7 @@
 // Nothing that she has put into a trail is lost because one of its tables is away for a while.
 import random
-import test_tabs { BrowserTab, css, open_tab }
-import ./views/pasting { paste_table }
+import test_tabs { BrowserTab, css }
+import ./views/helpers { open_with, paste_table }
 
 with test_tabs
 
@@ -10,13 +10,12 @@ const whole_trail: List<Text> = ["Ants 1", "Bees 2", "Cows 4"]
 
 // The last hop only finds its rows with capitals ignored. Dogs is off the trail.
 fn open_on_trail() -> BrowserTab {
-  tab = open_tab("/")
-  paste_table(tab, "Ants", "site\nOak")
-  paste_table(tab, "Bees", "site\nOak\nOak")
-  paste_table(tab, "Cows", "site\nOAK\nOAK")
-  paste_table(tab, "Dogs", "site\nOak")
-  tab.click("Include the portal")
-  tab.click("Center Ants")
+  tab = open_with([
+    ("Ants", "site / Oak"),
+    ("Bees", "site / Oak / Oak"),
+    ("Cows", "site / OAK / OAK"),
+    ("Dogs", "site / Oak"),
+  ])
   tab.click("Hop to Bees")
   tab.click("Hop to Cows")
   tab.click(css("#hop-2 label", text: "Ignore capitals"))

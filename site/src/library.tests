@@ -1,7 +1,7 @@
 // Every table in her list is still there after a reload, unless it's marked "Not saved".
 import random
 import test_tabs { BrowserTab, css, open_tab, wait }
-import ./views/pasting { paste_table }
+import ./views/helpers { paste_table }
 
 with test_tabs
 

@@ -1,6 +1,6 @@
 import json
 import test_tabs { BrowserTab, css, open_tab }
-import ./pasting { paste_table }
+import ./helpers { download_text, paste_table, row_counts }
 
 with test_tabs
 
@@ -78,10 +78,10 @@ test "removing a table cuts the trail, and putting it back mends it" {
   tab.click("Center School directory")
   tab.click("Hop to Pools")
   tab.click("Remove Pools")
-  expect tab.texts(css(".crumbs b")) == ["22", "20"]
+  expect row_counts(tab) == ["22", "20"]
   expect tab.is_visible("Your trail was cut short, because one of its tables is gone.")
   tab.click("Put it back")
-  expect tab.texts(css(".crumbs b")) == ["22", "20", "3"]
+  expect row_counts(tab) == ["22", "20", "3"]
 }
 
 test "a trail comes back with the portal, although she has looked elsewhere" {
@@ -91,7 +91,7 @@ test "a trail comes back with the portal, although she has looked elsewhere" {
   tab.click("Include the portal")
   tab.click("Center Pools")
   tab.click("Include the portal")
-  expect tab.texts(css(".crumbs b")) == ["22", "20", "33"]
+  expect row_counts(tab) == ["22", "20", "33"]
 }
 
 test "the portal comes back when the last table goes, and stays" {
@@ -121,7 +121,7 @@ test "a hop that's too large is counted and refused, whether it's new or revised
   paste_table(tab, "Big", "kind" + "\nx".repeat(250))
   paste_table(tab, "Loud", "kind" + "\nX".repeat(250))
   tab.click("Hop to Big")
-  expect tab.texts(css(".crumbs b")) == ["250", "0"] and tab.is_visible("No rows are left.")
+  expect row_counts(tab) == ["250", "0"] and tab.is_visible("No rows are left.")
   tab.click("Ignore capitals")
   expect tab.is_visible("That would make over 50,000 rows, so your trail is unchanged.")
   expect not tab.is_checked("Ignore capitals")
@@ -165,9 +165,7 @@ test "the largest tables make the largest combined table" {
   tab.click("Take this hop")
   expect tab.texts(css(".ledger dd")) == ["10,000", "−0", "+40,000", "50,000"]
   expect tab.is_visible("1–25 of 50,000")
-  tab.click("Download")
-  tab.click("CSV for a program, exactly as shown")
-  expect tab.downloads()[0].text().lines().size == 1 + 50_000
+  expect download_text(tab, :exact).lines().size == 1 + 50_000
 }
 
 test "tables can still be joined when there's no room to save them" {

@@ -1,5 +1,5 @@
 import test_tabs { css, open_tab }
-import ./pasting { paste_table }
+import ./helpers { paste_table }
 
 test "a search for a code ignores its zeros and capitals, but not its punctuation" with test_tabs {
   tab = open_tab("/")

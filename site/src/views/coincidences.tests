@@ -1,31 +1,15 @@
 // What the page makes of columns whose names and small numbers overlap by chance.
-import test_tabs { BrowserTab, css, open_tab }
-import ./pasting { paste_table }
+import test_tabs { css, open_tab }
+import ./helpers { ask, open_with, paste_table }
 
 with test_tabs
 
-const results = "School ID,Pass rate\n1,81%\n2,74%\n3,90%\n4,66%"
-const buses = "Route ID,Ward,On-time rate\n1,North,90%\n2,South,81%\n3,South,74%"
-const directory = "School code,Ward\n1,North\n2,North\n3,South\n4,East"
-
-// Centers a table, with Buses as the only other one.
-fn open_beside_buses(title: Str, rows: Str) -> BrowserTab {
-  tab = open_tab("/")
-  paste_table(tab, title, rows)
-  paste_table(tab, "Buses", buses)
-  tab.click("Include the portal")
-  tab.click("Center {title}")
-  tab
-}
-
-fn ask(tab: BrowserTab, from: Str, to: Str) {
-  tab.type("First table", from)
-  tab.type("Second table", to)
-  tab.click("Find a way")
-}
+const results = ("Results", "School ID,Pass rate / 1,81% / 2,74% / 3,90% / 4,66%")
+const buses = ("Buses", "Route ID,Ward,On-time rate / 1,North,90% / 2,South,81% / 3,South,74%")
+const directory = ("Directory", "School code,Ward / 1,North / 2,North / 3,South / 4,East")
 
 test "one word in common makes no card and no route" {
-  tab = open_beside_buses("Results", results)
+  tab = open_with([results, buses])
   for (center, other) in [("Results", "Buses"), ("Buses", "Results")] {
     ask(tab, center, other)
     expect tab.texts(css(".answer"))
@@ -38,8 +22,7 @@ test "one word in common makes no card and no route" {
 }
 
 test "a route goes around a coincidence" {
-  tab = open_beside_buses("Results", results)
-  paste_table(tab, "Directory", directory)
+  tab = open_with([results, buses, directory])
   ask(tab, "Results", "Buses")
   expect tab.texts(css(".answer"))
     == ["Yes, in 2 hops. They share no code, but other tables bridge the gap."]
@@ -49,13 +32,11 @@ test "a route goes around a coincidence" {
 }
 
 test "a card proposes the real link, although a coincidence shares more codes" {
-  tab = open_beside_buses(
-    "Schools",
-    each(
-      "Ward,Pass rate\nNorth,81%\nNorth,74%\nSouth,90%\nEast,66%",
-      "School ID,Ward\n1,North\n2,North\n3,South\n4,East",
-    ),
+  schools = each(
+    "Ward,Pass rate / North,81% / North,74% / South,90% / East,66%",
+    "School ID,Ward / 1,North / 2,North / 3,South / 4,East",
   )
+  tab = open_with([("Schools", schools), buses])
   expect tab.texts(css(".choice .via")) == ["Ward = Ward"]
   expect tab.texts(css(".outcome")) == ["4 → 4 rows"]
   expect tab.texts(css(".costs")) == ["1 lost · 1 repeated"]
@@ -63,7 +44,7 @@ test "a card proposes the real link, although a coincidence shares more codes" {
 }
 
 test "a coincidence can be chosen for a hop, which outlasts a reload" {
-  tab = open_beside_buses("Results", results)
+  tab = open_with([results, buses])
   tab.click("Preview Buses")
   expect tab.texts(css("dialog option"))
     == ["School ID = Route ID (coincidence?)", "Pass rate = On-time rate (coincidence?)"]

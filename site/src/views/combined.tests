@@ -1,6 +1,5 @@
-import csv
 import test_tabs { BrowserTab, css, open_tab }
-import ./pasting { paste_table }
+import ./helpers { Download, download_rows, paste_table, press_download }
 
 with test_tabs
 
@@ -34,10 +33,8 @@ test "a search narrows what's shown, but the download has every row" {
   expect tab.texts(css(".rows td"))[..6]
     == ["1132", "163", "71%", "1132", "Heron Point School", "152"]
   expect tab.count(css(".rows tbody tr")) == 1
-  tab.click("Download")
-  tab.click("CSV for a program, exactly as shown")
-  rows = csv.rows(tab.downloads()[0].text(), ',')
-  expect rows.size == 1 + 33 and rows[1][0] == "0720"
+  rows = download_rows(tab, :exact)
+  expect rows.size == 33 and rows[0][0] == "0720"
 }
 
 test "the last page is left behind when the table shrinks" {
@@ -52,9 +49,7 @@ test "the last page is left behind when the table shrinks" {
 
 test "the download for a spreadsheet protects its zeros" {
   tab = open_tab("/")
-  tab.click("Download")
-  tab.click("CSV for a spreadsheet, with zeros protected")
-  expect csv.rows(tab.downloads()[0].text(), ',')[1][..3] == ["'0305", "153", "81%"]
+  expect download_rows(tab, :spreadsheet)[0][..3] == ["'0305", "153", "81%"]
 }
 
 // Each ward's outline is over 100 KB, and is looked up by 1,250 homes.
@@ -74,10 +69,7 @@ fn open_with_outlines() -> BrowserTab {
 test "a download that's too large to make is refused, with the reason" {
   set_time_limit(2m)
   tab = open_with_outlines()
-  tab.click("Download")
-  tab.click(
-    each("CSV for a program, exactly as shown", "CSV for a spreadsheet, with zeros protected")
-  )
+  press_download(tab, each(Download.all))
   expect tab.is_visible(
     "That would be over 200 MB, because long cells are repeated. Try a shorter trail, or leave out the long column."
   )

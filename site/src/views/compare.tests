@@ -1,5 +1,5 @@
 import test_tabs { css, open_tab, role }
-import ./pasting { paste_table }
+import ./helpers { paste_table }
 
 with test_tabs
 

@@ -1,5 +1,6 @@
 // The figures for the portal's tables were worked out separately, in SQL.
 import test_tabs { css, open_tab }
+import ./helpers { row_counts }
 
 with test_tabs
 
@@ -10,7 +11,7 @@ test "the trail reports each hop, and a change to one carries through the rest" 
   expect tab.texts(css(".river strong")) == ["22 rows", "20 rows", "33 rows", "53 rows"]
   tab.click(css("#hop-2 label", text: "Ignore leading zeros"))
   expect tab.texts(css(".river strong")) == ["22 rows", "20 rows", "46 rows", "75 rows"]
-  expect tab.texts(css(".crumbs b")) == ["22", "20", "46", "75"]
+  expect row_counts(tab) == ["22", "20", "46", "75"]
   expect tab.texts(css(".river p span"))
     == ["2 lost", "2 lost", "+28 copies", "2 lost", "+31 copies"]
   expect tab.is_visible(
@@ -52,14 +53,14 @@ test "capitals can be ignored, and then minded again" {
   tab = open_tab("/")
   tab.click("Center Libraries")
   tab.click("Hop to Neighborhoods")
-  expect tab.texts(css(".crumbs b")) == ["8", "4"]
+  expect row_counts(tab) == ["8", "4"]
   tab.click("Ignore capitals")
   expect tab.texts(css(".misses li")) == [
     "Kilnfields differs from “Kiln Fields” by punctuation (1 row)",
     "blank or missing code never matches (1 row)",
   ]
   tab.click("Ignore capitals")
-  expect tab.texts(css(".crumbs b")) == ["8", "4"]
+  expect row_counts(tab) == ["8", "4"]
 }
 
 test "removing a hop removes those after it, until that's undone" {
@@ -68,7 +69,7 @@ test "removing a hop removes those after it, until that's undone" {
   tab.click("Remove the hop to School directory")
   expect tab.is_visible("It starts at School results. Take a hop on the map to add a table.")
   tab.click("Undo")
-  expect tab.texts(css(".crumbs b")) == ["22", "20", "33"]
+  expect row_counts(tab) == ["22", "20", "33"]
 }
 
 test "a hop can branch off from an earlier stop" {
@@ -77,7 +78,7 @@ test "a hop can branch off from an earlier stop" {
   tab.click("Show School directory on the map")
   tab.click("Hop to Street trees")
   expect tab.texts(css("#hop-3 h3")) == ["3 School directory → Street trees"]
-  expect tab.texts(css(".crumbs b")) == ["22", "20", "20", "20"]
+  expect row_counts(tab) == ["22", "20", "20", "20"]
 }
 
 test "each side of a hop lists its own failed codes" {

@@ -1,9 +1,8 @@
 // Walks generated trails through generated tables, and compares all that the page reports with
 // nested loops. The model shares no code with the page.
-import csv
 import random
-import test_tabs { BrowserTab, css, open_tab }
-import ./pasting { add_pair, paste_table }
+import test_tabs { BrowserTab, css }
+import ./helpers { add_pair, download_rows, open_with, row_counts }
 
 with test_tabs
 
@@ -138,16 +137,9 @@ fn cells_for(tables: [List<Line>], row: ModelRow) -> List<Text> {
   List.filled_by(row.size, stop => line_for(tables, stop, row[stop])).flat_map(cells => cells)
 }
 
-fn open_with(tables: [List<Line>]) -> BrowserTab {
-  tab = open_tab("/")
-  for stop, cells in tables {
-    lines = List.filled_by(cells.size, at => line_for(tables, stop, at).join("\t"))
-    paste_table(tab, names[stop], "code\tterm\ttag\n{lines.join("\n")}")
-  }
-
-  tab.click("Include the portal")
-  tab.click("Center Ants")
-  tab
+fn text_of(tables: [List<Line>], stop: Int) -> Text {
+  lines = List.filled_by(tables[stop].size, at => line_for(tables, stop, at).join("\t"))
+  "code\tterm\ttag\n{lines.join("\n")}"
 }
 
 // Checks the ledger, the warning and the offer that are inside the element `within`.
@@ -188,7 +180,7 @@ fn take_hop(tab: BrowserTab, tables: [List<Line>], hops: [ModelHop], hop: ModelH
 
 fn expect_trail(tab: BrowserTab, tables: [List<Line>], hops: [ModelHop]) {
   outcomes = outcomes_of(tables, hops)
-  expect tab.texts(css(".crumbs b")) == outcomes.map(outcome => "{outcome.rows.size}")
+  expect row_counts(tab) == outcomes.map(outcome => "{outcome.rows.size}")
   for at in 1..outcomes.size {
     expect_hop(tab, "#hop-{at}", outcomes[at], names[at])
     expect tab.texts(css(".river li:nth-child({at}) .lost")).join("")
@@ -207,10 +199,7 @@ fn expect_trail(tab: BrowserTab, tables: [List<Line>], hops: [ModelHop]) {
   expect tab.texts(css(".rows td span")).filter(text => text != "")
     == rows.first_items(25).flat_map(row => cells_for(tables, row)).filter(text => text != "")
 
-  tab.click("Download")
-  tab.click("CSV for a program, exactly as shown")
-  download = tab.downloads().last() else panic("it was just downloaded")
-  expect csv.rows(download.text(), ',')[1..] == rows.map(row => cells_for(tables, row))
+  expect download_rows(tab, :exact) == rows.map(row => cells_for(tables, row))
 }
 
 // A walk takes seconds, so there are a few seeds here in place of generated parameters.
@@ -234,7 +223,8 @@ test "the page agrees with nested loops, whatever she does to her trail" {
     rng.shuffle(edit lines)
   }
 
-  tab = open_with(tables)
+  texts = List.filled_by(tables.size, stop => text_of(tables, stop))
+  tab = open_with([(names[0], texts[0]), (names[1], texts[1]), (names[2], texts[2])])
   var hops = List<ModelHop>(), history = List<List<ModelHop>>()
   for move in moves {
     if move is :hop | :toggle | :pair | :remove { history.push(hops) }

@@ -1,12 +1,12 @@
 // Pastes whose quotation marks or tabs could be taken two ways.
 import test_tabs { BrowserTab, css, open_tab }
-import ./pasting { paste_table }
+import ./helpers { download_text, paste_table }
 
 with test_tabs
 
 fn open_alone(rows: Str) -> BrowserTab {
   tab = open_tab("/")
-  paste_table(tab, "A", rows.replace(" / ", "\n").replace("⇥", "\t"))
+  paste_table(tab, "A", rows)
   tab.click("Start from here")
   tab
 }
@@ -35,9 +35,7 @@ test "nor do ditto marks at the ends of their lines" {
 test "a quoted cell of two lines can follow ditto marks" {
   tab = open_alone(`id⇥ward⇥n / 1⇥North⇥5 / 2⇥"⇥6 / 3⇥"⇥7 / 4⇥"South / East"⇥8`)
   expect total(tab) == ["n", "A", "26", "26", "26", "is right"]
-  tab.click("Download")
-  tab.click("CSV for a program, exactly as shown")
-  expect tab.downloads()[0].text().split_text("\r\n")[1..]
+  expect download_text(tab, :exact).split_text("\r\n")[1..]
     == ["1,North,5", `2,"""",6`, `3,"""",7`, "4,\"South\nEast\",8", ""]
 }
 
@@ -47,9 +45,7 @@ test "CSV that's padded with tabs has no commas in its codes" {
   paste_table(tab, "B", "id,m\n007,5\nK,6")
   tab.click("Center A")
   tab.click("Hop to B")
-  tab.click("Download")
-  tab.click("CSV for a spreadsheet, with zeros protected")
-  expect tab.downloads()[0].text().replace(`"`, "").lines()[1..] == ["'007,2,'007,5"]
+  expect download_text(tab, :spreadsheet).replace(`"`, "").lines()[1..] == ["'007,2,'007,5"]
 }
 
 test "a spreadsheet's column name may still end in a comma" {

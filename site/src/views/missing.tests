@@ -1,25 +1,14 @@
 // What the page makes of cells such as N/A, which say that a code is missing.
-import csv
-import test_tabs { BrowserTab, css, open_tab }
-import ./pasting { paste_table }
+import test_tabs { BrowserTab, css }
+import ./helpers { download_rows, download_text, open_a_and_b }
 
 with test_tabs
-
-// Centers A, with B as the only other table.
-fn open_with(a: Str, b: Str) -> BrowserTab {
-  tab = open_tab("/")
-  paste_table(tab, "A", a.replace(" / ", "\n"))
-  paste_table(tab, "B", b.replace(" / ", "\n"))
-  tab.click("Include the portal")
-  tab.click("Center A")
-  tab
-}
 
 const tested = "school_id,tested / S1,40 / S2,50 / N/A,7 / N/A,9"
 const budgets = "school_id,budget / S1,400 / S2,500 / N/A,70 / N/A,90 / N/A,5"
 
 test "schools with no known code aren't given each other's budgets" {
-  tab = open_with(tested, budgets)
+  tab = open_a_and_b(tested, budgets)
   expect tab.texts(css(".outcome")) == ["4 → 2 rows"]
   expect tab.texts(css(".costs")) == ["2 lost · 0 repeated"] and tab.count(css(".caution")) == 0
   tab.click("Hop to B")
@@ -27,21 +16,22 @@ test "schools with no known code aren't given each other's budgets" {
   expect tab.is_visible("3 rows of B went unused") and tab.count(css(".double-count")) == 0
   tab.click("Keep unmatched rows")
   expect tab.texts(css(".ledger dd")) == ["4", "−0", "+0", "4"]
-  tab.click("Download")
-  tab.click("CSV for a program, exactly as shown")
-  expect tab.downloads()[0].text().lines()[1..]
+  expect download_text(tab, :exact).lines()[1..]
     == ["S1,40,S1,400", "S2,50,S2,500", "N/A,7,,", "N/A,9,,"]
 }
 
 test "missing codes make no link, likely or not" {
-  tab = open_with("id,a / null,p / -,q / #N/A,r", "id,b / NULL,s / -,t / #n/a,u")
+  tab = open_a_and_b("id,a / null,p / -,q / #N/A,r", "id,b / NULL,s / -,t / #n/a,u")
   expect tab.is_visible("A matches 0 tables") and tab.count(css(".coincidences")) == 0
   tab.click("Find a way")
   expect tab.texts(css(".answer"))[0].starts_with("Not with these tables.")
 }
 
 test "NA, 0 and None are codes, and a missing code is counted with the blanks" {
-  tab = open_with("id,a / NA,p / 0,q / None,r / n/a,v / ,w", "id,b / NA,s / 0,t / None,u / n/a,x")
+  tab = open_a_and_b(
+    "id,a / NA,p / 0,q / None,r / n/a,v / ,w",
+    "id,b / NA,s / 0,t / None,u / n/a,x",
+  )
   tab.click("Hop to B")
   for setting in ["", "Ignore leading zeros", "Ignore capitals", "Ignore punctuation"] {
     if setting != "" { tab.click(setting) }
@@ -51,7 +41,7 @@ test "NA, 0 and None are codes, and a missing code is counted with the blanks" {
 }
 
 test "a missing code is still a cell to search for" {
-  tab = open_with("id,a / S1,p /  Null ,q", "id,b / S1,s / N/A,t / ,u")
+  tab = open_a_and_b("id,a / S1,p /  Null ,q", "id,b / S1,s / N/A,t / ,u")
   for (search, found) in [("null", "A"), (" n/a", "B")] {
     tab.type("Find a table", search)
     expect tab.texts(css(".catalog strong")) == [found]
@@ -62,7 +52,7 @@ test "a missing code is still a cell to search for" {
 }
 
 test "a missing code is still a cell that a total skips" {
-  tab = open_with("id,cost / S1,1 / S2,2 / S3,N/A / S4,", budgets)
+  tab = open_a_and_b("id,cost / S1,1 / S2,2 / S3,N/A / S4,", budgets)
   tab.click("Start from here")
   tab.click("Totals")
   expect tab.texts(css(".sums td"))[2..] == ["3", "3", "3", "skips 1 unreadable cell"]
@@ -70,7 +60,7 @@ test "a missing code is still a cell that a total skips" {
 
 // An earlier version of the page offered this hop, and saved it.
 test "a saved hop between columns that only share missing codes still opens" {
-  tab = open_with("id,site / N/A,Oak", "id,site / N/A,Oak")
+  tab = open_a_and_b("id,site / N/A,Oak", "id,site / N/A,Oak")
   tab.click("Hop to B")
   saved = tab.stored(:session, "trail") else panic("the hop was saved")
   tab.store(:session, "trail", saved.replace(`_column":1`, `_column":0`))
@@ -81,19 +71,17 @@ test "a saved hop between columns that only share missing codes still opens" {
 }
 
 fn open_totals_of_grants(second: Str) -> BrowserTab {
-  tab = open_with(
+  tab = open_a_and_b(
     `school,grant / S1,"1,200" / S2,` + second + " / S3,12.50 / S4,N/A / S5,null / S6,#N/A",
     budgets,
   )
   tab.click("Start from here")
   tab.click("Totals")
-  tab.click("Download")
-  tab.click("CSV for a spreadsheet, with zeros protected")
   tab
 }
 
 fn downloaded_grants(tab: BrowserTab) -> List<Text> {
-  csv.rows(tab.downloads()[0].text(), ',')[1..].map(row => row[1])
+  download_rows(tab, :spreadsheet).map(row => row[1])
 }
 
 test "amounts are still amounts when half of them are missing" {

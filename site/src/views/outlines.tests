@@ -1,6 +1,6 @@
 // Tables that hold each ward's outline, which is a long cell that a trail repeats.
 import test_tabs { BrowserTab, css, open_tab }
-import ./pasting { paste_table }
+import ./helpers { paste_table }
 
 with test_tabs
 

@@ -1,7 +1,6 @@
 // Hops that match by several pairs of columns.
-import csv
 import test_tabs { BrowserTab, css, open_tab, wait }
-import ./pasting { add_pair, paste_table }
+import ./helpers { Download, add_pair, download_rows, open_a_and_b, open_with, row_counts }
 
 with test_tabs
 
@@ -18,22 +17,8 @@ const directory = ("Directory", "school,district / S1,D1 / S2,D1 / S3,D2")
 const grants =
   ("Grants", "district,year,grant / D1,2024,1000 / D1,2025,1100 / D2,2024,650 / D2,2025,700")
 
-// Hides the portal, and centers the first table.
-fn open_with(tables: [(Str, Str)]) -> BrowserTab {
-  tab = open_tab("/")
-  for (name, rows) in tables { paste_table(tab, name, rows.replace(" / ", "\n")) }
-  tab.click("Include the portal")
-  tab.click("Center {tables[0].0}")
-  tab
-}
-
-fn row_counts(tab: BrowserTab) -> List<Text> { tab.texts(css(".crumbs b")) }
-
-fn download(tab: BrowserTab, item: Str) -> List<Text> {
-  tab.click("Download")
-  tab.click(item)
-  file = tab.downloads().last() else panic("it was just downloaded")
-  csv.rows(file.text(), ',')[1..].map(cells => cells.join(","))
+fn downloaded_lines(tab: BrowserTab, kind: Download) -> List<Text> {
+  download_rows(tab, kind).map(cells => cells.join(","))
 }
 
 test "the page offers the year, and only adds it when she accepts" {
@@ -47,7 +32,7 @@ test "the page offers the year, and only adds it when she accepts" {
   tab.press_in("Add this pair", "enter")
   expect tab.texts(css(".ledger dd")) == ["5", "−2", "+0", "3"] and tab.is_focused(css(".hop"))
   expect tab.count(css(".double-count")) == 0 and tab.count(css(".mend")) == 0
-  expect download(tab, "CSV for a program, exactly as shown")
+  expect downloaded_lines(tab, :exact)
     == ["S1,2024,40,S1,2024,400", "S1,2025,42,S1,2025,420", "S2,2025,55,S2,2025,550"]
 }
 
@@ -89,7 +74,7 @@ test "the year can come from an earlier table, and a lookup still warns" {
 test "a hop that's too large can be taken with the offered pair, which then can't be removed" {
   set_time_limit(2m)
   rows = "school,week" + List.filled_by(1_600, at => " / S{at / 40 + 1},{at % 40 + 1}").join("")
-  tab = open_with([("A", rows), ("B", rows)])
+  tab = open_a_and_b(rows, rows)
   tab.click("Preview B")
   expect tab.texts(css("dialog .ledger dd"))[3] == "64,000" and tab.is_disabled("Take this hop")
   expect tab.texts(css("dialog .mend p"))
@@ -105,7 +90,7 @@ test "a hop that's too large can be taken with the offered pair, which then can'
 }
 
 test "the parts of a code are matched each by itself" {
-  tab = open_with([("A", "p,q / 1,12 / 11,3 / 5,2"), ("B", "p,q / 11,2 / 1,3 / 5,12")])
+  tab = open_a_and_b("p,q / 1,12 / 11,3 / 5,2", "p,q / 11,2 / 1,3 / 5,12")
   tab.click("Preview B")
   add_pair(tab, "B", "A: q = q")
   expect tab.texts(css("dialog .ledger dd")) == ["3", "−3", "+0", "0"]
@@ -117,10 +102,10 @@ test "the parts of a code are matched each by itself" {
 }
 
 test "rows with a blank or a missing code in any part share one line" {
-  tab = open_with([
-    ("A", "school,year / S1,2025 / S1, / S1,N/A / ,2025"),
-    ("B", "school,year,n / S1,2025,1 / S1,,2 / S1,N/A,3 / ,2025,4"),
-  ])
+  tab = open_a_and_b(
+    "school,year / S1,2025 / S1, / S1,N/A / ,2025",
+    "school,year,n / S1,2025,1 / S1,,2 / S1,N/A,3 / ,2025,4",
+  )
   tab.click("Hop to B")
   add_pair(tab, "B", "A: year = year")
   for setting in ["", "Ignore leading zeros", "Ignore capitals", "Ignore punctuation"] {
@@ -134,10 +119,10 @@ test "rows with a blank or a missing code in any part share one line" {
 }
 
 test "the settings for zeros and capitals apply to every pair" {
-  tab = open_with([
-    ("A", "school,month / S1,01 / S1,02 / s2,10"),
-    ("B", "school,month,n / S1,1,5 / S1,2,6 / S2,10,7"),
-  ])
+  tab = open_a_and_b(
+    "school,month / S1,01 / S1,02 / s2,10",
+    "school,month,n / S1,1,5 / S1,2,6 / S2,10,7",
+  )
   tab.click("Hop to B")
   tab.type("Columns to match B by", "school = school")
   expect row_counts(tab) == ["3", "4"] and tab.count(css(".mend")) == 0
@@ -156,24 +141,24 @@ test "the settings for zeros and capitals apply to every pair" {
 }
 
 test "a further pair's columns get no total, and their long codes are protected" {
-  tab = open_with([
-    ("A", "school,barcode,n / S1,123456789012,5 / S1,123456789013,6"),
-    ("B", "school,barcode,m / S1,123456789012,7 / S1,123456789013,8"),
-  ])
+  tab = open_a_and_b(
+    "school,barcode,n / S1,123456789012,5 / S1,123456789013,6",
+    "school,barcode,m / S1,123456789012,7 / S1,123456789013,8",
+  )
   tab.click("Hop to B")
   tab.type("Columns to match B by", "school = school")
   add_pair(tab, "B", "A: barcode = barcode")
   expect row_counts(tab) == ["2", "2"]
   tab.click("Totals")
   expect tab.texts(css(".sums td:first-child")) == ["n", "m"]
-  expect download(tab, "CSV for a spreadsheet, with zeros protected")
+  expect downloaded_lines(tab, :spreadsheet)
     == ["S1,'123456789012,5,S1,'123456789012,7", "S1,'123456789013,6,S1,'123456789013,8"]
 }
 
 const wide = "p,q,r,s,t / 1,2,3,4,5"
 
 test "a hop has up to four pairs, which share no column" {
-  tab = open_with([("A", wide), ("B", "p,q,r,s,t,u / 1,2,3,4,5,2")])
+  tab = open_a_and_b(wide, "p,q,r,s,t,u / 1,2,3,4,5,2")
   tab.click("Hop to B")
   tab.click("Add a pair for B")
   expect tab.texts(css(".pairing form option"))
@@ -215,7 +200,7 @@ test "a preview starts afresh if a table that one of its pairs needs goes away" 
 }
 
 test "pairs can be added and removed by keyboard" {
-  tab = open_with([("A", wide), ("B", wide)])
+  tab = open_a_and_b(wide, wide)
   tab.click("Hop to B")
   tab.press_in("Add a pair for B", "enter")
   expect tab.is_focused("Further columns to match B by")
@@ -228,7 +213,7 @@ test "pairs can be added and removed by keyboard" {
 test "pairs with long names fit a phone" {
   long = "a_very_long_name_for_a_column_that_would_not_fit_on_a_phone"
   rows = "p,{long}_q,{long}_r / 1,2,3"
-  tab = open_with([("A", rows), ("B", rows)])
+  tab = open_a_and_b(rows, rows)
   wait(10s)  // The notices of the new tables would cover the dialog's footer.
   tab.resize(360, 740)
   tab.click("Preview B")

@@ -1,25 +1,15 @@
 // Hops that ignore punctuation.
-import test_tabs { BrowserTab, css, open_tab }
-import ./pasting { paste_table }
+import test_tabs { BrowserTab, css }
+import ./helpers { ask, download_text, open_a_and_b, row_counts }
 
 with test_tabs
 
-// Centers A, with B as the only other table.
-fn open_with(a: Str, b: Str) -> BrowserTab {
-  tab = open_tab("/")
-  paste_table(tab, "A", a.replace(" / ", "\n"))
-  paste_table(tab, "B", b.replace(" / ", "\n"))
-  tab.click("Include the portal")
-  tab.click("Center A")
-  tab
-}
-
-fn rows_after(tab: BrowserTab) -> Text { tab.texts(css(".crumbs b"))[1] }
+fn rows_after(tab: BrowserTab) -> Text { row_counts(tab)[1] }
 
 fn ticked(tab: BrowserTab) -> List<Text> { tab.texts(css(".settings label:has(:checked)")) }
 
 test "postcodes are matched by the offer, and the box is one step of Undo and outlasts a reload" {
-  tab = open_with(
+  tab = open_a_and_b(
     "postcode,n / AB1 2CD,1 / AB1 3EF,2 / AB2 4GH,3",
     "postcode,m / AB12CD,10 / AB1-3EF,20 / AB2 4GH,30",
   )
@@ -33,9 +23,7 @@ test "postcodes are matched by the offer, and the box is one step of Undo and ou
   tab.click("Match them")
   expect rows_after(tab) == "3" and ticked(tab) == ["Ignore punctuation"]
   expect tab.texts(css(".rows td"))[..4] == ["AB1 2CD", "1", "AB12CD", "10"]
-  tab.click("Download")
-  tab.click("CSV for a program, exactly as shown")
-  expect tab.downloads()[0].text().lines()[1] == "AB1 2CD,1,AB12CD,10"
+  expect download_text(tab, :exact).lines()[1] == "AB1 2CD,1,AB12CD,10"
   tab.click("Undo")
   expect rows_after(tab) == "1"
   tab.click("Ignore punctuation")
@@ -45,16 +33,14 @@ test "postcodes are matched by the offer, and the box is one step of Undo and ou
 
 // Follows the first route from A to B, and returns the headline that it had.
 fn ask_and_follow(tab: BrowserTab) -> Text {
-  tab.type("First table", "A")
-  tab.type("Second table", "B")
-  tab.click("Find a way")
+  ask(tab, "A", "B")
   headline = tab.texts(css(".answer"))[0]
   tab.click("Follow route 1")
   headline
 }
 
 test "parcels get a card and a route, which both start out exact" {
-  tab = open_with(
+  tab = open_a_and_b(
     "parcel,owner / 12-345-678,Ann / 12-345-679,Bo",
     "parcel,tax / 12345678,100 / 12345679,200",
   )
@@ -77,7 +63,10 @@ fn rows_with_each(tab: BrowserTab, other: Str) -> List<Text> {
 }
 
 test "places that need capitals ignored too may be spellings, and aren't offered a match" {
-  tab = open_with("place,n / St. Ann's,1 / Kiln Fields,2", "place,m / ST ANNS,10 / Kilnfields,20")
+  tab = open_a_and_b(
+    "place,n / St. Ann's,1 / Kiln Fields,2",
+    "place,m / ST ANNS,10 / Kilnfields,20",
+  )
   expect ask_and_follow(tab) == "Only if you ignore capitals and punctuation."
   expect tab.texts(css(".misses li")) == [
     "St. Ann's may be a spelling of “ST ANNS” (1 row)",
@@ -88,13 +77,13 @@ test "places that need capitals ignored too may be spellings, and aren't offered
 }
 
 test "a lot's zeros still lead when there are dashes among them" {
-  tab = open_with("lot,n / 00-12-B,5", "lot,m / 12B,7")
+  tab = open_a_and_b("lot,n / 00-12-B,5", "lot,m / 12B,7")
   expect ask_and_follow(tab) == "Only if you ignore leading zeros and punctuation."
   expect rows_with_each(tab, "Ignore leading zeros") == ["0", "0", "1"]
 }
 
 test "a row that now matches twice warns of double counting, and a plus sign still counts" {
-  tab = open_with("road,n / A-1,5", "road,m / A1,7 / A#1,8 / A+1,9")
+  tab = open_a_and_b("road,n / A-1,5", "road,m / A1,7 / A#1,8 / A+1,9")
   tab.click("Hop to B")
   tab.click("Ignore punctuation")
   expect rows_after(tab) == "2"
@@ -104,7 +93,7 @@ test "a row that now matches twice warns of double counting, and a plus sign sti
 }
 
 test "the box applies to every pair, and to the one that's offered" {
-  tab = open_with(
+  tab = open_a_and_b(
     "school,year / S-1,2024/25 / S-1,2025/26",
     "school,year,n / S1,2024-25,4 / S1,2025-26,5",
   )
@@ -121,14 +110,17 @@ test "the box applies to every pair, and to the one that's offered" {
 }
 
 test "codes that are nothing but punctuation match just as they do with the box off" {
-  tab = open_with("id,a / --,p / ...,q / -,r / ,s / NA,t", "id,b / --,u / #,v / -,w / ,x / N/A,y")
+  tab = open_a_and_b(
+    "id,a / --,p / ...,q / -,r / ,s / NA,t",
+    "id,b / --,u / #,v / -,w / ,x / N/A,y",
+  )
   tab.click("Hop to B")
   if each(false, true) { tab.click("Ignore punctuation") }
   expect tab.texts(css(".rows td")) == ["--", "p", "--", "u"]
 }
 
 test "a trail that was saved before the box was there opens with the same rows, and with it off" {
-  tab = open_with("id,a / S-1,p / s2,q", "id,b / S1,r / S2,s")
+  tab = open_a_and_b("id,a / S-1,p / s2,q", "id,b / S1,r / S2,s")
   tab.click("Hop to B")
   tab.click("Ignore capitals")
   saved = tab.stored(:session, "trail") else panic("the hop was saved")
@@ -140,7 +132,7 @@ test "a trail that was saved before the box was there opens with the same rows, 
 }
 
 test "a link that needs punctuation ignored can be a coincidence, and come ahead of an exact one" {
-  tab = open_with(
+  tab = open_a_and_b(
     "age_band,ward / 10-14,North / 15-19,North / 20-24,South",
     "stop,area / 1014,North / 1519,South / 2024,South",
   )

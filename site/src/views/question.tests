@@ -1,5 +1,5 @@
 import test_tabs { BrowserTab, css, open_tab }
-import ./pasting { paste_table }
+import ./helpers { ask, open_with, paste_table, row_counts }
 
 with test_tabs
 
@@ -15,7 +15,7 @@ test "a route makes as many rows as it promised" {
   expect tab.texts(css(".route p"))[0]
     == "With exact matching, it keeps 12 of 22 rows and makes 53. Sums would double count."
   tab.click("Follow route 1")
-  expect tab.texts(css(".crumbs b")) == ["22", "20", "33", "53"]
+  expect row_counts(tab) == ["22", "20", "33", "53"]
   expect tab.count(css("dialog")) == 0 and tab.is_focused(css("#trail"))
 }
 
@@ -32,9 +32,7 @@ test "the answer can be no" {
 
 test "a route warns of a lookup's repeats, and not of a clean match" {
   tab = open_tab("/")
-  tab.type("First table", "Neighborhoods")
-  tab.type("Second table", "Ward budgets")
-  tab.click("Find a way")
+  ask(tab, "Neighborhoods", "Ward budgets")
   cost = "With exact matching, it keeps 12 of 12 rows and makes 12."
   expect tab.texts(css(".route p")) == ["{cost} Sums would double count."]
   tab.click("Close")
@@ -48,21 +46,15 @@ test "a route warns of repeats, although its last hop has none" {
   paste_table(tab, "Farms", "farm\nOak")
   paste_table(tab, "Fields", "farm,field\nOak,Top\nOak,Low")
   paste_table(tab, "Crops", "field\nTop\nLow")
-  tab.type("First table", "Farms")
-  tab.type("Second table", "Crops")
-  tab.click("Find a way")
+  ask(tab, "Farms", "Crops")
   expect tab.texts(css(".route p"))
     == ["With exact matching, it keeps 1 of 1 row and makes 2. Sums would double count."]
 }
 
 // Asks whether the first of these tables can join the last, with the portal hidden.
 fn ask_among(tables: [(Str, Str)]) -> BrowserTab {
-  tab = open_tab("/")
-  for (title, rows) in tables { paste_table(tab, title, rows.replace(" / ", "\n")) }
-  tab.click("Include the portal")
-  tab.type("First table", tables[0].0)
-  tab.type("Second table", tables[tables.size - 1].0)
-  tab.click("Find a way")
+  tab = open_with(tables)
+  ask(tab, tables[0].0, tables[tables.size - 1].0)
   tab
 }
 
@@ -78,7 +70,7 @@ test "a route that no row gets through isn't a yes, but can be followed" {
   expect tab.texts(css(".route h3")) == ["Results → Schools → Buses"]
   expect tab.texts(css(".route p")) == ["With exact matching, it keeps 0 of 2 rows and makes 0."]
   tab.click("Follow route 1")
-  expect tab.texts(css(".crumbs b")) == ["2", "2", "0"]
+  expect row_counts(tab) == ["2", "2", "0"]
 }
 
 test "a route that keeps rows comes before a shorter one that doesn't" {
@@ -93,7 +85,7 @@ test "a route that keeps rows comes before a shorter one that doesn't" {
   ]
 
   tab.click("Follow route 1")
-  expect tab.texts(css(".crumbs b")) == ["2", "2", "2", "2"]
+  expect row_counts(tab) == ["2", "2", "2", "2"]
 }
 
 test "a route that needs zeros ignored says so, and still starts out exact" {
@@ -103,9 +95,9 @@ test "a route that needs zeros ignored says so, and still starts out exact" {
   ])
   expect tab.texts(css(".answer")) == ["Only if you ignore leading zeros."]
   tab.click("Follow route 1")
-  expect tab.texts(css(".crumbs b")) == ["3", "0"]
+  expect row_counts(tab) == ["3", "0"]
   tab.click("Ignore leading zeros")
-  expect tab.texts(css(".crumbs b")) == ["3", "3"]
+  expect row_counts(tab) == ["3", "3"]
 }
 
 test "the headline and the route name the first thing that's enough to ignore" {
