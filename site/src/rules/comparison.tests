@@ -1,8 +1,8 @@
-import ./samples { sample }
+import ./samples { by_columns, sample }
 import ./trail { Step }
 
 test "a row counts once toward a dot, however often a later hop repeats it" {
-  step = Step { from: 0, from_column: 0, to: "", to_column: 0, keeps_unmatched: true }
+  step = Step { ..by_columns(1, ""), keeps_unmatched: true }
   areas = Trail(sample("areas", "code,name,people / 1,North,100 / 2,South,200 / 3,East,300"))
   with_stops = areas.hop(step, sample("stops", "code,trips / 1,10 / 1,10 / 1,40 / 2,7 / 2,"))
     else panic("it's small")

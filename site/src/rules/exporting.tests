@@ -1,10 +1,10 @@
 import ./reading { read_dataset }
-import ./samples { sample }
+import ./samples { by_columns, sample }
 import ./sheets { Sheet, Style }
 import ./trail { Step }
 
 fn agents() -> Trail {
-  step = Step { from: 0, from_column: 0, to: "b", to_column: 0, keeps_unmatched: true }
+  step = Step { ..by_columns(1, "b"), keeps_unmatched: true }
   Trail(sample("a", "id,pay / 007,\"1,200\" / 12,5"))
       .hop(step, sample("b", "id,note / 007,=SUM(A1)"))
     else panic("it's small")
@@ -22,7 +22,7 @@ test "a spreadsheet can't drop zeros or run formulas" {
 
 test "a spreadsheet can't round off a long code, whatever its column is called" {
   parcels = sample("a", "parcel,card / 400638133393,4006381333931234567 / 12,5 / 13,6")
-  step = Step { from: 0, from_column: 0, to: "b", to_column: 0 }
+  step = by_columns(1, "b")
   joined = Trail(parcels).hop(step, sample("b", "parcel / 400638133393")) else panic("it's small")
   expect csv.rows(spreadsheet_csv(joined), ',')[1..]
     == [["'400638133393", "'4006381333931234567", "'400638133393"]]
@@ -63,7 +63,6 @@ test "the codes that a hop matched by are protected, and the amounts beside them
     sample("a", "site,cost / {code},1.50 / 7,2 / 8,3"),
     sample("b", "cost,site / \"1,200\",{code} / 2,7 / 3,8"),
   )
-  joined = Trail(a).hop(Step { from: 0, from_column: 0, to: "b", to_column: 1 }, b)
-    else panic("it's small")
+  joined = Trail(a).hop(Step { ..by_columns(1, "b"), to_column: 1 }, b) else panic("it's small")
   expect csv.rows(spreadsheet_csv(joined), ',')[1] == ["'{code}", "1.50", "1,200", "'{code}"]
 }

@@ -20,7 +20,7 @@ test "no sort or search reads a long cell for each of its rows" {
   homes = homes_in("b", "a")
   all = search(homes, [])
   for place in totals.all_places(homes) {
-    expect sorted(homes, all, place, false).first() == Int(place == Place { stop: 1, column: 1 })
+    expect sorted(homes, all, place, false).first() == Int(place == Place { stop: 1, column: 0 })
     expect sorted(homes, all, place, true).size == 10_000
   }
 

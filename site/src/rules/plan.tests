@@ -5,7 +5,7 @@ fn two_tables() -> Atlas {
   Atlas([sample("a", "site / Oak / Elm"), sample("b", "site / Oak")])
 }
 
-const to_b = Step { from: 0, from_column: 0, to: "b", to_column: 0 }
+const to_b = by_columns(1, "b")
 
 test "a plan gives the trail that it was made from" {
   asked = Plan { start: "a", steps: [to_b] }

@@ -2,7 +2,7 @@ import ./dataset { Dataset }
 import ./samples { by_columns, homes_in, outline, sample }
 import ./trail { ColumnPair }
 
-const step = Step { from: 0, from_column: 0, to: "b", to_column: 0 }
+const step = by_columns(1, "b")
 
 test "each rescue matches as many more rows as it promised" {
   before = Trail(sample("a", "code / 01 / 01 / X / 02B / z"))
@@ -100,7 +100,7 @@ test "a long cell isn't read for each of its rows, whether it matches, nearly do
   start = each("1a", "01a", "1A", "1-a", "01A", "0-1A", "9z")
 
   // With the id as a further pair, the one long cell is part of thousands of different codes.
-  by_outline = Step { from: 1, from_column: 1, to: "b", to_column: 0 }
+  by_outline = Step { ..step, from: 1 }
   asked =
     each(by_outline, by_outline.with_pair(ColumnPair { from: 0, from_column: 1, to_column: 1 }))
   target = sample("b", "outline,id / {outline("1a")},H0 / {outline("2b")},H1")

@@ -1,5 +1,5 @@
 import ./dataset { Shared }
-import ./samples { sample }
+import ./samples { by_columns, sample }
 import ./trail { ColumnPair, Step }
 
 fn summary(total: Total) -> (F64, F64, F64, Bool, Bool) {
@@ -10,7 +10,7 @@ test "a lookup double counts the table that's looked in, and leaves out rates an
   // Two schools are the same size, and both have to be counted.
   schools = sample("schools", "area,pupils,pass_rate / 1,100,50 / 1,100,60 / 2,30,70 / 9,4,80")
   areas = sample("areas", "area,budget / 1,1000 / 2,500 / 3,")
-  step = Step { from: 0, from_column: 0, to: "areas", to_column: 0 }
+  step = by_columns(1, "areas")
   joined = Trail(schools).hop(step, areas) else panic("it's small")
   expect totals_of(joined).map(total => summary(total)) == [
     (230.0, 230.0, 234.0, false, true),
@@ -42,7 +42,7 @@ fn model_summary(own: Entries, others: Entries, is_kept: Bool) -> (F64, F64, F64
 }
 
 test "the totals agree with sums in whole numbers" (a: Entries, b: Entries, keeps_unmatched: Bool) {
-  step = Step { from: 0, from_column: 0, to: "b", to_column: 0, keeps_unmatched }
+  step = Step { ..by_columns(1, "b"), keeps_unmatched }
   joined = Trail(ledger("a", a)).hop(step, ledger("b", b)) else panic("it's small")
   expect totals_of(joined).map(total => summary(total))
     == [model_summary(a, b, keeps_unmatched), model_summary(b, a, false)]
@@ -55,7 +55,7 @@ test "an eighth that's written with a decimal comma isn't added up as 125" {
 }
 
 test "a column in a further pair gets no total, whichever table it's from" {
-  step = Step { from: 0, from_column: 0, to: "b", to_column: 0 }
+  step = by_columns(1, "b")
   first = Trail(sample("a", "site,lot,cats / x,7,1")).hop(step, sample("b", "site,dogs / x,2"))
     else panic("it's small")
   by_lot = Step { ..step, from: 1, to: "c" }.with_pair(ColumnPair {

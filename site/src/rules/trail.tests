@@ -20,7 +20,7 @@ test "a trail can branch from an earlier stop" {
 }
 
 test "a hop that's too large is counted, but not taken" {
-  step = Step { from: 0, from_column: 0, to: "b", to_column: 0 }
+  step = by_columns(1, "b")
   start = Trail(sample("a", "year" + " / 2026".repeat(250)))
   expect start.hop(step, sample("b", "year" + " / 2026".repeat(200)))?.rows.size == 50_000
   larger = sample("b", "year" + " / 2026".repeat(201))

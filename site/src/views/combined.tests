@@ -1,5 +1,5 @@
-import test_tabs { BrowserTab, css, open_tab }
-import ./helpers { Download, download_rows, paste_table, press_download }
+import test_tabs { css, open_tab }
+import ./helpers { download_rows }
 
 with test_tabs
 
@@ -50,28 +50,4 @@ test "the last page is left behind when the table shrinks" {
 test "the download for a spreadsheet protects its zeros" {
   tab = open_tab("/")
   expect download_rows(tab, :spreadsheet)[0][..3] == ["'0305", "153", "81%"]
-}
-
-// Each ward's outline is over 100 KB, and is looked up by 1,250 homes.
-fn open_with_outlines() -> BrowserTab {
-  tab = open_tab("/")
-  wards = List.filled_by(8, at => "\nW{at},{at * 100},{at}{" 1.234567 2.345678".repeat(6_000)}")
-  paste_table(tab, "Wards", "ward,budget,outline{wards.join("")}")
-  paste_table(
-    tab,
-    "Homes",
-    "ward,price{List.filled_by(10_000, at => "\nW{at % 8},{at % 4}").join("")}",
-  )
-  tab.click("Hop to Wards")
-  tab
-}
-
-test "a download that's too large to make is refused, with the reason" {
-  set_time_limit(2m)
-  tab = open_with_outlines()
-  press_download(tab, each(Download.all))
-  expect tab.is_visible(
-    "That would be over 200 MB, because long cells are repeated. Try a shorter trail, or leave out the long column."
-  )
-  expect tab.downloads().is_empty()
 }

@@ -1,18 +1,16 @@
 // Tables that hold each ward's outline, which is a long cell that a trail repeats.
 import test_tabs { BrowserTab, css, open_tab }
-import ./helpers { paste_table }
+import ../rules/samples { homes_csv, outline, wards_csv }
+import ./helpers { Download, paste_table, press_download }
 
 with test_tabs
 
-fn wards(column: Str, count: Int, copies: Int, extra: Int) -> Text {
-  points = " 1.234567 2.345678".repeat(copies)
-  rows = List.filled_by(count, i => "\n{i}{points},W{i},{1000 * i + extra}")
-  "outline,ward,{column}{rows.join("")}"
+fn outlines(count: Int, points: Int) -> List<Text> {
+  List.filled_by(count, at => outline("{at}", points: points))
 }
 
 fn hop_from_homes(tab: BrowserTab, ward_count: Int) {
-  rows = List.filled_by(10_000, i => "\nW{i % ward_count},{i % 4}")
-  paste_table(tab, "Homes", "ward,price{rows.join("")}")
+  paste_table(tab, "Homes", homes_csv(ward_count))
   tab.click("Include the portal")
   tab.click("Hop to Wards")
 }
@@ -20,8 +18,8 @@ fn hop_from_homes(tab: BrowserTab, ward_count: Int) {
 test "a hop by a long cell can be previewed, taken, reloaded and removed" {
   set_time_limit(2m)
   tab = open_tab("/")
-  paste_table(tab, "Wards", wards("budget", 3, 16_000, 13))
-  paste_table(tab, "People", wards("population", 3, 16_000, 17))
+  paste_table(tab, "Wards", wards_csv(outlines(3, 16_000)))
+  paste_table(tab, "People", wards_csv(outlines(3, 16_000), amount: "population", least: 17))
   hop_from_homes(tab, 3)
   expect tab.texts(css(".outcome")) == ["10,000 → 10,000 rows"]
   expect tab.has_text(css(".choice", showing: "People"), "outline = outline")
@@ -39,10 +37,23 @@ test "a hop by a long cell can be previewed, taken, reloaded and removed" {
 test "the combined table sorts by a long cell" {
   set_time_limit(1m)
   tab = open_tab("/")
-  paste_table(tab, "Wards", wards("budget", 8, 1000, 13))
+  paste_table(tab, "Wards", wards_csv(outlines(8, 1000)))
   hop_from_homes(tab, 8)
   for first in ["W0", "W7"] {
     tab.click(css("th button", text: "outline"))
     expect tab.texts(css(".rows td:first-child")) == List.filled(25, Text(first))
   }
+}
+
+// Each ward's outline is over 100 KB, and is looked up by 1,250 homes.
+test "a download that's too large to make is refused, with the reason" {
+  set_time_limit(2m)
+  tab = open_tab("/")
+  paste_table(tab, "Wards", wards_csv(outlines(8, 6_000)))
+  hop_from_homes(tab, 8)
+  press_download(tab, each(Download.all))
+  expect tab.is_visible(
+    "That would be over 200 MB, because long cells are repeated. Try a shorter trail, or leave out the long column."
+  )
+  expect tab.downloads().is_empty()
 }
