@@ -1,7 +1,8 @@
-// Nothing that she has put into a trail is lost because one of its tables is away for a while.
+// Nothing that she has put into a trail is lost by looking around, by a reload, or because one of
+// its tables is away for a while.
 import random
-import test_tabs { BrowserTab, css }
-import ./views/helpers { open_with, paste_table }
+import test_tabs { BrowserTab, css, open_tab }
+import ./views/helpers { open_with, paste_table, row_counts }
 
 with test_tabs
 
@@ -63,4 +64,51 @@ test "Undo brings back the whole of a trail that was changed while a table was a
   tab.click("Put it back")
   tab.click("Undo")
   expect tab.texts(css(".crumbs button")) == whole_trail
+}
+
+test "removing a table cuts the trail, and putting it back mends it" {
+  tab = open_tab("/")
+  paste_table(tab, "Pools", "area_code\n104")
+  tab.click("Center School directory")
+  tab.click("Hop to Pools")
+  tab.click("Remove Pools")
+  expect row_counts(tab) == ["22", "20"]
+  expect tab.is_visible("Your trail was cut short, because one of its tables is gone.")
+  tab.click("Put it back")
+  expect row_counts(tab) == ["22", "20", "3"]
+}
+
+test "a trail comes back with the portal, although she has looked elsewhere" {
+  tab = open_tab("/")
+  tab.click("Hop to Bus stops")
+  paste_table(tab, "Pools", "pool\nLido")
+  tab.click("Include the portal")
+  tab.click("Center Pools")
+  tab.click("Include the portal")
+  expect row_counts(tab) == ["22", "20", "33"]
+}
+
+test "looking off the trail keeps it, and hopping from there can be undone" {
+  tab = open_tab("/")
+  tab.click("Center Ward budgets")
+  expect tab.count(css(".rows tbody tr")) == 20
+  tab.click("Hop to Neighborhoods")
+  expect tab.count(css(".rows tbody tr")) == 12
+  tab.click("Undo")
+  expect tab.count(css(".rows tbody tr")) == 20 and tab.is_disabled("Undo")
+}
+
+test "the trail and the center outlast a reload" {
+  tab = open_tab("/")
+  tab.click("Hop to Street trees")
+  tab.click("Center Dog names")
+  tab.reload()
+  expect tab.is_visible("Dog names matches 0 tables") and tab.count(css(".rows tbody tr")) == 19
+}
+
+test "hopping works when the browser can't save anything" {
+  tab = open_tab("/")
+  tab.set_storage_full(true)
+  tab.click("Hop to Street trees")
+  expect tab.count(css(".rows tbody tr")) == 19
 }

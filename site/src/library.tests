@@ -1,4 +1,5 @@
-// Every table in her list is still there after a reload, unless it's marked "Not saved".
+// Her list of tables. Every one is still there after a reload, unless it's marked "Not saved".
+import json
 import random
 import test_tabs { BrowserTab, css, open_tab, wait }
 import ./views/helpers { paste_table }
@@ -136,4 +137,71 @@ test "whatever two tabs do in little room, a reload loses just the tables that d
     for open in tabs { expect listed(open) == kept + marked(open) }
     expect marked(tab).all(name => sizes[name] + kept.sum(held => sizes[held]) > room)
   }
+}
+
+test "the portal comes back when the last table goes, and stays" {
+  tab = open_tab("/")
+  paste_table(tab, "Only", "a\n1")
+  tab.click("Include the portal")
+  tab.click("Remove Only")
+  expect tab.count(css(".catalog li")) == 12
+  paste_table(tab, "Next", "a\n1")
+  expect tab.count(css(".catalog li")) == 13
+}
+
+test "two tabs share their tables, and each keeps its own trail" {
+  (first, second) = (open_tab("/"), open_tab("/"))
+  paste_table(first, "One", "site\nOak")
+  paste_table(second, "Two", "site\nOak")
+  second.click("Hop to One")
+  expect first.texts(css(".catalog strong"))[..2] == ["One", "Two"]
+  expect first.texts(css(".crumbs b")) == ["22", "20"]
+  first.click("Preview Two")
+  second.click("Remove Two")
+  expect first.count(css("dialog")) == 0
+}
+
+test "tables can still be joined when there's no room to save them" {
+  tab = open_tab("/")
+  tab.set_storage_full(true)
+  paste_table(tab, "One", "site\nOak")
+  paste_table(tab, "Two", "site\nOak")
+  tab.click("Hop to One")
+  expect tab.texts(css(".rows td")) == ["Oak", "Oak"]
+}
+
+fn open_with_saved(text: Str) -> BrowserTab {
+  tab = open_tab("/")
+  tab.store(
+    :local,
+    "tables",
+    `{"tables":[{"id":"old","name":"Survey","text":` + json.encode(Text(text)) + "}]}",
+  )
+  tab.reload()
+  tab
+}
+
+// An earlier version of the page split this at its commas, and saved it.
+test "a saved table that can no longer be read doesn't just vanish" {
+  tab = open_with_saved("site,note\t2026\nOak,wet\tcold\twindy")
+  expect tab.texts(css(".catalog .lost"))
+    == ["Survey can no longer be read. Line 2 has more cells than the first line has column names."]
+}
+
+test "whatever is wrong with a saved table, she can have its text or remove it" {
+  text = each(
+    "",
+    "a,b",
+    "a,b\n1,2,3",
+    "a,b\n1,\"2",
+    "a" + ",a".repeat(60) + "\n1",
+    "a" + "\n1".repeat(10_001),
+  )
+  tab = open_with_saved(text)
+  paste_table(tab, "Next", "a\n1")
+  tab.click("Download the text of Survey")
+  expect tab.downloads().map(file => file.text()) == [text]
+  tab.click("Remove Survey")
+  tab.reload()
+  expect tab.count(css(".catalog .lost")) == 0 and tab.texts(css(".catalog strong"))[0] == "Next"
 }

@@ -1,5 +1,6 @@
+// The combined table's rows, totals and downloads.
 import test_tabs { css, open_tab }
-import ./helpers { download_rows }
+import ./helpers { download_rows, download_text, paste_table }
 
 with test_tabs
 
@@ -50,4 +51,46 @@ test "the last page is left behind when the table shrinks" {
 test "the download for a spreadsheet protects its zeros" {
   tab = open_tab("/")
   expect download_rows(tab, :spreadsheet)[0][..3] == ["'0305", "153", "81%"]
+}
+
+test "a sum that skips a cell says so" {
+  tab = open_tab("/")
+  paste_table(tab, "Refunds", "shop,cost\nA,1.50\nB,2\nC,(3)\nD,")
+  tab.click("Start from here")
+  tab.click("Totals")
+  expect tab.texts(css(".sums td"))[2..] == ["3.50", "3.50", "3.50", "skips 1 unreadable cell"]
+}
+
+// 10,000 rows and nearly 1 MB, in which each of the codes is on `copies` rows.
+fn largest_table(prefix: Str, copies: Int) -> Text {
+  var rows = "code" + List.filled_by(12, column => ",{prefix}{column}").join("")
+  for row in 0..10_000 {
+    rows.add("\nC{row / copies}")
+    for column in 0..12 {
+      rows.add(",{(row * 7919 + column * 104_729 + copies) % 999_983}")
+    }
+  }
+
+  rows
+}
+
+test "the largest tables make the largest combined table" {
+  set_time_limit(120s)
+  tab = open_tab("/")
+  paste_table(tab, "Fives", largest_table("a", 5))
+  paste_table(tab, "More fives", largest_table("b", 5))
+  tab.click("Preview Fives")
+  tab.type("Columns to match Fives by", "code = code")
+  tab.click("Take this hop")
+  expect tab.texts(css(".ledger dd")) == ["10,000", "−0", "+40,000", "50,000"]
+  expect tab.is_visible("1–25 of 50,000")
+  expect download_text(tab, :exact).lines().size == 1 + 50_000
+}
+
+test "a table's numbers sort by their values" {
+  tab = open_tab("/")
+  tab.click("Center Dog names")
+  tab.click("See its rows")
+  tab.click(css("th button", text: "licenses"))
+  expect tab.texts(css("dialog td:last-child")) == ["7", "45", "61", "83", "97", "104"]
 }

@@ -1,6 +1,8 @@
-// Hops that match by several pairs of columns.
+// Choosing the pairs of columns that a hop matches by.
 import test_tabs { BrowserTab, css, open_tab, wait }
-import ./helpers { Download, add_pair, download_rows, open_a_and_b, open_with, row_counts }
+import ./helpers {
+  Download, add_pair, download_rows, open_a_and_b, open_with, paste_table, row_counts,
+}
 
 with test_tabs
 
@@ -224,4 +226,14 @@ test "pairs with long names fit a phone" {
   tab.click("Take this hop")
   tab.click("Add a pair for B")
   expect not tab.overflows_horizontally(css("html"))
+}
+
+test "a hop can match by another pair of columns" {
+  tab = open_tab("/")
+  paste_table(tab, "Towns", "town\nAyr\nEly\nRye")
+  paste_table(tab, "Trips", "start,end\nAyr,Ely\nEly,Rye\nRye,Oban")
+  tab.click("Hop to Towns")
+  expect tab.texts(css(".rows td:last-child")) == ["Ayr", "Ely", "Rye"]
+  tab.type("Columns to match Towns by", "end = town")
+  expect tab.texts(css(".rows td:last-child")) == ["Ely", "Rye"]
 }
