@@ -205,3 +205,33 @@ test "whatever is wrong with a saved table, she can have its text or remove it" 
   tab.reload()
   expect tab.count(css(".catalog .lost")) == 0 and tab.texts(css(".catalog strong"))[0] == "Next"
 }
+
+test "a table that's put back or pasted under a name that's taken gets a number" {
+  tab = open_tab("/")
+  paste_table(tab, "Pools", "a / 1")
+  tab.click("Remove Pools")
+  paste_table(tab, "Pools", "b / 2 / 3")
+  tab.click("Put it back")
+  paste_table(tab, "School results", "c / 4")
+  tab.reload()
+  expect listed(tab) == ["Pools", "Pools (2)", "School results (2)"]
+  expect tab.texts(css(".catalog li small"))[..2] == ["2 rows · 0 links", "1 row · 0 links"]
+}
+
+test "hiding the portal is lost at a reload if it's refused, unless a later change saves it" {
+  tab = open_tab("/")
+  paste_table(tab, "One", "a / 1")
+  tab.set_storage_full(true)
+  tab.click("Include the portal")
+  expect tab.texts(css(".catalog strong")) == ["One"]
+  expect tab.is_visible("That change couldn't be saved on this device, so a reload will lose it.")
+  if each(false, true) {
+    tab.reload()
+    expect tab.count(css(".catalog li")) == 1 + 12
+  } else {
+    tab.set_storage_full(false)
+    paste_table(tab, "Two", "a / 2")
+    tab.reload()
+    expect tab.texts(css(".catalog strong")) == ["One", "Two"]
+  }
+}

@@ -49,3 +49,20 @@ test "a bad file is named, and doesn't stop a good one" {
   tab.click("Close")
   expect tab.texts(css(".catalog strong"))[..2] == ["good", "School results"]
 }
+
+test "a file from Windows keeps its ditto marks, and one that isn't UTF-8 is refused" {
+  tab = open_tab("/")
+  wards = "\u{feff}ward\tn\r\nNorth\t5\r\n\"\t6\r\n\"\t7\r\nSource: council\r\n"
+  tab.add_file("wards.2026.tsv", "text/tab-separated-values", wards.bytes)
+  tab.add_file("old.csv", "text/csv", ['a', '\n', 0xe9])
+  tab.click("Add your own tables")
+  tab.drop_files(css(".drop-zone"), ["wards.2026.tsv", "old.csv"])
+  expect tab.texts(css("dialog form [role=alert]"))
+    == ["old.csv: That isn't UTF-8 text. Save it as CSV UTF-8, or paste its cells."]
+  tab.click("Close")
+  tab.click("Start from here")
+  expect tab.texts(css(".crumbs button")) == ["wards.2026 4"]
+  expect tab.texts(css(".rows td:first-child")) == ["North", `"`, `"`, "Source: council"]
+  tab.click("Totals")
+  expect tab.texts(css(".sums td")) == ["n", "wards.2026", "18", "18", "18", "is right"]
+}

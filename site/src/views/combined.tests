@@ -94,3 +94,13 @@ test "a table's numbers sort by their values" {
   tab.click(css("th button", text: "licenses"))
   expect tab.texts(css("dialog td:last-child")) == ["7", "45", "61", "83", "97", "104"]
 }
+
+test "a missing code sorts before every amount, and a blank goes last either way" {
+  tab = open_tab("/")
+  paste_table(tab, "Grants", `school,grant / S1,950 / S2,N/A / S3,"1,200" / S4, / S5,12.50`)
+  tab.click("Start from here")
+  for order in ["S2 S5 S1 S3 S4", "S3 S1 S5 S2 S4"] {
+    tab.click(css("th button", text: "grant"))
+    expect tab.texts(css(".rows td:first-child")).join(" ") == order
+  }
+}

@@ -1,6 +1,6 @@
 // What one hop matches, and what the page says of it before and after it's taken.
 import test_tabs { css, open_tab }
-import ./helpers { paste_table, row_counts }
+import ./helpers { ask, open_a_and_b, paste_table, row_counts }
 
 with test_tabs
 
@@ -98,4 +98,27 @@ test "a hop warns of repeats even when its row count doesn't change" {
     "This hop repeats 6 rows of your trail. Adding up their numbers would double count.",
     "pupils_tested would add up to 2,571 in place of 1,752.",
   ]
+}
+
+test "a route, a failed code and an offer each try the differences in their own order" {
+  tab = open_a_and_b("ward / 01A", "ward / 1a / 0-1A")
+  ask(tab, "A", "B")
+  expect tab.texts(css(".answer")) == ["Only if you ignore punctuation."]
+  tab.click("Close")
+  tab.click("Hop to B")
+  expect tab.texts(css(".misses li")) == ["01A differs from “0-1A” by punctuation (1 row)"]
+  expect tab.texts(css(".rescue p"))
+    == ["1 more row would match if leading zeros and capitals were ignored."]
+  tab.click("Ignore leading zeros")
+  expect tab.texts(css(".misses li")) == ["01A differs from “1a” by capitals (1 row)"]
+  expect tab.texts(css(".rescue p")) == ["1 more row would match if capitals were ignored."]
+}
+
+test "four failed codes are listed at first, and twenty more at each press" {
+  codes = List.filled_by(31, at => "K{at}")
+  tab = open_a_and_b("id / {codes.join(" / ")}", "id / K0")
+  tab.click("Hop to B")
+  expect tab.texts(css(".misses code")) == codes[1..=4]
+  tab.click("and 26 more")
+  expect tab.texts(css(".misses code")) == codes[1..=24] and tab.is_visible("and 6 more")
 }

@@ -237,3 +237,22 @@ test "a hop can match by another pair of columns" {
   tab.type("Columns to match Towns by", "end = town")
   expect tab.texts(css(".rows td:last-child")) == ["Ely", "Rye"]
 }
+
+test "a row that was kept unmatched has a blank part, beside a near miss from two tables" {
+  tab = open_with([
+    ("Results", "school,year / S1,2024 / S2,2025 / S3,2025"),
+    ("Directory", "school,district / S1,D1 / S2,D2"),
+    ("Grants", "district,year,grant / D1,2024,10 / d2,2025,20"),
+  ])
+  tab.click("Hop to Directory")
+  tab.click("Keep unmatched rows")
+  tab.click("Hop to Grants")
+  add_pair(tab, "Grants", "Results: year = year")
+  expect row_counts(tab) == ["3", "3", "1"]
+  expect tab.texts(css("#hop-2 .misses li")) == [
+    "D2 · 2025 differs from “d2 · 2025” by capitals (1 row)",
+    "blank or missing code never matches (1 row)",
+  ]
+  tab.click("Match them")
+  expect row_counts(tab) == ["3", "3", "2"]
+}
