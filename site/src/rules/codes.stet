@@ -1,22 +1,9 @@
 // How a cell becomes the code that it's matched by.
-import json { Json }
 import unicode
 import unicode/forms
+import ./leniency { Leniency, loosest }
 
 part proofs/codes
-
-// The differences between two codes that the reader has chosen to overlook.
-pub data Leniency {
-  ignores_zeros: Bool = false,
-  ignores_case: Bool = false,
-  ignores_punctuation: Bool = false,
-}
-
-pub Leniency is Json
-
-pub const strictest = Leniency {}
-pub const zeros_and_case = Leniency { ignores_zeros: true, ignores_case: true }
-pub const loosest = Leniency { ..zeros_and_case, ignores_punctuation: true }
 
 // Text that's copied from a web page can hold characters with no shape, such as a zero-width space.
 pub fn is_blank(cell: Str) -> Bool {

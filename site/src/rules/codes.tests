@@ -1,6 +1,4 @@
-const no_zeros = Leniency { ignores_zeros: true }
-const no_case = Leniency { ignores_case: true }
-const no_punctuation = Leniency { ignores_punctuation: true }
+import ./leniency { just_capitals, just_punctuation, just_zeros, strictest }
 
 test "a blank has no code, however lenient the matching is" (leniency: Leniency) {
   expect code_of(
@@ -40,40 +38,40 @@ test "spaces around a code are dropped, and those inside it are kept" {
 
 test "leading zeros are kept unless they're ignored" {
   expect code_of("007", strictest) == "007"
-  expect code_of("007A", no_case) == "007a"
-  expect code_of("007A", no_zeros) == "7A"
+  expect code_of("007A", just_capitals) == "007a"
+  expect code_of("007A", just_zeros) == "7A"
 }
 
 test "ignoring zeros drops only those that lead" {
-  expect code_of("000", no_zeros) == "0"
-  expect code_of("0100", no_zeros) == "100"
-  expect code_of("0.5", no_zeros) == "0.5"
-  expect code_of("A007", no_zeros) == "A007"
-  expect code_of("0é", no_zeros) == "0é"
+  expect code_of("000", just_zeros) == "0"
+  expect code_of("0100", just_zeros) == "100"
+  expect code_of("0.5", just_zeros) == "0.5"
+  expect code_of("A007", just_zeros) == "A007"
+  expect code_of("0é", just_zeros) == "0é"
 }
 
 test "capitals are kept unless they're ignored" {
-  expect code_of("ÉCOLE", no_zeros) == "ÉCOLE"
-  expect code_of("ÉCOLE", no_case) == "école"
+  expect code_of("ÉCOLE", just_zeros) == "ÉCOLE"
+  expect code_of("ÉCOLE", just_capitals) == "école"
 }
 
 test "ignoring punctuation drops spaces and eight marks, wherever they stand" {
   mark = each(" ", "\t", "\n", "\u{a0}", ".", ",", "-", "_", "/", "'", "’", "#")
-  expect code_of("{mark}0A{mark}{mark}é{mark}", no_punctuation) == "0Aé"
-  expect code_of("0A{mark}é", each(strictest, no_zeros)) == "0A{mark}é"
+  expect code_of("{mark}0A{mark}{mark}é{mark}", just_punctuation) == "0Aé"
+  expect code_of("0A{mark}é", each(strictest, just_zeros)) == "0A{mark}é"
 }
 
 test "every other character still counts" {
   for number in 0..0x3100 {
     letter = Char(number)
     if letter.is_space() or ".,-_/'’#".contains("{letter}") { continue }
-    expect code_of("A{letter}-1", no_punctuation) == "A{letter}1"
+    expect code_of("A{letter}-1", just_punctuation) == "A{letter}1"
   }
 }
 
 test "punctuation is left out before leading zeros are" {
-  both = Leniency { ..no_punctuation, ignores_zeros: true }
-  expect code_of("00-12-B", no_punctuation) == "0012B"
+  both = Leniency { ..just_punctuation, ignores_zeros: true }
+  expect code_of("00-12-B", just_punctuation) == "0012B"
   expect code_of(each("00-12-B", "#012B", "0.0 12B"), both) == "12B"
   expect code_of("0-0", both) == "0"
 }
@@ -84,7 +82,7 @@ test "a code keeps its punctuation if nothing else of it can be seen" (leniency:
 }
 
 test "a code doesn't go missing by losing its punctuation" {
-  expect code_of("#NULL", no_punctuation) == "NULL" and code_of("N / A", no_punctuation) == "NA"
+  expect code_of("#NULL", just_punctuation) == "NULL" and code_of("N / A", just_punctuation) == "NA"
 }
 
 // The proofs rely on this, as `folding_keeps_digits` and `folding_keeps_punctuation`.

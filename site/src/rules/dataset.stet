@@ -1,6 +1,7 @@
 // A table. Its cells stay as the text that they were given in, so no zero is ever lost in reading.
 import unicode
 import ./codes { code_of, has_code, has_leading_zero, is_code_of }
+import ./leniency { loosest, zeros_and_case }
 import ./numbers { Number, read_number, read_roughly }
 
 // Amounts can be added up. Rates, such as percentages and medians, can only be compared.
@@ -24,16 +25,16 @@ pub type Column {
   claim every at, cell in @cells { identical(@values[at], read_number(cell)?.value) }
   // No cell's code is left out, and none is made up.
   claim every cell in @cells {
-    not has_code(cell) or any code in @loose_codes { is_code_of(code, cell, codes.loosest) }
+    not has_code(cell) or any code in @loose_codes { is_code_of(code, cell, loosest) }
   }
 
   claim every code in @loose_codes {
-    any cell in @cells { is_code_of(code, cell, codes.loosest) }
+    any cell in @cells { is_code_of(code, cell, loosest) }
   }
 
   claim every code in @distinctive_codes {
     any cell in @cells {
-      is_code_of(code, cell, codes.loosest) and not is_small_number(cell)
+      is_code_of(code, cell, loosest) and not is_small_number(cell)
     }
   }
 
@@ -43,7 +44,7 @@ pub type Column {
 
 // Punctuation counts here, or 12.50 would pass for 1250.
 pub spec fn is_small_number(cell: Str) -> Bool {
-  code_of(cell, codes.zeros_and_case) is some(code)
+  code_of(cell, zeros_and_case) is some(code)
     and read_roughly(code) is some(number)
     and number.value < 1000.0
 }
@@ -115,7 +116,7 @@ fn Column.new(name: Str, given_name: Str, take cells: List<Text>) -> Column {
 }
 
 fn loose_codes_of(cells: [Text]) -> Set<Text> {
-  Set.of(cells.filter_map(cell => code_of(cell, codes.loosest)))
+  Set.of(cells.filter_map(cell => code_of(cell, loosest)))
 }
 
 const stock_answers: List<Text> = ["yes", "no", "y", "n", "true", "false", "na", "none"]
@@ -124,7 +125,7 @@ const stock_answers: List<Text> = ["yes", "no", "y", "n", "true", "false", "na",
 fn is_distinctive(cell: Str) -> Bool {
   claim not (result and is_small_number(cell))
 
-  code = code_of(cell, codes.zeros_and_case) else return false
+  code = code_of(cell, zeros_and_case) else return false
   number = read_roughly(code) else return not stock_answers.has(code)
   number.places == 0 and number.value >= 1000.0
 }

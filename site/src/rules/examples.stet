@@ -2,7 +2,8 @@
 // in thousands of rows, and in as many different codes. So rows are compared by their codes'
 // numbers, and the examples share their cells.
 import unicode
-import ./codes { Leniency, code_of }
+import ./codes { code_of }
+import ./leniency { Leniency, blame_order, loosest }
 import ./numbering { Numbered, numbered }
 
 // A column that a hop matches by, and which of its cells each row has, if any.
@@ -21,16 +22,15 @@ pub data Written { cells: List<Frozen<Text>> }
 // Two codes may be shown alike, so this is never what they're compared by.
 pub fn Written.shown(self) -> Text { @cells.map(cell => cell.value).join(" · ") }
 
-// Why a code matched nothing. Each case but the first three has the code that it nearly matched.
+// Why a code matched nothing.
 pub type Reason =
   | no_code
   | absent
   | never_together
-  | zeros(Written)
-  | capitals(Written)
-  | punctuation(Written)
-  | zeros_and_capitals(Written)
-  | spelling(Written)
+  // It would match `near` if the hop also ignored `by`.
+  | differs(near: Written, by: Leniency)
+  // It would match `near` with every box ticked, but with nothing in `blame_order`.
+  | spelling(near: Written)
 
 pub data Miss { code: Written, rows: Int, reason: Reason }
 
@@ -125,25 +125,18 @@ fn are_there_apart(rows: Side, others: Side, leniency: Leniency) -> List<Bool> {
 // A reason for each row that has none of the `matches`, but would have one with looser matching.
 fn near_misses(rows: Side, others: Side, leniency: Leniency, matches: [Int?]) -> Map<Int, Reason> {
   var reasons = Map<Int, Reason>()
-  for row, lookalike in whole_codes(rows, others, codes.loosest).left {
+  for row, lookalike in whole_codes(rows, others, loosest).left {
     if matches[row] is none and lookalike is some(near) {
       reasons[row] = :spelling(written_at(others, near))
     }
   }
 
-  if reasons.is_empty() { return reasons }
-  zeros = whole_codes(rows, others, Leniency { ..leniency, ignores_zeros: true }).left
-  capitals = whole_codes(rows, others, Leniency { ..leniency, ignores_case: true }).left
-  punctuation = whole_codes(rows, others, Leniency { ..leniency, ignores_punctuation: true }).left
-  both =
-    whole_codes(rows, others, Leniency { ..leniency, ignores_zeros: true, ignores_case: true }).left
-  for row in reasons.keys() {
-    reasons[row] = match (zeros[row], capitals[row], punctuation[row], both[row]) {
-      (some(near), _, _, _) => :zeros(written_at(others, near))
-      (_, some(near), _, _) => :capitals(written_at(others, near))
-      (_, _, some(near), _) => :punctuation(written_at(others, near))
-      (_, _, _, some(near)) => :zeros_and_capitals(written_at(others, near))
-      else => continue
+  for by in blame_order {
+    rest = reasons.keys().filter(row => reasons[row] is :spelling(_))
+    if rest.is_empty() { break }
+    lookalikes = whole_codes(rows, others, leniency.plus(by)).left
+    for row in rest {
+      if lookalikes[row] is some(near) { reasons[row] = :differs(written_at(others, near), by) }
     }
   }
 

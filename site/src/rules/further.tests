@@ -1,4 +1,4 @@
-import ./codes
+import ./leniency { just_zeros }
 import ./samples { by_columns, sample }
 
 fn listed(before: Trail, step: Step, atlas: Atlas) -> List<(Int, Int, Int, Bool)> {
@@ -51,7 +51,7 @@ test "nothing is offered unless it cuts the copies, leaves a row matched and is 
 
 test "pairs are tried with the hop's settings" {
   (a, b) = ("k,p / x,01", "k,p / x,1 / x,2")
-  lenient = Step { ..by_columns(1, "b"), leniency: codes.Leniency { ignores_zeros: true } }
+  lenient = Step { ..by_columns(1, "b"), leniency: just_zeros }
   expect offered(a, b) is none and offered(a, b, step: lenient) == "p"
 }
 

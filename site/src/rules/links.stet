@@ -1,8 +1,9 @@
 // Finds the columns whose values overlap. It looks with the loosest matching, so that a link is
 // still found when one side has lost its zeros or its dashes. Whether to hop that loosely is the
 // reader's choice.
-import ./codes { Leniency, are_same_code }
+import ./codes { are_same_code }
 import ./dataset { Column, Dataset, is_small_number, words_of }
+import ./leniency { Leniency, loosest }
 
 // `shared` counts the different codes that both columns have.
 pub data Link { from_column: Int, to_column: Int, shared: Int, is_likely: Bool }
@@ -165,7 +166,7 @@ spec fn overlap_by_chance(a: Column, b: Column) -> Bool {
     or (has_own_subject(first, second) and has_own_subject(second, first))
   are_unrelated and every one in a.cells {
     every other in b.cells {
-      if are_same_code(one, other, codes.loosest) { is_small_number(one) or is_small_number(other) }
+      if are_same_code(one, other, loosest) { is_small_number(one) or is_small_number(other) }
     }
   }
 }

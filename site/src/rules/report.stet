@@ -1,13 +1,13 @@
 // Everything that the page says about one hop, whether or not it has been taken.
-import ./codes { Leniency }
 import ./dataset { Shared }
 import ./examples { Miss, Part, Repeat }
 import ./join { Tally }
+import ./leniency { Leniency, rescue_order }
 import ./totals { Total }
 import ./trail { Step, Trail }
 
-// A looser way of matching, and how many more rows it would match.
-pub data Rescue { leniency: Leniency, rows: Int }
+// The hop's settings once `added` is ignored too, and how many more rows they would match.
+pub data Rescue { added: Leniency, leniency: Leniency, rows: Int }
 
 // A column whose sum this hop throws off.
 pub data Inflated { column: Text, places: Int, total: Total }
@@ -41,7 +41,7 @@ pub fn report_on(before: Trail, step: Step, target: Shared) -> Report {
   right = listed.map(pair => Part(target.columns[pair.to_column].cells, every_row))
   tally = before.forecast(step, target)
   misses = examples.misses(left, right, step.leniency)
-  has_near_miss = misses.any(miss => miss.reason is not :no_code | :absent | :never_together)
+  has_near_miss = misses.any(miss => miss.reason is :differs(_, _) | :spelling(_))
   Report {
     tally,
     unused: examples.misses(right, left, step.leniency),
@@ -52,19 +52,13 @@ pub fn report_on(before: Trail, step: Step, target: Shared) -> Report {
   }
 }
 
-// Suggests zeros or capitals, both if it takes both to match anything more, or else punctuation. A
-// code's reason only names one of the ways to match it, so each is tried on the hop itself.
+// A code's reason only names one of the ways to match it, so each is tried on the hop itself.
 fn rescue_for(before: Trail, step: Step, target: Shared, unmatched: Int) -> Rescue? {
-  choices = [
-    Leniency { ..step.leniency, ignores_zeros: true },
-    Leniency { ..step.leniency, ignores_case: true },
-    Leniency { ..step.leniency, ignores_zeros: true, ignores_case: true },
-    Leniency { ..step.leniency, ignores_punctuation: true },
-  ]
-  for leniency in choices {
+  for added in rescue_order {
+    leniency = step.leniency.plus(added)
     if leniency == step.leniency { continue }
     rows = unmatched - before.forecast(Step { ..copy step, leniency }, target).unmatched
-    if rows > 0 { return Rescue { leniency, rows } }
+    if rows > 0 { return Rescue { added, leniency, rows } }
   }
 
   none

@@ -1,4 +1,5 @@
 import ./dataset { Dataset }
+import ./leniency { just_capitals, just_punctuation, just_zeros, loosest, zeros_and_case }
 import ./samples { by_columns, homes_in, outline, sample }
 import ./trail { ColumnPair }
 
@@ -8,12 +9,12 @@ test "each rescue matches as many more rows as it promised" {
   before = Trail(sample("a", "code / 01 / 01 / X / 02B / z"))
   target = sample("b", "code / 1 / x / 2b")
   first = report_on(before, step, target)
-  no_zeros = Leniency { ignores_zeros: true }
-  expect first.tally.lost == 5 and first.rescue == Rescue { leniency: no_zeros, rows: 2 }
-  second = report_on(before, Step { ..step, leniency: no_zeros }, target)
+  expect first.tally.lost == 5
+    and first.rescue == Rescue { added: just_zeros, leniency: just_zeros, rows: 2 }
+  second = report_on(before, Step { ..step, leniency: just_zeros }, target)
   expect second.tally.lost == 3
-    and second.rescue == Rescue { leniency: codes.zeros_and_case, rows: 2 }
-  third = report_on(before, Step { ..step, leniency: codes.zeros_and_case }, target)
+    and second.rescue == Rescue { added: just_capitals, leniency: zeros_and_case, rows: 2 }
+  third = report_on(before, Step { ..step, leniency: zeros_and_case }, target)
   expect third.tally.lost == 1 and third.rescue is none
 }
 
@@ -21,15 +22,15 @@ test "punctuation is offered last, and takes no rows from the offer of zeros and
   before = Trail(sample("a", "code / 01A / B-2 / B-2"))
   target = sample("b", "code / 1a / 0-1A / B2")
   expect report_on(before, step, target).rescue
-    == Rescue { leniency: codes.zeros_and_case, rows: 1 }
-  expect report_on(before, Step { ..step, leniency: codes.zeros_and_case }, target).rescue
-    == Rescue { leniency: codes.loosest, rows: 2 }
+    == Rescue { added: zeros_and_case, leniency: zeros_and_case, rows: 1 }
+  expect report_on(before, Step { ..step, leniency: zeros_and_case }, target).rescue
+    == Rescue { added: just_punctuation, leniency: loosest, rows: 2 }
 }
 
 test "a rescue leaves punctuation ignored" {
-  asked = Step { ..step, leniency: Leniency { ignores_punctuation: true } }
+  asked = Step { ..step, leniency: just_punctuation }
   found = report_on(Trail(sample("a", "code / 0-1A")), asked, sample("b", "code / 1a"))
-  expect found.rescue == Rescue { leniency: codes.loosest, rows: 1 }
+  expect found.rescue == Rescue { added: zeros_and_case, leniency: loosest, rows: 1 }
 }
 
 test "each side that's repeated gives an example of a wrong sum" {
@@ -52,7 +53,7 @@ test "a lookup isn't blamed for a sum that an earlier hop threw off" {
 test "the examples follow the hop's settings" {
   found = report_on(
     Trail(sample("a", "code / 01 / x / y")),
-    Step { ..step, leniency: codes.zeros_and_case },
+    Step { ..step, leniency: zeros_and_case },
     sample("b", "code / 1 / 1 / X / z"),
   )
   expect found.misses.map(miss => miss.code.shown()) == ["y"]
@@ -63,7 +64,7 @@ test "the examples follow the hop's settings" {
 test "a rescue only counts the rows that would then match in every pair" {
   before = Trail(sample("a", "school,month / S1,01 / S1,02 / S2,01 / s1,02"))
   found = report_on(before, by_columns(2, "b"), sample("b", "school,month / S1,1 / S1,2 / S2,2"))
-  expect found.rescue == Rescue { leniency: Leniency { ignores_zeros: true }, rows: 2 }
+  expect found.rescue == Rescue { added: just_zeros, leniency: just_zeros, rows: 2 }
 }
 
 const spellings: List<Text> = ["", " ", "7", "07", "a", "A", " a", "N/A", "-", "0-7", "a.", "--"]

@@ -1,6 +1,6 @@
 // Finds the chains of likely links from one table to another.
 import ./atlas { Atlas }
-import ./codes
+import ./leniency { strictest }
 import ./plan { Plan }
 
 pub const max_routes = 3
@@ -46,7 +46,7 @@ spec fn is_route(atlas: Atlas, route: Plan, from: Str) -> Bool {
   route.start == from and every at, step in route.steps {
     step.from == at
       and step.further.is_empty()
-      and step.leniency == codes.strictest
+      and step.leniency == strictest
       and atlas.listed(stop_on(route, at), step.to).first() is some(link)
       and link.is_likely
       and (link.from_column, link.to_column) == (step.from_column, step.to_column)

@@ -1,8 +1,9 @@
 // A trail of hops between tables, and the combined table that it makes.
 import json { Json }
-import ./codes { Leniency, are_same_code, code_of, is_acceptable }
+import ./codes { are_same_code, code_of, is_acceptable }
 import ./dataset { Column, Shared }
 import ./join { Tally, foretells }
+import ./leniency { Leniency }
 import ./numbering { Numbered, numbered }
 import ./pairs { Pair, is_match, partners }
 

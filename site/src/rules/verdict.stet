@@ -1,24 +1,12 @@
 // The answer to whether two tables can join, and the routes that it rests on.
 import ./atlas { Atlas }
-import ./codes { Leniency }
+import ./leniency { Leniency, loosest, route_order }
 import ./plan { Plan }
 import ./routes { is_chain, routes_between }
 import ./trail { Step, Trail }
 
 // What every hop of a route has to ignore for a row to get through. The first that's enough counts.
-pub type Prospect = exact | only_if(Difference) | hopeless
-
-// The fewest things come first, and among equally few, zeros and then capitals. `boxes` are those
-// to tick for zeros, capitals and punctuation.
-pub table Difference       | words: Str                                | boxes: (Bool, Bool, Bool) {
-  zeros                    | "leading zeros"                           | (true, false, false)
-  capitals                 | "capitals"                                | (false, true, false)
-  punctuation              | "punctuation"                             | (false, false, true)
-  zeros_and_capitals       | "leading zeros and capitals"              | (true, true, false)
-  zeros_and_punctuation    | "leading zeros and punctuation"           | (true, false, true)
-  capitals_and_punctuation | "capitals and punctuation"                | (false, true, true)
-  everything               | "leading zeros, capitals and punctuation" | (true, true, true)
-}
+pub type Prospect = exact | only_if(Leniency) | hopeless
 
 table group_of(prospect: Prospect) -> Int {
   :exact      => 1
@@ -76,18 +64,18 @@ fn judge(route: Plan, atlas: Atlas) -> Judged {
   walked = route.walk(atlas)
   if gets_through(walked) { return Judged { route, walked, prospect: :exact } }
 
-  // Ignoring more never parts two rows, so one walk can rule out all seven.
-  if not gets_through(ignoring(route, :everything).walk(atlas)) {
+  // Ignoring more never parts two rows, so one walk can rule out every set of boxes.
+  if not gets_through(ignoring(route, loosest).walk(atlas)) {
     return Judged { route, walked, prospect: :hopeless }
   }
 
-  for difference in Difference.all {
-    if difference != :everything and gets_through(ignoring(route, difference).walk(atlas)) {
-      return Judged { route, walked, prospect: :only_if(difference) }
+  for leniency in route_order {
+    if gets_through(ignoring(route, leniency).walk(atlas)) {
+      return Judged { route, walked, prospect: :only_if(leniency) }
     }
   }
 
-  Judged { route, walked, prospect: :only_if(:everything) }
+  Judged { route, walked, prospect: :only_if(loosest) }
 }
 
 // A route that's too large to finish counts as keeping a row.
@@ -96,9 +84,7 @@ fn gets_through(walked: Trail?) -> Bool {
   not whole.rows.is_empty()
 }
 
-fn ignoring(route: Plan, difference: Difference) -> Plan {
-  (ignores_zeros, ignores_case, ignores_punctuation) = difference.boxes
-  leniency = Leniency { ignores_zeros, ignores_case, ignores_punctuation }
+fn ignoring(route: Plan, leniency: Leniency) -> Plan {
   Plan { ..route, steps: route.steps.map(step => Step { ..step, leniency }) }
 }
 
@@ -119,7 +105,7 @@ fn headline_for(routes: [Judged]) -> Text {
     :exact if hops == 1 => "Yes, they share a code."
     :exact if routes.any(other => other.route.steps.size == 1) => "Yes, in {hops} hops."
     :exact => "Yes, in {hops} hops. They share no code, but other tables bridge the gap."
-    :only_if(difference) => "Only if you ignore {difference.words}."
+    :only_if(leniency) => "Only if you ignore {leniency.words()}."
     :hopeless => "Not by these routes. No row gets all the way."
   }
 }

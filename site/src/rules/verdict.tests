@@ -45,16 +45,23 @@ fn model_prospect(ends: Ends, route: Plan) -> Prospect {
     arrival = far
   }
 
-  match (needs_zeros, needs_capitals, needs_punctuation) {
-    (false, false, false) => :exact
-    (true, false, false) => :only_if(:zeros)
-    (false, true, false) => :only_if(:capitals)
-    (false, false, true) => :only_if(:punctuation)
-    (true, true, false) => :only_if(:zeros_and_capitals)
-    (true, false, true) => :only_if(:zeros_and_punctuation)
-    (false, true, true) => :only_if(:capitals_and_punctuation)
-    (true, true, true) => :only_if(:everything)
-  }
+  if not needs_zeros and not needs_capitals and not needs_punctuation { return :exact }
+  :only_if(Leniency {
+    ignores_zeros: needs_zeros,
+    ignores_case: needs_capitals,
+    ignores_punctuation: needs_punctuation,
+  })
+}
+
+table model_words(ignores_zeros: Bool, ignores_case: Bool, ignores_punctuation: Bool) -> Str {
+  false | false | false => "nothing"
+  true  | false | false => "leading zeros"
+  false | true  | false => "capitals"
+  false | false | true  => "punctuation"
+  true  | true  | false => "leading zeros and capitals"
+  true  | false | true  => "leading zeros and punctuation"
+  false | true  | true  => "capitals and punctuation"
+  true  | true  | true  => "leading zeros, capitals and punctuation"
 }
 
 test "the routes that were found are listed in three groups, and the first decides" (ends: Ends) {
@@ -68,13 +75,10 @@ test "the routes that were found are listed in three groups, and the first decid
   expect verdict.headline.starts_with(match expected.first()?.1 {
     none => "Not with these tables."
     some(:exact) => "Yes"
-    some(:only_if(:zeros)) => "Only if you ignore leading zeros."
-    some(:only_if(:capitals)) => "Only if you ignore capitals."
-    some(:only_if(:punctuation)) => "Only if you ignore punctuation."
-    some(:only_if(:zeros_and_capitals)) => "Only if you ignore leading zeros and capitals."
-    some(:only_if(:zeros_and_punctuation)) => "Only if you ignore leading zeros and punctuation."
-    some(:only_if(:capitals_and_punctuation)) => "Only if you ignore capitals and punctuation."
-    some(:only_if(:everything)) => "Only if you ignore leading zeros, capitals and punctuation."
+    some(:only_if(needs)) => {
+      words = model_words(needs.ignores_zeros, needs.ignores_case, needs.ignores_punctuation)
+      "Only if you ignore {words}."
+    }
     some(:hopeless) => "Not by these routes."
   })
 

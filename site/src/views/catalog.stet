@@ -5,6 +5,7 @@ import unicode
 import ../library
 import ../rules/codes
 import ../rules/dataset { Column, Shared }
+import ../rules/leniency { loosest, zeros_and_case }
 
 pub view Catalog(center_id: Str, on.pick: Text) {
   var search = ""
@@ -105,11 +106,11 @@ fn is_found(listed: Shared, search: Str) -> Bool {
 
 // A missing code such as N/A isn't among a column's codes, but she can still look for one.
 fn has_cell(column: Column, search: Str) -> Bool {
-  if codes.code_of(search, codes.loosest) is some(loose) {
+  if codes.code_of(search, loosest) is some(loose) {
     // The column's codes rule most searches out quickly, but would take 1.5 for 15.
-    code = codes.code_of(search, codes.zeros_and_case)
+    code = codes.code_of(search, zeros_and_case)
     return column.loose_codes.has(loose)
-      and column.cells.any(cell => codes.code_of(cell, codes.zeros_and_case) == code)
+      and column.cells.any(cell => codes.code_of(cell, zeros_and_case) == code)
   }
 
   wanted = unicode.trim(search)

@@ -71,10 +71,7 @@ fn explain(reason: Reason) -> Text {
     :no_code => "never matches"
     :absent => "isn't on the other side"
     :never_together => "has parts that are there but never together on the other side"
-    :zeros(near) => "differs from “{near.shown()}” by leading zeros"
-    :capitals(near) => "differs from “{near.shown()}” by capitals"
-    :punctuation(near) => "differs from “{near.shown()}” by punctuation"
-    :zeros_and_capitals(near) => "differs from “{near.shown()}” by leading zeros and capitals"
+    :differs(near, by) => "differs from “{near.shown()}” by {by.words()}"
     :spelling(near) => "may be a spelling of “{near.shown()}”"
   }
 }

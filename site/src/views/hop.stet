@@ -1,10 +1,10 @@
 // One hop in full: how it matches, what it does to the rows, and which codes are to blame.
 import icons { Icon }
 import ../library
-import ../rules/codes { Leniency }
 import ../rules/dataset { Shared }
 import ../rules/further
 import ../rules/join { Tally }
+import ../rules/leniency { Difference }
 import ../rules/numbers { show_number }
 import ../rules/report { Report, Rescue, report_on }
 import ../rules/trail { Step, Trail }
@@ -32,7 +32,6 @@ pub view HopDetails(before: Trail, step: Step, target: Shared, on.revise: Step) 
     if @found.rescue is some(rescue) {
       <RescueOffer
         rescue={rescue}
-        step={step}
         on.accept={on.revise(Step { ..step, leniency: rescue.leniency })}
       />
     }
@@ -48,34 +47,22 @@ pub view HopDetails(before: Trail, step: Step, target: Shared, on.revise: Step) 
 }
 
 view Settings(step: Step, children: view(), on.revise: Step) {
-  fn overlook(leniency: Leniency) { on.revise(Step { ..step, leniency }) }
+  fn tick(difference: Difference, is_ticked: Bool) {
+    on.revise(Step { ..step, leniency: step.leniency.with_box(difference, is_ticked) })
+  }
 
   <div class="settings">
     children()
-    <label>
-      <input
-        type="checkbox"
-        checked={step.leniency.ignores_zeros}
-        on.change={overlook(Leniency { ..step.leniency, ignores_zeros: checked })}
-      />
-      "Ignore leading zeros"
-    </label>
-    <label>
-      <input
-        type="checkbox"
-        checked={step.leniency.ignores_case}
-        on.change={overlook(Leniency { ..step.leniency, ignores_case: checked })}
-      />
-      "Ignore capitals"
-    </label>
-    <label>
-      <input
-        type="checkbox"
-        checked={step.leniency.ignores_punctuation}
-        on.change={overlook(Leniency { ..step.leniency, ignores_punctuation: checked })}
-      />
-      "Ignore punctuation"
-    </label>
+    for difference in Difference.all {
+      <label>
+        <input
+          type="checkbox"
+          checked={step.leniency.ignores(difference)}
+          on.change={tick(difference, checked)}
+        />
+        "Ignore {difference.words}"
+      </label>
+    }
     <label>
       <input
         type="checkbox"
@@ -101,21 +88,11 @@ view Ledger(tally: Tally) {
   </dl>
 }
 
-view RescueOffer(rescue: Rescue, step: Step, on.accept) {
-  difference = if rescue.leniency.ignores_punctuation != step.leniency.ignores_punctuation {
-    "punctuation"
-  } else if rescue.leniency.ignores_case == step.leniency.ignores_case {
-    "leading zeros"
-  } else if rescue.leniency.ignores_zeros == step.leniency.ignores_zeros {
-    "capitals"
-  } else {
-    "leading zeros and capitals"
-  }
-
+view RescueOffer(rescue: Rescue, on.accept) {
   <div class="notice rescue">
     <Icon name={icons.lightbulb}/>
     <p>
-      "{rescue.rows.with_noun("more row", "more rows")} would match if {difference} were ignored."
+      "{rescue.rows.with_noun("more row", "more rows")} would match if {rescue.added.words()} were ignored."
     </p>
     <button class="small" on.click={on.accept()}>"Match them"</button>
   </div>

@@ -68,8 +68,8 @@ view Route(number: Int, judged: Judged, on.follow) {
           "This would repeat rows until there were over {trail.max_rows.with_commas()}, so sums would double count."
         </p>
       }
-      if judged.prospect is :only_if(difference) {
-        <p>"It would keep rows if every hop ignored {difference.words}."</p>
+      if judged.prospect is :only_if(leniency) {
+        <p>"It would keep rows if every hop ignored {leniency.words()}."</p>
       }
     </div>
     <button
