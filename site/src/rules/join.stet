@@ -1,8 +1,8 @@
-// Counts what a join does to its rows. The counts are worked out without making any pairs, so that
-// a hop can be sized up before it's taken, and they're proved to agree with the pairs.
-import ./pairs {
-  Pair, are_in_order, has_every_match, is_sound, left_copies, pair_up, partner_counts, partners,
-  right_copies,
+// Counts what a join does to its rows. The counts are worked out without joining any, so that a
+// hop can be sized up before it's taken, and they're proved to agree with the joined rows.
+import ./matching {
+  JoinedRow, are_in_order, has_every_match, is_sound, left_copies, join_rows, partner_counts,
+  partners, right_copies,
 }
 
 pub data Tally {
@@ -54,50 +54,50 @@ pub spec fn foretells(tally: Tally, left: [Int?], right: [Int?], keeps_unmatched
 }
 
 // What someone would find by counting the joined rows themselves.
-pub spec fn describes(tally: Tally, pairs: [Pair], right_size: Int) -> Bool {
-  tally.after == pairs.size
-    and tally.lost == range_list(0, tally.before).count(at => left_copies(pairs, at) == 0)
-    and tally.repeated == range_list(0, tally.before).count(at => left_copies(pairs, at) > 1)
+pub spec fn describes(tally: Tally, joined: [JoinedRow], right_size: Int) -> Bool {
+  tally.after == joined.size
+    and tally.lost == range_list(0, tally.before).count(at => left_copies(joined, at) == 0)
+    and tally.repeated == range_list(0, tally.before).count(at => left_copies(joined, at) > 1)
     and tally.extra_copies
-      == range_list(0, tally.before).sum(at => max(left_copies(pairs, at) - 1, 0))
-    and tally.unused == range_list(0, right_size).count(at => right_copies(pairs, at) == 0)
-    and tally.reused == range_list(0, right_size).count(at => right_copies(pairs, at) > 1)
+      == range_list(0, tally.before).sum(at => max(left_copies(joined, at) - 1, 0))
+    and tally.unused == range_list(0, right_size).count(at => right_copies(joined, at) == 0)
+    and tally.reused == range_list(0, right_size).count(at => right_copies(joined, at) > 1)
 }
 
-pub spec fn has_no_row_twice(pairs: [Pair]) -> Bool {
-  every later in 0..pairs.size {
+pub spec fn has_no_row_twice(joined: [JoinedRow]) -> Bool {
+  every later in 0..joined.size {
     every earlier in 0..later {
-      pairs[earlier].left != pairs[later].left
-        and (pairs[later].right is none or pairs[earlier].right != pairs[later].right)
+      joined[earlier].left != joined[later].left
+        and (joined[later].right is none or joined[earlier].right != joined[later].right)
     }
   }
 }
 
-// Makes the pairs that `tally` forecast.
-pub fn join(left: [Int?], right: [Int?], keeps_unmatched: Bool, tally: Tally) -> List<Pair> {
+// Makes the rows that `tally` forecast.
+pub fn join(left: [Int?], right: [Int?], keeps_unmatched: Bool, tally: Tally) -> List<JoinedRow> {
   proved require foretells(tally, left, right, keeps_unmatched)
-  claim every pair in result { is_sound(pair, left, right) }
+  claim every row in result { is_sound(row, left, right) }
   claim has_every_match(result, left, right, left.size) and are_in_order(result)
-  claim every pair in result { keeps_unmatched or pair.right is not none }
+  claim every row in result { keeps_unmatched or row.right is not none }
   claim describes(tally, result, right.size)
   claim tally.repeats_rows() or has_no_row_twice(result)
 
-  joined = pair_up(left, right, keeps_unmatched)
+  joined = join_rows(left, right, keeps_unmatched)
   prove if not tally.repeats_rows() {
-    every pair in joined { is_only_copy(pair, joined) }
+    every row in joined { is_only_copy(row, joined) }
   }
 
   proof only_copies_differ(joined)
   joined
 }
 
-spec fn is_only_copy(pair: Pair, pairs: [Pair]) -> Bool {
-  left_copies(pairs, pair.left) <= 1
-    and (if pair.right is some(at) { right_copies(pairs, at) <= 1 } else { true })
+spec fn is_only_copy(row: JoinedRow, joined: [JoinedRow]) -> Bool {
+  left_copies(joined, row.left) <= 1
+    and (if row.right is some(at) { right_copies(joined, at) <= 1 } else { true })
 }
 
-proof fn only_copies_differ(pairs: [Pair]) {
-  claim if every pair in pairs { is_only_copy(pair, pairs) } { has_no_row_twice(pairs) }
+proof fn only_copies_differ(joined: [JoinedRow]) {
+  claim if every row in joined { is_only_copy(row, joined) } { has_no_row_twice(joined) }
 
-  if pairs.size > 0 { only_copies_differ(pairs[..pairs.size - 1]) }
+  if joined.size > 0 { only_copies_differ(joined[..joined.size - 1]) }
 }

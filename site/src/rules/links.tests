@@ -213,7 +213,7 @@ fn census(name: Str) -> Dataset {
   )
 }
 
-// The page finds the links between each two tables whenever it opens, and five make ten pairs.
+// The page finds the links between each two tables whenever it opens, which is ten times for five.
 test "the widest tables are linked in good time" {
   set_time_limit(30s)
   (a, b) = (census("a"), census("b"))

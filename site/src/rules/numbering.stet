@@ -1,6 +1,6 @@
 // Gives the codes on the two sides of a hop numbers, which match just where the codes do. A code is
 // then read once, however long it is and however often the trail repeats it.
-import ./pairs
+import ./matching
 
 // None stands for a code that can't match anything.
 pub data Numbered { left: List<Int?>, right: List<Int?> }
@@ -26,7 +26,7 @@ pub fn numbered<Code: Key + Copy>(left: [Code?], right: [Code?]) -> Numbered {
   Numbered { left: left.map(code => firsts.get(code)), right: right.map(code => firsts.get(code)) }
 }
 
-pub spec fn Numbered.joins(self, a: Int, b: Int) -> Bool { pairs.is_match(@left[a], @right[b]) }
+pub spec fn Numbered.joins(self, a: Int, b: Int) -> Bool { matching.is_match(@left[a], @right[b]) }
 
 // The same rows, which now match only if they do in both numberings.
 pub fn Numbered.together_with(self, other: Numbered) -> Numbered {

@@ -46,3 +46,13 @@ test "a plan that was saved before further pairs and punctuation is read as it w
     + `"leniency":{"ignores_zeros":false,"ignores_case":false},"keeps_unmatched":false}]}`
   expect json.decode<Plan>(saved) == Plan { start: "a", steps: [to_b] }
 }
+
+test "a plan is saved with its first pair as loose fields, and the rest in further" {
+  saved = `{"start":"a","steps":[{"from":1,"from_column":2,"to":"b","to_column":3,`
+    + `"leniency":{"ignores_zeros":true,"ignores_case":false,"ignores_punctuation":true},`
+    + `"keeps_unmatched":true,"further":[{"from":0,"from_column":4,"to_column":5}]}]}`
+  read = json.decode<Plan>(saved)
+  expect read.steps[0].pairs().map(pair => (pair.from, pair.from_column, pair.to_column))
+    == [(1, 2, 3), (0, 4, 5)]
+  expect json.encode(read) == saved
+}

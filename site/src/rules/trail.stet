@@ -5,7 +5,7 @@ import ./dataset { Column, Shared }
 import ./join { Tally, foretells }
 import ./leniency { Leniency }
 import ./numbering { Numbered, numbered }
-import ./pairs { Pair, is_match, partners }
+import ./matching { JoinedRow, is_match, partners }
 
 part proofs/trail
 
@@ -15,6 +15,7 @@ pub const max_rows = 50_000
 pub const max_pairs = 4
 
 // A column of the table at the stop `from`, and the column of the next table that it has to match.
+// Throughout the program, as on the page, a "pair" is two columns and never two rows.
 pub data ColumnPair { from: Int, from_column: Int, to_column: Int }
 pub ColumnPair is Json
 
@@ -23,7 +24,10 @@ pub fn ColumnPair.shares_column(self, other: ColumnPair) -> Bool {
 }
 
 // A hop that the reader has asked for. `from` is a stop, which is a table's position on the trail,
-// and `to` is the id of the table to add. The two columns are its first pair.
+// and `to` is the id of the table to add.
+//
+// Saved trails have just this form, so the first pair has to stay as the loose fields `from`,
+// `from_column` and `to_column`, with the rest in `further`. Call `pairs` to have them all alike.
 pub data Step {
   from: Int,
   from_column: Int,
@@ -412,18 +416,21 @@ spec fn successors(rows: [Row], earlier: Row) -> Int {
   rows.count(row => earlier.is_prefix_of(row))
 }
 
-// Makes a row of each pair.
-fn extended(rows: [Row], joined: [Pair], stops: Int) -> List<Row> {
+// Makes a row of the longer trail from each joined row.
+fn extended(rows: [Row], joined: [JoinedRow], stops: Int) -> List<Row> {
   proved require every row in rows { row.size == stops }
-  proved require every pair in joined { 0 <= pair.left < rows.size }
-  proved require are_distinct(rows) and pairs.are_in_order(joined)
+  proved require every joined_row in joined { 0 <= joined_row.left < rows.size }
+  proved require are_distinct(rows) and matching.are_in_order(joined)
   claim result.size == joined.size and are_distinct(result)
-  claim every at, row in rows { successors(result, row) == pairs.left_copies(joined, at) }
-  claim every at, pair in joined { result[at] == rows[pair.left] + [pair.right] }
-  claim every at: Int { copies(result, stops, at) == pairs.right_copies(joined, at) }
+  claim every at, row in rows { successors(result, row) == matching.left_copies(joined, at) }
+  claim every at, joined_row in joined { result[at] == rows[joined_row.left] + [joined_row.right] }
+  claim every at: Int {
+    copies(result, stops, at) == matching.right_copies(joined, at)
+  }
+
   claim if counts_each_once(rows, stops) and join.has_no_row_twice(joined) {
     counts_each_once(result, stops + 1)
   }
 
-  joined.map(pair => rows[pair.left] + [pair.right])
+  joined.map(joined_row => rows[joined_row.left] + [joined_row.right])
 }

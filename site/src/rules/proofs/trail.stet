@@ -1,17 +1,17 @@
-// What's known of a join's pairs is also true of the rows that a hop makes from them.
+// What's known of a join's rows is also true of the trail's rows that a hop makes from them.
 part of trail
 
 proof fn counts_carry_over(
   tally: Tally,
   before: [Row],
-  joined: [Pair],
+  joined: [JoinedRow],
   rows: [Row],
   stop: Int,
   size: Size,
 ) {
   require join.describes(tally, joined, size), tally.before == before.size
-  require every at, row in before { successors(rows, row) == pairs.left_copies(joined, at) }
-  require every at: Int { copies(rows, stop, at) == pairs.right_copies(joined, at) }
+  require every at, row in before { successors(rows, row) == matching.left_copies(joined, at) }
+  require every at: Int { copies(rows, stop, at) == matching.right_copies(joined, at) }
   claim tally.reused == range_list(0, size).count(at => copies(rows, stop, at) > 1)
   claim tally.unused == range_list(0, size).count(at => copies(rows, stop, at) == 0)
   claim tally.lost == before.count(row => successors(rows, row) == 0)
@@ -27,7 +27,7 @@ proof fn matches_carry_over(
   target: Shared,
   left: [Int?],
   right: [Int?],
-  joined: [Pair],
+  joined: [JoinedRow],
   rows: [Row],
 ) {
   require every pair in pairs_of(step) { 0 <= pair.from < before.tables.size }
@@ -38,9 +38,12 @@ proof fn matches_carry_over(
     }
   }
 
-  require every pair in joined { pairs.is_sound(pair, left, right) }
-  require pairs.has_every_match(joined, left, right, left.size), rows.size == joined.size
-  require every at, pair in joined { rows[at] == before.rows[pair.left] + [pair.right] }
+  require every joined_row in joined { matching.is_sound(joined_row, left, right) }
+  require matching.has_every_match(joined, left, right, left.size), rows.size == joined.size
+  require every at, joined_row in joined {
+    rows[at] == before.rows[joined_row.left] + [joined_row.right]
+  }
+
   claim every row in rows {
     match row[before.tables.size] {
       some(at) => before.matches(row, step, target, at)

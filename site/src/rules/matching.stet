@@ -1,8 +1,9 @@
-// Pairs up the equal codes in two lists. Each code is a number, or none if it can't match anything.
+// Joins the rows of two sides wherever their codes are equal. Each code is a number, or none if it
+// can't match anything.
 
 // One joined row, as the positions that it came from. A left row that's kept without a match has
 // no right one.
-pub data Pair { left: Int, right: Int? }
+pub data JoinedRow { left: Int, right: Int? }
 
 pub spec fn is_match(a: Int?, b: Int?) -> Bool { a is not none and a == b }
 
@@ -10,13 +11,16 @@ pub spec fn partners(code: Int?, others: [Int?]) -> Int {
   others.count(other => is_match(code, other))
 }
 
-pub spec fn left_copies(pairs: [Pair], at: Int) -> Int { pairs.count(pair => pair.left == at) }
-pub spec fn right_copies(pairs: [Pair], at: Int) -> Int { pairs.count(pair => pair.right == at) }
+pub spec fn left_copies(joined: [JoinedRow], at: Int) -> Int { joined.count(row => row.left == at) }
 
-pub spec fn is_sound(pair: Pair, left: [Int?], right: [Int?]) -> Bool {
-  0 <= pair.left < left.size and match pair.right {
-    some(at) => 0 <= at < right.size and is_match(left[pair.left], right[at])
-    none => partners(left[pair.left], right) == 0
+pub spec fn right_copies(joined: [JoinedRow], at: Int) -> Int {
+  joined.count(row => row.right == at)
+}
+
+pub spec fn is_sound(row: JoinedRow, left: [Int?], right: [Int?]) -> Bool {
+  0 <= row.left < left.size and match row.right {
+    some(at) => 0 <= at < right.size and is_match(left[row.left], right[at])
+    none => partners(left[row.left], right) == 0
   }
 }
 
@@ -29,9 +33,9 @@ pub fn partner_counts(codes: [Int?], others: [Int?]) -> List<Int> {
   codes.map(code => positions.get(code)?.size else 0)
 }
 
-pub fn pair_up(left: [Int?], right: [Int?], keeps_unmatched: Bool) -> List<Pair> {
-  // Only equal codes are paired, blanks never are, and no match is missed.
-  claim every pair in result { is_sound(pair, left, right) }
+pub fn join_rows(left: [Int?], right: [Int?], keeps_unmatched: Bool) -> List<JoinedRow> {
+  // Only equal codes are joined, blanks never are, and no match is missed.
+  claim every row in result { is_sound(row, left, right) }
   claim has_every_match(result, left, right, left.size)
   claim are_in_order(result)
 
@@ -44,51 +48,52 @@ pub fn pair_up(left: [Int?], right: [Int?], keeps_unmatched: Bool) -> List<Pair>
   claim result.size == left.sum(code => max(partners(code, right), Int(keeps_unmatched)))
 
   positions = positions_by_code(right)
-  var pairs = List<Pair>()
+  var joined = List<JoinedRow>()
   for at, code in left {
-    invariant every pair in pairs { pair.left < at and is_sound(pair, left, right) }
-    invariant has_every_match(pairs, left, right, at)
-    invariant are_in_order(pairs)
+    invariant every row in joined { row.left < at and is_sound(row, left, right) }
+    invariant has_every_match(joined, left, right, at)
+    invariant are_in_order(joined)
     invariant every done in 0..at {
-      left_copies(pairs, done) == max(partners(left[done], right), Int(keeps_unmatched))
+      left_copies(joined, done) == max(partners(left[done], right), Int(keeps_unmatched))
     }
 
     invariant every other in 0..right.size {
-      right_copies(pairs, other) == partners(right[other], left[..at])
+      right_copies(joined, other) == partners(right[other], left[..at])
     }
 
-    invariant pairs.size == left[..at].sum(done => max(partners(done, right), Int(keeps_unmatched)))
+    invariant joined.size
+      == left[..at].sum(done => max(partners(done, right), Int(keeps_unmatched)))
 
     proof positions_ascend(code, right, right.size)
-    more = pairs_for(at, positions.get(code) else [], keeps_unmatched)
+    more = rows_for(at, positions.get(code) else [], keeps_unmatched)
     prove every other in 0..right.size {
       right_copies(more, other) == Int(is_match(code, right[other]))
     } by {
       position_is_listed_once(code, right, right.size, other)
     }
 
-    pairs.append(more)
+    joined.append(more)
   }
 
-  pairs
+  joined
 }
 
-pub spec fn has_every_match(pairs: [Pair], left: [Int?], right: [Int?], end: Int) -> Bool {
+pub spec fn has_every_match(joined: [JoinedRow], left: [Int?], right: [Int?], end: Int) -> Bool {
   every a in 0..end {
     every b in 0..right.size {
-      if is_match(left[a], right[b]) { pairs.has(Pair { left: a, right: b }) }
+      if is_match(left[a], right[b]) { joined.has(JoinedRow { left: a, right: b }) }
     }
   }
 }
 
-// They follow the left rows, and then the right ones, so no pair is there twice.
-pub spec fn are_in_order(pairs: [Pair]) -> Bool {
-  every later in 0..pairs.size {
-    every earlier in 0..later { comes_before(pairs[earlier], pairs[later]) }
+// They follow the left rows, and then the right ones, so none is there twice.
+pub spec fn are_in_order(joined: [JoinedRow]) -> Bool {
+  every later in 0..joined.size {
+    every earlier in 0..later { comes_before(joined[earlier], joined[later]) }
   }
 }
 
-spec fn comes_before(a: Pair, b: Pair) -> Bool {
+spec fn comes_before(a: JoinedRow, b: JoinedRow) -> Bool {
   a.left < b.left
     or (a.left == b.left and (a.right, b.right) is (some(first), some(second)) and first < second)
 }
@@ -99,10 +104,10 @@ spec fn ascend(positions: [Int]) -> Bool {
   }
 }
 
-fn pairs_for(left: Int, rights: [Int], keeps_unmatched: Bool) -> List<Pair> {
+fn rows_for(left: Int, rights: [Int], keeps_unmatched: Bool) -> List<JoinedRow> {
   claim if ascend(rights) { are_in_order(result) }
   claim result.size == max(rights.size, Int(keeps_unmatched))
-  claim every right in rights { result.has(Pair { left, right }) }
+  claim every right in rights { result.has(JoinedRow { left, right }) }
   claim every at: Int {
     left_copies(result, at) == if at == left { result.size } else { 0 }
   }
@@ -111,8 +116,8 @@ fn pairs_for(left: Int, rights: [Int], keeps_unmatched: Bool) -> List<Pair> {
     right_copies(result, at) == rights.count(right => right == at)
   }
 
-  if rights.is_empty() and keeps_unmatched { return [Pair { left, right: none }] }
-  rights.map(right => Pair { left, right })
+  if rights.is_empty() and keeps_unmatched { return [JoinedRow { left, right: none }] }
+  rights.map(right => JoinedRow { left, right })
 }
 
 spec fn positions_of(code: Int?, codes: [Int?], end: Int) -> [Int] {
