@@ -1,14 +1,32 @@
+import ./dataset { Dataset }
 import ./leniency { just_capitals, just_punctuation, just_zeros, strictest, zeros_and_case }
+import ./samples { by_columns }
 
 // A code's parts are written with a bar between them.
 fn written(code: Str) -> Written {
   Written { cells: code.split('|').list().map(cell => Frozen.of(Text(cell))) }
 }
 
-fn split(rows: [Str]) -> Side {
-  List.filled_by(written(rows[0]).cells.size, at => {
-    Part(rows.map(row => written(row).cells[at].value), List.filled_by(rows.size, row => some(row)))
-  })
+fn split(rows: [Str]) -> Shared {
+  cells = rows.map(row => row.split('|').list().map(cell => Text(cell)))
+  Frozen.of(Dataset("t", "T", "", List.filled(cells[0].size, Text("part")), cells))
+}
+
+fn by_every_column(target: Shared, leniency: Leniency) -> Step {
+  Step { ..by_columns(target.columns.size, "t"), leniency }
+}
+
+// The codes of `own` that aren't in `other`, which are the same whichever side of the hop it's on.
+fn misses(own: Shared, other: Shared, leniency: Leniency) -> List<Miss> {
+  (step, from_own, from_other) = (by_every_column(other, leniency), Trail(own), Trail(other))
+  found = Examples(from_own, step, other).misses(:left)
+  expect Examples(from_other, step, own).misses(:right) == found
+  found
+}
+
+fn repeats(left: Shared, right: Shared, leniency: Leniency) -> List<Repeat> {
+  before = Trail(left)
+  Examples(before, by_every_column(right, leniency), right).repeats()
 }
 
 test "each code that fails to match is given its reason, with the costliest first" {

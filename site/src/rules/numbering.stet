@@ -5,8 +5,12 @@ import ./matching
 // None stands for a code that can't match anything.
 pub data Numbered { left: List<Int?>, right: List<Int?> }
 
-// A code's number is its first position on the right.
-pub fn numbered<Code: Key + Copy>(left: [Code?], right: [Code?]) -> Numbered {
+// What becomes of the left codes that aren't on the right. To count rows, it's quickest to give
+// them none, as a blank has. To list them, each needs a number of its own.
+pub type Strays = unnumbered | numbered
+
+// A code's number is its first position, counting through the right and then the left.
+pub fn numbered<Code: Key + Copy>(left: [Code?], right: [Code?], strays: Strays) -> Numbered {
   claim result.left.size == left.size and result.right.size == right.size
   claim every a, code in left {
     every b, other in right { result.joins(a, b) == (code is not none and code == other) }
@@ -23,20 +27,32 @@ pub fn numbered<Code: Key + Copy>(left: [Code?], right: [Code?]) -> Numbered {
     if code is not none and not firsts.has(code) { firsts[code] = at }
   }
 
+  if strays == :numbered {
+    for at, code in left {
+      invariant every known, first in firsts {
+        known is not none and 0 <= first < right.size + at and (right + left)[first] == known
+      }
+
+      invariant every done in right { done is none or firsts.has(done) }
+
+      if code is not none and not firsts.has(code) { firsts[code] = right.size + at }
+    }
+  }
+
   Numbered { left: left.map(code => firsts.get(code)), right: right.map(code => firsts.get(code)) }
 }
 
 pub spec fn Numbered.joins(self, a: Int, b: Int) -> Bool { matching.is_match(@left[a], @right[b]) }
 
 // The same rows, which now match only if they do in both numberings.
-pub fn Numbered.together_with(self, other: Numbered) -> Numbered {
+pub fn Numbered.together_with(self, other: Numbered, strays: Strays) -> Numbered {
   require other.left.size == @left.size and other.right.size == @right.size
   claim result.left.size == @left.size and result.right.size == @right.size
   claim every a in 0..@left.size {
     every b in 0..@right.size { result.joins(a, b) == (@joins(a, b) and other.joins(a, b)) }
   }
 
-  numbered(side_by_side(@left, other.left), side_by_side(@right, other.right))
+  numbered(side_by_side(@left, other.left), side_by_side(@right, other.right), strays)
 }
 
 fn side_by_side(firsts: [Int?], seconds: [Int?]) -> List<(Int, Int)?> {

@@ -1,6 +1,6 @@
 // Everything that the page says about one hop, whether or not it has been taken.
 import ./dataset { Shared }
-import ./examples { Miss, Part, Repeat }
+import ./examples { Examples, Miss, Repeat }
 import ./join { Tally }
 import ./leniency { Leniency, rescue_order }
 import ./totals { Total }
@@ -30,22 +30,14 @@ pub fn report_on(before: Trail, step: Step, target: Shared) -> Report {
     0 < rescue.rows == result.tally.unmatched - after.unmatched
   }
 
-  listed = step.pairs()
-  left = listed.map(
-    pair => Part(
-      before.column(pair.from, pair.from_column).cells,
-      before.rows.map(row => row[pair.from]),
-    )
-  )
-  every_row = List.filled_by(target.row_count, at => some(at))
-  right = listed.map(pair => Part(target.columns[pair.to_column].cells, every_row))
   tally = before.forecast(step, target)
-  misses = examples.misses(left, right, step.leniency)
+  blamed = Examples(before, step, target)
+  misses = blamed.misses(:left)
   has_near_miss = misses.any(miss => miss.reason is :differs(_, _) | :spelling(_))
   Report {
     tally,
-    unused: examples.misses(right, left, step.leniency),
-    repeats: examples.repeats(left, right, step.leniency),
+    unused: blamed.misses(:right),
+    repeats: blamed.repeats(),
     rescue: if has_near_miss { rescue_for(before, step, target, tally.unmatched) } else { none },
     inflated: if before.hop(step, target) is some(after) { inflated_by(tally, after) } else { [] },
     misses,

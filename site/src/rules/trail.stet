@@ -4,7 +4,7 @@ import ./codes { are_same_code, code_of, is_acceptable }
 import ./dataset { Column, Shared }
 import ./join { Tally, foretells }
 import ./leniency { Leniency }
-import ./numbering { Numbered, numbered }
+import ./numbering { Numbered, Strays, numbered }
 import ./matching { JoinedRow, is_match, partners }
 
 part proofs/trail
@@ -176,14 +176,15 @@ spec fn Trail.matches_by(
   are_same_code(cell_in(row, @tables, pair.from, pair.from_column), cell, leniency)
 }
 
-// The code that each row of the combined table would hop by, and that of each row of the next.
-fn Trail.codes(self, step: Step, target: Shared) -> Numbered {
+// The code that each row of the combined table would hop by, and that of each row of the next. The
+// hop's rows, its counts and its examples all come from these numbers.
+pub fn Trail.codes(self, step: Step, target: Shared, strays: Strays = :unnumbered) -> Numbered {
   claim result.left.size == @rows.size and result.right.size == target.row_count
   claim every a, row in @rows {
     every b in 0..target.row_count { result.joins(a, b) == @matches(row, step, target, b) }
   }
 
-  var whole = @codes_by(step.first_pair(), step.leniency, target)
+  var whole = @codes_by(step.first_pair(), step.leniency, target, strays: strays)
   for at, pair in step.further {
     invariant every a, row in @rows {
       every b in 0..target.row_count {
@@ -193,13 +194,20 @@ fn Trail.codes(self, step: Step, target: Shared) -> Numbered {
       }
     }
 
-    whole = whole.together_with(@codes_by(pair, step.leniency, target))
+    whole = whole.together_with(@codes_by(pair, step.leniency, target, strays: strays), strays)
   }
 
   whole
 }
 
-fn Trail.codes_by(self, pair: ColumnPair, leniency: Leniency, target: Shared) -> Numbered {
+// Each cell is read once in its own table, and not for each row that repeats it.
+pub fn Trail.codes_by(
+  self,
+  pair: ColumnPair,
+  leniency: Leniency,
+  target: Shared,
+  strays: Strays = :unnumbered,
+) -> Numbered {
   claim result.left.size == @rows.size and result.right.size == target.row_count
   claim every a, row in @rows {
     every b in 0..target.row_count {
@@ -210,6 +218,7 @@ fn Trail.codes_by(self, pair: ColumnPair, leniency: Leniency, target: Shared) ->
   numbers = numbered(
     @column(pair.from, pair.from_column).cells.map(cell => code_of(cell, leniency)),
     target.columns[pair.to_column].cells.map(cell => code_of(cell, leniency)),
+    strays,
   )
   Numbered { left: @rows.map(row => numbers.left[try row[pair.from]]), right: numbers.right }
 }
