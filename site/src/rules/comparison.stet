@@ -1,5 +1,5 @@
 // Compares two columns of a combined table, without being fooled by its repeated rows.
-import ./totals { Place, all_places }
+import ./places { Place, all_places, number_places }
 import ./trail { Trail }
 
 // One long cell may be the label of thousands of dots.
@@ -13,7 +13,7 @@ pub data Dot { label: Text, x: F64, y: F64 }
 
 pub fn measures_of(trail: Trail) -> List<Measure> {
   var measures = List<Measure>()
-  for place in totals.number_places(trail) {
+  for place in number_places(trail) {
     if trail.column(place.stop, place.column).kind == :amount {
       measures.push(Measure { place, way: :total })
     }

@@ -1,6 +1,7 @@
 // Writes a combined table as CSV.
 import csv
-import ./totals { Place, all_places, number_places }
+import ./appearances { copy_counts }
+import ./places { Place, all_places, number_places }
 import ./trail { Row, Trail, cell_in }
 
 // A browser can't hold much over 500 MB in one text, and quoting can double a cell.
@@ -10,7 +11,7 @@ pub const max_bytes = 200_000_000
 pub fn cell_bytes(trail: Trail) -> Int {
   var bytes = 0
   for stop, visited in trail.tables {
-    for at, count in totals.copy_counts(trail, stop) {
+    for at, count in copy_counts(trail, stop) {
       bytes += count * visited.columns.sum(column => column.cells[at].size)
     }
   }

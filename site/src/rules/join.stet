@@ -1,7 +1,7 @@
 // Counts what a join does to its rows. The counts are worked out without joining any, so that a
 // hop can be sized up before it's taken, and they're proved to agree with the joined rows.
 import ./matching {
-  JoinedRow, are_in_order, has_every_match, is_sound, left_copies, join_rows, partner_counts,
+  JoinedRow, are_in_order, has_every_match, is_sound, join_rows, left_copies, partner_counts,
   partners, right_copies,
 }
 

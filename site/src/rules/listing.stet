@@ -4,7 +4,7 @@ import text_search
 import extra/text_order
 import ./codes { is_blank }
 import ./dataset { Shared }
-import ./totals { Place }
+import ./places { Place }
 import ./trail { Trail }
 
 // The rows that have all of these words, which are in lowercase and without accents.

@@ -19,7 +19,7 @@ test "numbers sort by value and text as people expect, with blanks last" {
 test "no sort or search reads a long cell for each of its rows" {
   homes = homes_in("b", "a")
   all = search(homes, [])
-  for place in totals.all_places(homes) {
+  for place in places.all_places(homes) {
     expect sorted(homes, all, place, false).first() == Int(place == Place { stop: 1, column: 0 })
     expect sorted(homes, all, place, true).size == 10_000
   }

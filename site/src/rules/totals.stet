@@ -1,10 +1,9 @@
 // What adding up a column of the combined table gives, beside what it ought to give.
+import ./appearances { copies_of_each, copy_counts }
 import ./codes { is_blank }
 import ./dataset { Column }
-import ./trail { Trail, copies, unwarned_rows_appear_once }
-
-// A column of the combined table.
-pub data Place { stop: Int, column: Int }
+import ./places { Place, is_on, number_places }
+import ./trail { Trail, unwarned_rows_appear_once }
 
 pub data Total {
   place: Place,
@@ -18,56 +17,6 @@ pub data Total {
   leaves_out: Bool,
   // The cells that no sum includes, since they hold something other than a number.
   unreadable: Int,
-}
-
-// Every column of every table, once each and in order.
-pub fn all_places(trail: Trail) -> List<Place> {
-  claim every place: Place { result.has(place) == is_on(trail, place) }
-  claim are_in_order(result)
-
-  var places = List<Place>()
-  for stop, visited in trail.tables {
-    for column in 0..visited.columns.size {
-      invariant every place: Place {
-        places.has(place) == (is_on(trail, place) and comes_before(place, Place { stop, column }))
-      }
-
-      places.push(Place { stop, column })
-    }
-  }
-
-  places
-}
-
-spec fn comes_before(a: Place, b: Place) -> Bool {
-  a.stop < b.stop or (a.stop == b.stop and a.column < b.column)
-}
-
-spec fn are_in_order(places: [Place]) -> Bool {
-  every at in 1..places.size { comes_before(places[at - 1], places[at]) }
-}
-
-pub spec fn is_on(trail: Trail, place: Place) -> Bool {
-  0 <= place.stop < trail.tables.size and 0 <= place.column < trail.tables[place.stop].columns.size
-}
-
-// The columns of numbers. One that a hop matched by holds codes, whatever it looks like.
-pub fn number_places(trail: Trail) -> List<Place> {
-  all_places(trail).filter(
-    place => trail.column(place.stop, place.column).kind != :label
-      and not is_matched_by(trail, place)
-  )
-}
-
-fn is_matched_by(trail: Trail, place: Place) -> Bool {
-  for at, hop in trail.hops {
-    for pair in hop.step.pairs() {
-      if place == Place { stop: pair.from, column: pair.from_column } { return true }
-      if place == Place { stop: at + 1, column: pair.to_column } { return true }
-    }
-  }
-
-  false
 }
 
 pub fn totals_of(trail: Trail) -> List<Total> {
@@ -89,12 +38,6 @@ pub fn totals_of(trail: Trail) -> List<Total> {
   proof unwarned_rows_appear_once(trail)
   counts = List.filled_by(trail.tables.size, stop => copy_counts(trail, stop))
   amounts.map(place => total_of(place, trail.column(place.stop, place.column), counts[place.stop]))
-}
-
-spec fn copies_of_each(trail: Trail, stop: Int) -> [Int] {
-  require 0 <= stop < trail.tables.size
-
-  range_list(0, trail.tables[stop].row_count).map(at => copies(trail.rows, stop, at))
 }
 
 // What a total has to say of a column, given how many copies each of its rows has.
@@ -149,35 +92,4 @@ fn total_of(place: Place, column: Column, counts: [Int]) -> Total {
   }
 
   total
-}
-
-// How many times each row of a stop's table is in the combined table.
-pub fn copy_counts(trail: Trail, stop: Int) -> List<Int> {
-  require 0 <= stop < trail.tables.size
-  claim result == copies_of_each(trail, stop)
-
-  var counts = List.filled(trail.tables[stop].row_count, 0)
-  for row in trail.rows {
-    if row[stop] is some(at) { counts[at] += 1 }
-  }
-
-  counts
-}
-
-// How many of the first table's rows are in the combined table at all.
-pub fn survivors(trail: Trail) -> Int {
-  claim result
-    == range_list(0, trail.tables[0].row_count).count(at => copies(trail.rows, 0, at) > 0)
-
-  copy_counts(trail, 0).count(count => count > 0)
-}
-
-// Where in the combined table each row of a stop's table first appears.
-pub fn first_positions(trail: Trail, stop: Int) -> List<Int?> {
-  var firsts = List<Int?>.filled(trail.tables[stop].row_count, none)
-  for position, row in reverse trail.rows {
-    if row[stop] is some(at) { firsts[at] = position }
-  }
-
-  firsts
 }

@@ -1,6 +1,6 @@
 // The reader's trail: a picture of the whole, and then each hop in turn.
 import ../journey
-import ../rules/totals
+import ../rules/appearances { survivors }
 import ../rules/trail { Trail }
 import ./flow { Flow }
 import ./hop { HopDetails }
@@ -56,6 +56,6 @@ fn summary(whole: Trail) -> Text {
     return "It starts at {start.name}. Take a hop on the map to add a table."
   }
 
-  "Of the {start.row_count.with_noun("row", "rows")} in {start.name}, {totals.survivors(whole).with_commas()} reached the end, "
+  "Of the {start.row_count.with_noun("row", "rows")} in {start.name}, {survivors(whole).with_commas()} reached the end, "
     + "as {whole.rows.size.with_noun("row", "rows")} of the combined table."
 }

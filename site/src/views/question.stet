@@ -2,8 +2,8 @@
 import icons { Icon }
 import ../journey
 import ../library
+import ../rules/appearances { survivors }
 import ../rules/plan { Plan }
-import ../rules/totals
 import ../rules/trail { Trail }
 import ../rules/verdict { Judged, verdict_on }
 import ./crumbs { go_to }
@@ -85,7 +85,7 @@ view Route(number: Int, judged: Judged, on.follow) {
 
 view Cost(whole: Trail) {
   <p>
-    "With exact matching, it keeps {totals.survivors(whole).with_commas()} of {whole.tables[0].row_count.with_noun("row", "rows")}"
+    "With exact matching, it keeps {survivors(whole).with_commas()} of {whole.tables[0].row_count.with_noun("row", "rows")}"
     " and makes {whole.rows.size.with_commas()}."
     if whole.hops.any(hop => hop.tally.repeats_rows()) {
       <span class="repeated">" Sums would double count."</span>

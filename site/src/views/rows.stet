@@ -2,8 +2,9 @@
 import fields
 import markup
 import extra/data_table { Query, ServerPage }
+import ../rules/appearances { first_positions }
 import ../rules/listing
-import ../rules/totals { Place, first_positions }
+import ../rules/places { Place, all_places }
 import ../rules/trail { Trail }
 
 data Line { position: Int }
@@ -11,7 +12,7 @@ Line is fields.Fields
 
 pub view Rows(walked: Trail, label: Str) {
   var query = Query {}
-  live places = totals.all_places(walked)
+  live places = all_places(walked)
   live firsts = List.filled_by(walked.tables.size, stop => first_positions(walked, stop))
   live columns = List.filled_by(@places.size, at => column_for(walked, @places[at], at))
   live found = answer(@query, walked, @places)
