@@ -6,6 +6,7 @@ import ../library
 import ../rules/codes
 import ../rules/dataset { Column, Shared }
 import ../rules/leniency { loosest, zeros_and_case }
+import ../saving
 
 pub view Catalog(center_id: Str, on.pick: Text) {
   var search = ""
@@ -57,7 +58,7 @@ view Shelf(tables: [Shared], center_id: Str, is_own: Bool = false, on.pick: Text
             "{listed.row_count.with_noun("row", "rows")} · {link_count.with_noun("link", "links")}"
           </small>
         </button>
-        if is_own and not library.is_saved(listed.id) {
+        if is_own and not saving.is_saved(listed.id) {
           <span class="badge warning">"Not saved"</span>
         }
         if is_own {

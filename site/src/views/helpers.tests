@@ -56,3 +56,6 @@ pub fn download_text(tab: BrowserTab, kind: Download) -> Text {
 pub fn download_rows(tab: BrowserTab, kind: Download) -> List<List<Text>> {
   csv.rows(download_text(tab, kind), ',')[1..]
 }
+
+// The names of her own tables in the catalog.
+pub fn own_names(tab: BrowserTab) -> List<Text> { tab.texts(css(".catalog li:has(.icon) strong")) }
