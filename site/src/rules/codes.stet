@@ -248,27 +248,3 @@ pub proof fn loosest_misses_nothing(a: Str, b: Str, leniency: Leniency) {
     folding_keeps_zeros(unpunctuated(unicode.trim(b)))
   }
 }
-
-proof fn folding_keeps_zeros(code: Str) {
-  require folding_keeps_digits()
-  claim zero_count(unicode.folded(code)) == zero_count(code)
-  claim after_zeros(unicode.folded(code)) == unicode.folded(after_zeros(code))
-  claim unpadded(unicode.folded(code)) == unicode.folded(unpadded(code))
-
-  folding_keeps_first_digit(code)
-  if code.bytes is ['0', ..] {
-    prove unicode.folded(code) == "0" + unicode.folded(code[1..])
-    folding_keeps_first_digit(code[1..])
-    folding_keeps_zeros(code[1..])
-  }
-}
-
-proof fn folding_keeps_first_digit(code: Str) {
-  require folding_keeps_digits()
-
-  spec lowered = unicode.folded(code)
-  claim lowered.is_empty() == code.is_empty()
-  claim if not code.is_empty() and (code[0].is_digit() or lowered[0].is_digit()) {
-    lowered[0] == code[0]
-  }
-}

@@ -1,4 +1,5 @@
-// Leaving out punctuation doesn't get in the way of dropping zeros or changing case.
+// The lemmas for codes.stet. Leaving out punctuation, dropping zeros and changing case don't get in
+// each other's way.
 part of codes
 
 proof fn unpunctuated_is_text(code: Str) {
@@ -60,6 +61,30 @@ proof fn digit_stays_in_front(code: Str) {
 
   prove counted(code) == [Int(code[0])] + counted(code[1..])
   prove not is_invisible(counted(code)[0])
+}
+
+proof fn folding_keeps_zeros(code: Str) {
+  require folding_keeps_digits()
+  claim zero_count(unicode.folded(code)) == zero_count(code)
+  claim after_zeros(unicode.folded(code)) == unicode.folded(after_zeros(code))
+  claim unpadded(unicode.folded(code)) == unicode.folded(unpadded(code))
+
+  folding_keeps_first_digit(code)
+  if code.bytes is ['0', ..] {
+    prove unicode.folded(code) == "0" + unicode.folded(code[1..])
+    folding_keeps_first_digit(code[1..])
+    folding_keeps_zeros(code[1..])
+  }
+}
+
+proof fn folding_keeps_first_digit(code: Str) {
+  require folding_keeps_digits()
+
+  spec lowered = unicode.folded(code)
+  claim lowered.is_empty() == code.is_empty()
+  claim if not code.is_empty() and (code[0].is_digit() or lowered[0].is_digit()) {
+    lowered[0] == code[0]
+  }
 }
 
 proof fn folding_ignores_punctuation(code: Str) {
